@@ -1,0 +1,19 @@
+# Notes
+
+## Open questions
+- **Does a test that is listed with both bounds missing have "no limits"?** The spec says that a
+  missing bound never rejects, and that a test with no limits never passes. Reporting its readings
+  as unknown satisfies both, so that is what happens.
+- **How did the old checker find a test's limits?** The naive lookup here scans the limits in file
+  order for each reading. If the real one used a hash table, the speed-up reported is too generous.
+- **What do the stations' files look like?** The spec gives no format. They are taken to be CSV, with
+  tests identified by 32-bit numbers, as in STDF.
+
+## Rules that must always hold
+1. The compiled table and the naive lookup give the same verdict for every reading.
+2. A not-a-number reading never passes.
+3. A missing bound never rejects a reading.
+4. A reading equal to an exclusive bound always fails.
+5. A reading for a test with no limits is reported as unknown, never as a pass.
+6. Every reading where the verdicts differ is reported, and then the run doesn't succeed.
+7. No reading or limit is skipped or guessed at: a line that can't be read stops the run.
