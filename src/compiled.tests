@@ -99,3 +99,24 @@ test "tables of any shape agree" (numbering: Numbering, size: u8, readings: u8, 
 
   expect_agreement(listed, batch)
 }
+
+test "every row is found in a table with more rows than the directory has buckets" {
+  set_time_limit(120s)
+
+  // Each test passes only its own number, and the gaps between tests widen along the table.
+  numbers = List.filled_by(70_000, i => u32(2 * i + i * i / 2))
+  table = compile(numbers.map(number => Limit {
+    test_number: number,
+    low: :inclusive(F64(number)),
+    high: :inclusive(F64(number)),
+  }))
+
+  var batch = Batch.new(), expected = List<Verdict>()
+  for number in numbers {
+    batch.add(number, F64(number))
+    batch.add(number + 1, F64(number))
+    expected.extend([:pass, :unknown])
+  }
+
+  expect table.check(batch) == expected
+}
