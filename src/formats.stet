@@ -1,0 +1,121 @@
+// Reads limits and recorded readings from CSV. A `source` returns the next piece of a file, or none
+// at its end. Whatever can't be read stops the whole file, so that no reading goes unchecked.
+import csv
+import streams
+import system
+import ./limits { Batch, Bound, Limit, TestNumber, Threshold }
+
+pub type Problem =
+  | not_csv(csv.ErrorKind)
+  | no_column(Text)
+  | bad_test_number
+  | bad_low_bound
+  | bad_high_bound
+  | bad_value
+  | repeated_test(first_line: Int)
+
+pub data BadLine { line: Int, problem: Problem }
+
+pub fn BadLine.message(self) -> Text {
+  reason: Text = match @problem {
+    :not_csv(kind) => "{kind.message()}"
+    :no_column(name) => "the header has no column named {name}"
+    :bad_test_number => "expected a test number from 0 to {u32.max_value()}"
+    :bad_low_bound => "expected a low bound such as >=1.5 or >1.5, or a blank"
+    :bad_high_bound => "expected a high bound such as <=1.5 or <1.5, or a blank"
+    :bad_value => "expected a value that fits a 64-bit float, or nan or inf"
+    :repeated_test(first_line) => "this test is already listed on line {first_line}"
+  }
+
+  "line {@line}: {reason}"
+}
+
+// `lines` has the line of the file that each reading came from.
+pub data Recording { batch: Batch, lines: List<Int> } where lines.size == batch.values.size
+
+fn parse_test_number(cell: Str) -> TestNumber? { u32.of(try cell.trim().parse_digits(10)) }
+
+fn parse_number(cell: Str) -> F64? {
+  text = cell.trim()
+  text.to_float() else text.to_inf_or_nan()
+}
+
+// `sign` is ">" for a low bound, and "<" for a high one.
+fn parse_bound(cell: Str, sign: Str) -> Bound? {
+  if cell.is_blank() { return :missing }
+  rest = try cell.trim().strip_prefix(sign)
+  if rest.strip_prefix("=") is some(number) {
+    :inclusive(try Threshold.of(try parse_number(number)))
+  } else {
+    :exclusive(try Threshold.of(try parse_number(rest)))
+  }
+}
+
+fn find_columns(header: [Text], names: [Str], line: Int) -> List<Int> {
+  names.map(name => {
+    if header.count(cell => cell.trim() == name) > 1 {
+      fail BadLine { line, problem: :not_csv(:duplicate_column) }
+    }
+
+    header.find_where(cell => cell.trim() == name)
+      else fail BadLine { line, problem: :no_column(name) }
+  })
+}
+
+// Calls `handle` with each row's line and cells, and with where the named columns are among those.
+fn each_row<E>(
+  source: fn() -> List<u8>? fails E,
+  names: [Str],
+  handle: fn(Int, [Text], [Int]) fails BadLine,
+) fails E | BadLine {
+  var lines = streams.LineReader.new(system.no_limit), rows = csv.named_line_reader(',')
+  var columns = List<Int>()
+  rows.max_row_bytes = system.no_limit
+
+  while lines.next(() => source()) catch streams.LineTooLong(_) { panic("lines have no limit") } {
+    match rows.add_line(lines.line_with_ending()) {
+      :row => handle(rows.line, rows.row, columns)
+      :invalid(kind) => fail BadLine { line: rows.error_line(), problem: :not_csv(kind) }
+      :need_input => if columns.is_empty() and not rows.names.is_empty() {
+        columns = find_columns(rows.names, names, lines.number)
+      }
+    }
+  }
+
+  if rows.end() is :invalid(kind) {
+    fail BadLine { line: rows.error_line(), problem: :not_csv(kind) }
+  }
+
+  if columns.is_empty() { fail BadLine { line: 1, problem: :no_column(names[0]) } }
+}
+
+pub fn read_limits<E>(source: fn() -> List<u8>? fails E) -> List<Limit> fails E | BadLine {
+  var listed = List<Limit>(), first_lines = Map<TestNumber, Int>()
+  each_row(() => source(), ["test", "low", "high"], (line, cells, columns) => {
+    test_number = parse_test_number(cells[columns[0]])
+      else fail BadLine { line, problem: :bad_test_number }
+    low = parse_bound(cells[columns[1]], ">") else fail BadLine { line, problem: :bad_low_bound }
+    high = parse_bound(cells[columns[2]], "<") else fail BadLine { line, problem: :bad_high_bound }
+    if first_lines.get(test_number) is some(first_line) {
+      fail BadLine { line, problem: :repeated_test(first_line) }
+    }
+
+    first_lines[test_number] = line
+    listed.push(Limit { test_number, low, high })
+  })
+
+  listed
+}
+
+pub fn read_recording<E>(source: fn() -> List<u8>? fails E) -> Recording fails E | BadLine {
+  var batch = Batch.new(), lines = List<Int>()
+  each_row(() => source(), ["test", "value"], (line, cells, columns) => {
+    test_number = parse_test_number(cells[columns[0]])
+      else fail BadLine { line, problem: :bad_test_number }
+    value = parse_number(cells[columns[1]]) else fail BadLine { line, problem: :bad_value }
+    batch.add(test_number, value)
+    lines.push(line)
+  })
+
+  Recording { batch, lines }
+}
