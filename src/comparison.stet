@@ -3,7 +3,7 @@ import unicode
 import ./limits { Batch, TestNumber, Verdict }
 
 // Returns the positions at which the verdicts differ.
-pub fn differences(naive: [Verdict], compiled: [Verdict]) -> List<Int> {
+fn find_differences(naive: [Verdict], compiled: [Verdict]) -> List<Int> {
   require naive.size == compiled.size
 
   claim every i in 0..naive.size { result.has(i) == (naive[i] != compiled[i]) }
@@ -17,19 +17,29 @@ pub fn differences(naive: [Verdict], compiled: [Verdict]) -> List<Int> {
   positions
 }
 
-pub fn describe(batch: Batch, at: Int, naive: Verdict, compiled: Verdict) -> Text {
-  reading = "test {batch.test_numbers[at]}, value {batch.values[at]}"
-  if naive == compiled { return "{reading}: {naive.name}" }
-  "{reading}: DIFFERS, naive says {naive.name}, compiled says {compiled.name}"
+// What both checkers made of one batch.
+pub type Outcome {
+  pub readonly naive: List<Verdict>,
+  compiled: List<Verdict>,
+  pub readonly differences: List<Int>,
 }
 
-// The totals for one batch. `by_verdict` counts the naive lookup's verdicts, in `Verdict.all`'s
-// order.
+pub fn Outcome.new(take naive: List<Verdict>, take compiled: List<Verdict>) -> Outcome {
+  Outcome { differences: find_differences(naive, compiled), naive, compiled }
+}
+
+pub fn Outcome.describe(self, batch: Batch, at: Int) -> Text {
+  reading = "test {batch.test_numbers[at]}, value {batch.values[at]}"
+  if @naive[at] == @compiled[at] { return "{reading}: {@naive[at].name}" }
+  "{reading}: DIFFERS, naive says {@naive[at].name}, compiled says {@compiled[at].name}"
+}
+
+// A batch's totals. `by_verdict` counts the naive lookup's verdicts, in `Verdict.all`'s order.
 pub data Tally { name: Text, readings: Int, by_verdict: List<Int>, differences: Int }
 
-pub fn Tally.new(name: Str, naive: [Verdict], differences: Int) -> Tally {
-  by_verdict = Verdict.all.map(verdict => naive.count(each => each == verdict))
-  Tally { name, readings: naive.size, by_verdict, differences }
+pub fn Outcome.tally(self, name: Str) -> Tally {
+  by_verdict = Verdict.all.map(verdict => @naive.count(each => each == verdict))
+  Tally { name, readings: @naive.size, by_verdict, differences: @differences.size }
 }
 
 pub fn tally_table(tallies: [Tally]) -> Text {

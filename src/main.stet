@@ -5,10 +5,11 @@ import cli
 import io
 import printf
 import system
-import ./comparison { Tally, UnknownTests }
+import ./comparison { Outcome, Tally, UnknownTests }
 import ./compiled { Table }
 import ./formats { BadLine, Recording }
 import ./limits { Batch, Limit, Verdict }
+import ./probes
 
 // Compares a compiled limit table with the naive lookup, on recorded readings.
 data Options {
@@ -55,18 +56,28 @@ fn run(options: Options, check: fn(Table, Batch) -> List<Verdict>) -> u8 {
   var tallies = List<Tally>(), unknown = UnknownTests.new()
   for file in files {
     batch = file.recording.batch
-    naive = limits.check_naively(listed, batch)
-    fast = check(table, batch)
-    differing = comparison.differences(naive, fast)
-    shown = if options.verdicts { List.filled_by(batch.size(), i => i) } else { copy differing }
-    for at in shown {
-      line = file.recording.lines[at]
-      Console.print("{file.name}:{line}: {comparison.describe(batch, at, naive[at], fast[at])}")
+    outcome = Outcome(limits.check_naively(listed, batch), check(table, batch))
+    shown = if options.verdicts {
+      List.filled_by(batch.size(), i => i)
+    } else {
+      copy outcome.differences
     }
 
-    tallies.push(Tally(file.name, naive, differing.size))
-    unknown.add(batch, naive)
+    for at in shown {
+      Console.print("{file.name}:{file.recording.lines[at]}: {outcome.describe(batch, at)}")
+    }
+
+    tallies.push(outcome.tally(file.name))
+    unknown.add(batch, outcome.naive)
   }
+
+  edges = probes.at_boundaries(listed)
+  probed = Outcome(limits.check_naively(listed, edges), check(table, edges))
+  for at in probed.differences {
+    Console.print("boundary probe: {probed.describe(edges, at)}")
+  }
+
+  tallies.push(probed.tally("boundary probes"))
 
   Console.print(comparison.tally_table(tallies).trim_end())
   for line in unknown.lines() { Console.print(line) }

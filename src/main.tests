@@ -30,9 +30,10 @@ test "checkers that agree get a tally and exit code 0" with scenarios {
   with_tool(main, () => {
     expect run_command("limits a b") == CommandResult {
       stdout: """
-           readings  pass  too_low  too_high  not_a_number  unknown  differ
-        a         7     2        1         1             1        2       0
-        b         2     0        0         1             0        1       0
+                         readings  pass  too_low  too_high  not_a_number  unknown  differ
+        a                       7     2        1         1             1        2       0
+        b                       2     0        0         1             0        1       0
+        boundary probes        43    11        9         7             3       13       0
         Test 400 has no limits: 1 reading unknown.
         Test 999 has no limits: 2 readings unknown.
 
@@ -50,16 +51,27 @@ test "each difference is reported by file and line, with exit code 1" with scena
       stdout: """
         a:3: test 200, value 0.5: DIFFERS, naive says too_high, compiled says pass
         b:3: test 200, value 0.5: DIFFERS, naive says too_high, compiled says pass
-           readings  pass  too_low  too_high  not_a_number  unknown  differ
-        a         7     2        1         1             1        2       1
-        b         2     0        0         1             0        1       1
+        boundary probe: test 200, value 0.5: DIFFERS, naive says too_high, compiled says pass
+                         readings  pass  too_low  too_high  not_a_number  unknown  differ
+        a                       7     2        1         1             1        2       1
+        b                       2     0        0         1             0        1       1
+        boundary probes        43    11        9         7             3       13       1
         Test 400 has no limits: 1 reading unknown.
         Test 999 has no limits: 2 readings unknown.
 
-        DIFFERENT: the checkers disagree on 2 readings. Keep the compiled table off the line.
+        DIFFERENT: the checkers disagree on 3 readings. Keep the compiled table off the line.
 
         """,
     }
+  })
+}
+
+test "a fault at a bound is caught even if no recorded reading is on it" with scenarios {
+  with_tool(faulty_main, () => {
+    write_file("tame", "test,value\n200,0.25\n")
+    ran = run_command("limits tame")
+    expect ran.exit_code == 1
+    expect ran.stdout.starts_with("boundary probe: test 200, value 0.5: DIFFERS")
   })
 }
 
