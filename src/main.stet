@@ -1,10 +1,12 @@
 // limitbench LIMITS READINGS...
 //
-// Runs the naive lookup and the compiled table on recorded readings, and reports where they differ.
+// Runs the naive lookup and the compiled table on recorded readings, reports where they differ,
+// and times them.
 import cli
 import io
 import printf
 import system
+import ./benchmark
 import ./comparison { Outcome, Tally, UnknownTests }
 import ./compiled { Table }
 import ./formats { BadLine, Recording }
@@ -23,7 +25,6 @@ type Files = List<cli.File> where it.size > 0
 Options is cli.Cli { limits as "LIMITS", readings as "READINGS" }
 
 type BadInput { message: Text }
-type RecordedFile { name: Text, recording: Recording }
 
 fn load_limits(file: cli.File) -> List<Limit> {
   var reader = io.reader(file.path())
@@ -32,7 +33,7 @@ fn load_limits(file: cli.File) -> List<Limit> {
   }
 }
 
-fn load_recording(file: cli.File) -> RecordedFile {
+fn load_recording(file: cli.File) -> Recording {
   var reader = io.reader(file.path())
   recording = formats.read_recording(() => reader.next()) catch BadLine(bad) {
     fail BadInput { message: "{file.text()}: {bad.message()}" }
@@ -43,31 +44,32 @@ fn load_recording(file: cli.File) -> RecordedFile {
     fail BadInput { message: "{file.text()}: it has no readings" }
   }
 
-  RecordedFile { name: printf.replace_control_chars(file.text()), recording }
+  recording
 }
 
 // Prints the report, and returns the exit code. `check` is the compiled table's checker, so that a
 // test can pass a faulty one.
 fn run(options: Options, check: fn(Table, Batch) -> List<Verdict>) -> u8 {
   listed = load_limits(options.limits)
-  files = options.readings.map(load_recording)
+  recordings = options.readings.map(load_recording)
   table = compiled.compile(listed)
 
   var tallies = List<Tally>(), unknown = UnknownTests.new()
-  for file in files {
-    batch = file.recording.batch
+  for i, recording in recordings {
+    name = printf.replace_control_chars(options.readings[i].text())
+    batch = recording.batch
     outcome = Outcome(limits.check_naively(listed, batch), check(table, batch))
     shown = if options.verdicts {
-      List.filled_by(batch.size(), i => i)
+      List.filled_by(batch.size(), at => at)
     } else {
       copy outcome.differences
     }
 
     for at in shown {
-      Console.print("{file.name}:{file.recording.lines[at]}: {outcome.describe(batch, at)}")
+      Console.print("{name}:{recording.lines[at]}: {outcome.describe(batch, at)}")
     }
 
-    tallies.push(outcome.tally(file.name))
+    tallies.push(outcome.tally(name))
     unknown.add(batch, outcome.naive)
   }
 
@@ -81,6 +83,10 @@ fn run(options: Options, check: fn(Table, Batch) -> List<Verdict>) -> u8 {
 
   Console.print(comparison.tally_table(tallies).trim_end())
   for line in unknown.lines() { Console.print(line) }
+
+  // Timing takes several more passes, so show what's known before it starts.
+  _ = Stdout.flush()
+  Console.print("\n{benchmark.measure(listed, recordings)}")
 
   differences = tallies.sum(tally => tally.differences)
   Console.print("\n{comparison.conclusion(differences)}")

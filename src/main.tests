@@ -14,6 +14,15 @@ fn with_tool(tool: concurrent fn() -> u8, scene: fn()) {
   )
 }
 
+// The simulated clock stands still during a call, so the timings are left to test/large.sh.
+fn run_without_timings(arguments: Str) -> CommandResult {
+  ran = run_command(arguments)
+  paragraphs = ran.stdout.split_text("\n\n").list()
+  expect paragraphs.size == 4
+  expect paragraphs[1].starts_with("Time to check") and paragraphs[2].starts_with("Time to compile")
+  CommandResult { ..ran, stdout: "{paragraphs[0]}\n\n{paragraphs[3]}" }
+}
+
 // Has the mistake of letting a reading through on the exclusive bound of test 200.
 fn faulty_main() -> u8 {
   command((table, batch) => {
@@ -28,7 +37,7 @@ fn faulty_main() -> u8 {
 
 test "checkers that agree get a tally and exit code 0" with scenarios {
   with_tool(main, () => {
-    expect run_command("limits a b") == CommandResult {
+    expect run_without_timings("limits a b") == CommandResult {
       stdout: """
                          readings  pass  too_low  too_high  not_a_number  unknown  differ
         a                       7     2        1         1             1        2       0
@@ -46,7 +55,7 @@ test "checkers that agree get a tally and exit code 0" with scenarios {
 
 test "each difference is reported by file and line, with exit code 1" with scenarios {
   with_tool(faulty_main, () => {
-    expect run_command("limits a b") == CommandResult {
+    expect run_without_timings("limits a b") == CommandResult {
       exit_code: 1,
       stdout: """
         a:3: test 200, value 0.5: DIFFERS, naive says too_high, compiled says pass
