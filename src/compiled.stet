@@ -47,6 +47,18 @@ fn Directory.new(sorted: [TestNumber]) -> Directory {
 // Returns the last number that a bound lets through, where `outward` is the infinity on its side.
 // If it lets none through, that's not-a-number, with which every comparison is false.
 fn last_passing(bound: Bound, outward: F64) -> F64 {
+  claim every value: F64 {
+    if outward == -infinity and not value.is_nan() {
+      (value >= result) == limits.meets_low(bound, value)
+    }
+  }
+
+  claim every value: F64 {
+    if outward == infinity and not value.is_nan() {
+      (value <= result) == limits.meets_high(bound, value)
+    }
+  }
+
   match bound {
     :missing => outward
     :inclusive(threshold) => threshold

@@ -26,7 +26,7 @@ pub fn Batch.add(edit self, test_number: TestNumber, value: F64) {
 
 pub fn Limit.has_bound(self) -> Bool { @low is not :missing or @high is not :missing }
 
-spec fn meets_low(bound: Bound, value: F64) -> Bool {
+pub spec fn meets_low(bound: Bound, value: F64) -> Bool {
   match bound {
     :missing => true
     :inclusive(low) => value >= low
@@ -34,7 +34,7 @@ spec fn meets_low(bound: Bound, value: F64) -> Bool {
   }
 }
 
-spec fn meets_high(bound: Bound, value: F64) -> Bool {
+pub spec fn meets_high(bound: Bound, value: F64) -> Bool {
   match bound {
     :missing => true
     :inclusive(high) => value <= high
