@@ -28,7 +28,10 @@ fn expect_agreement(listed: [Limit], batch: Batch) {
 test "every pair of edge bounds agrees on every edge reading" {
   bounds = edge_bounds()
   var batch = Batch.new()
-  for value in edges + [F64.nan()] { batch.add(7, value) }
+
+  // This many put every value in a whole block, and again among the readings that are left over.
+  values = edges + [F64.nan()]
+  for i in 0..block_size + values.size { batch.add(7, values[i % values.size]) }
   for low in bounds {
     for high in bounds {
       expect_agreement([Limit { test_number: 7, low, high }], batch)
