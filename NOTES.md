@@ -17,3 +17,18 @@
 5. A reading for a test with no limits is reported as unknown, never as a pass.
 6. Every reading where the verdicts differ is reported, and then the run doesn't succeed.
 7. No reading or limit is skipped or guessed at: a line that can't be read stops the run.
+
+## Other rules
+- Numbers are rounded to the nearest 64-bit float before they're compared, so a reading that differs
+  from a bound only after about 16 digits equals it. Zero and minus zero are equal.
+- A number too large for a float, such as `1e999`, is refused, and so is a blank value.
+- Not-a-number for a test with no limits is `unknown`.
+- An infinite reading is an ordinary number, which a missing bound lets through. A bound may be
+  infinite, so `<inf` rejects it. A bound of `nan` is refused.
+- Bounds that cross are accepted and pass nothing. A reading that breaks both is `too_low`.
+- A limits file that lists a test twice is refused. So is a reading file with no readings.
+- Blank lines, and spaces around a cell, are ignored.
+- All the files are read before anything is printed, so bad input never gives part of a report.
+- The tally counts the naive lookup's verdicts. A difference on a boundary probe fails the run just
+  as one on a recorded reading does, but probes aren't timed.
+- Timings never affect the exit code.
