@@ -1,26 +1,104 @@
-// Times the two checkers on readings that are already in memory. Each runs on one core.
+// Times the two checkers as they go through the recorded readings, so that each reading only has to
+// be checked once by each. A batch is timed on one core, and reading it from its file isn't timed.
 import extra/timing
 import ./compiled
-import ./formats { Recording }
-import ./limits { Limit }
+import ./limits { Batch, Limit, Verdict }
 
-// Returns the timings as text. One call of a checker covers all the recordings.
-pub fn measure(listed: [Limit], recordings: [Recording]) -> Text {
-  table = compiled.compile(listed)
-  all_readings =
-    timing.inputs_with_size([recordings], " readings", all => all.sum(each => each.batch.size()))
-  checking = timing.run((edit bench) => {
-    bench.time(
-      "naive",
-      all_readings,
-      all => all.map(each => limits.check_naively(listed, each.batch)),
-    )
-    bench.time("compiled", all_readings, all => all.map(each => table.check(each.batch)))
-  })
+// A call that's quick enough to repeat is timed for this long.
+const repeated = timing.Options { time_per_case: 1ms, rounds: 10 }
+
+// One pass over this few readings would mostly time the clock and a cold cache, so they're kept and
+// checked repeatedly.
+const max_kept_readings = 8192
+
+// Batches are dealt out in turn, so each share is a sample of the whole run. The number is prime so
+// that it doesn't fall in step with the order of a unit's tests.
+const share_count = 97
+
+// A round is one or more shares. Six are the fewest that extra/timing draws a conclusion from.
+const min_rounds = 6
+const readings_per_round = 50_000
+
+type Share { readings: Int = 0, naive_ns: Int = 0, compiled_ns: Int = 0 }
+
+fn Share.add(edit self, other: Share) {
+  @readings += other.readings
+  @naive_ns += other.naive_ns
+  @compiled_ns += other.compiled_ns
+}
+
+// `kept` has all the readings so far, or is none if there are too many.
+pub type Stopwatch { shares: List<Share>, dealt: Size, kept: Batch? }
+
+pub fn Stopwatch.new() -> Stopwatch { Stopwatch { shares: [], dealt: 0, kept: Batch.new() } }
+
+fn Stopwatch.deal(edit self, share: Share) {
+  if @dealt < share_count { @shares.push(share) } else { @shares[@dealt % share_count].add(share) }
+  @dealt += 1
+}
+
+// Returns each checker's verdicts on the batch.
+pub fn Stopwatch.time(
+  edit self,
+  batch: Batch,
+  naive: fn(Batch) -> List<Verdict>,
+  compiled: fn(Batch) -> List<Verdict>,
+) -> (List<Verdict>, List<Verdict>) {
+  start = FineClock.nanos()
+  naive_verdicts = naive(batch)
+  middle = FineClock.nanos()
+  compiled_verdicts = compiled(batch)
+  end = FineClock.nanos()
+  @deal(Share { readings: batch.size(), naive_ns: middle - start, compiled_ns: end - middle })
+
+  if edit @kept is some(kept) and kept.size() + batch.size() <= max_kept_readings {
+    kept.extend(batch.test_numbers, batch.values)
+  } else {
+    @kept = none
+  }
+
+  (naive_verdicts, compiled_verdicts)
+}
+
+// Each round's figure is the time that all the readings would take at that round's rate.
+fn Stopwatch.single_pass_report(self) -> timing.Report {
+  readings = @shares.sum(share => share.readings)
+  count = min(max(readings / readings_per_round, min_rounds), @shares.size)
+  var rounds = List.filled(count, Share {})
+  for i, share in @shares { rounds[i % count].add(share) }
+
+  total = F64(readings)
+  naive = timing.Case {
+    name: "naive",
+    samples_ns: rounds.map(round => F64(round.naive_ns) * total / F64(round.readings)),
+    mean_input_size: total,
+    unit: " readings",
+  }
+
+  samples_ns = rounds.map(round => F64(round.compiled_ns) * total / F64(round.readings))
+  timing.Report { cases: [naive, timing.Case { ..naive, name: "compiled", samples_ns }] }
+}
+
+// Returns the timings as text. One call of a checker stands for all the recordings.
+pub fn Stopwatch.report(
+  self,
+  listed: [Limit],
+  check_naively: fn(Batch) -> List<Verdict>,
+  check_compiled: fn(Batch) -> List<Verdict>,
+) -> Text {
+  checking = if @kept is some(kept) {
+    all_readings = timing.inputs_with_size([kept], " readings", batch => batch.size())
+    timing.run(repeated, (edit bench) => {
+      bench.time("naive", all_readings, batch => check_naively(batch))
+      bench.time("compiled", all_readings, batch => check_compiled(batch))
+    })
+  } else {
+    @single_pass_report()
+  }
 
   // A station compiles its limits once, so that's timed apart from the checking.
   all_limits = timing.inputs([listed])
-  compiling = timing.run(timing.Options { time_per_case: 100ms }, (edit bench) => {
+  compiling = timing.run(repeated, (edit bench) => {
     bench.time("compile", all_limits, all => compiled.compile(all))
   })
 

@@ -17,29 +17,64 @@ fn find_differences(naive: [Verdict], compiled: [Verdict]) -> List<Int> {
   positions
 }
 
-// What both checkers made of one batch.
-pub type Outcome {
-  pub readonly naive: List<Verdict>,
-  compiled: List<Verdict>,
-  pub readonly differences: List<Int>,
+// What both checkers made of one reading.
+pub data Outcome {
+  line: Int,
+  value: F64,
+  test_number: TestNumber,
+  naive: Verdict,
+  compiled: Verdict,
 }
 
-pub fn Outcome.new(take naive: List<Verdict>, take compiled: List<Verdict>) -> Outcome {
-  Outcome { differences: find_differences(naive, compiled), naive, compiled }
+pub fn Outcome.describe(self) -> Text {
+  reading = "test {@test_number}, value {@value}"
+  if @naive == @compiled { return "{reading}: {@naive.name}" }
+  "{reading}: DIFFERS, naive says {@naive.name}, compiled says {@compiled.name}"
 }
 
-pub fn Outcome.describe(self, batch: Batch, at: Int) -> Text {
-  reading = "test {batch.test_numbers[at]}, value {batch.values[at]}"
-  if @naive[at] == @compiled[at] { return "{reading}: {@naive[at].name}" }
-  "{reading}: DIFFERS, naive says {@naive[at].name}, compiled says {@compiled[at].name}"
+// All that the report needs from some readings, so that they don't have to be kept.
+// - `shown` has the readings on which the checkers differ, or with `shows_all`, every reading.
+// - `by_verdict` counts the naive lookup's verdicts, in `Verdict.all`'s order.
+pub type Findings {
+  shows_all: Bool,
+  pub readonly shown: List<Outcome> = [],
+  by_verdict: [Int; Verdict.all.size] = [0; Verdict.all.size],
+  pub readonly differences: Int = 0,
 }
 
-// A batch's totals. `by_verdict` counts the naive lookup's verdicts, in `Verdict.all`'s order.
+pub fn Findings.new(shows_all: Bool) -> Findings { Findings { shows_all } }
+
+pub fn Findings.readings(self) -> Int { @by_verdict.sum() }
+
+// `line_of` gives the line of the reading at a position in the batch.
+pub fn Findings.add(
+  edit self,
+  batch: Batch,
+  naive: [Verdict],
+  compiled: [Verdict],
+  line_of: fn(Int) -> Int,
+) {
+  differences = find_differences(naive, compiled)
+  @differences += differences.size
+  for verdict in naive { @by_verdict[Int(verdict)] += 1 }
+
+  positions = if @shows_all { List.filled_by(batch.size(), at => at) } else { differences }
+  for at in positions {
+    @shown.push(Outcome {
+      line: line_of(at),
+      value: batch.values[at],
+      test_number: batch.test_numbers[at],
+      naive: naive[at],
+      compiled: compiled[at],
+    })
+  }
+}
+
+// A row of the report's table.
 pub data Tally { name: Text, readings: Int, by_verdict: List<Int>, differences: Int }
 
-pub fn Outcome.tally(self, name: Str) -> Tally {
-  by_verdict = Verdict.all.map(verdict => @naive.count(each => each == verdict))
-  Tally { name, readings: @naive.size, by_verdict, differences: @differences.size }
+pub fn Findings.tally(self, name: Str) -> Tally {
+  Tally { name, readings: @readings(), by_verdict: copy @by_verdict[..], differences: @differences }
 }
 
 pub fn tally_table(tallies: [Tally]) -> Text {

@@ -30,7 +30,10 @@ pub fn BadLine.message(self) -> Text {
   "line {@line}: {reason}"
 }
 
-// `lines` has the line of the file that each reading came from.
+// A batch of this many readings stays in a core's nearest cache, and takes long enough to time.
+const batch_size = 1024
+
+// A batch of recorded readings. `lines` has the line of the file that each came from.
 pub data Recording { batch: Batch, lines: List<Int> } where lines.size == batch.values.size
 
 fn parse_test_number(cell: Str) -> TestNumber? { u32.of(try cell.trim().parse_digits(10)) }
@@ -107,7 +110,9 @@ pub fn read_limits<E>(source: fn() -> List<u8>? fails E) -> List<Limit> fails E 
   listed
 }
 
-pub fn read_recording<E>(source: fn() -> List<u8>? fails E) -> Recording fails E | BadLine {
+// Passes the readings to `handle` a batch at a time.
+pub fn read_recording<E>(source: fn() -> List<u8>? fails E, handle: fn(Recording))
+    fails E | BadLine {
   var batch = Batch.new(), lines = List<Int>()
   each_row(() => source(), ["test", "value"], (line, cells, columns) => {
     test_number = parse_test_number(cells[columns[0]])
@@ -115,7 +120,12 @@ pub fn read_recording<E>(source: fn() -> List<u8>? fails E) -> Recording fails E
     value = parse_number(cells[columns[1]]) else fail BadLine { line, problem: :bad_value }
     batch.add(test_number, value)
     lines.push(line)
+    if lines.size == batch_size {
+      handle(Recording { batch, lines })
+      batch.clear()
+      lines.clear()
+    }
   })
 
-  Recording { batch, lines }
+  if not lines.is_empty() { handle(Recording { batch, lines }) }
 }

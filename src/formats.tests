@@ -14,8 +14,16 @@ fn limits_in(text: [u8]) -> List<Limit> {
 }
 
 fn recording_in(text: [u8]) -> Recording {
-  var at: Size = 0
-  read_recording(() => next_piece(text, edit at))
+  var at: Size = 0, batch = Batch.new(), lines = List<Int>()
+  read_recording(
+    () => next_piece(text, edit at),
+    part => {
+      batch.extend(part.batch.test_numbers, part.batch.values)
+      lines.extend(part.lines)
+    },
+  )
+
+  Recording { batch, lines }
 }
 
 test "each kind of bound is read" {

@@ -24,6 +24,18 @@ pub fn Batch.add(edit self, test_number: TestNumber, value: F64) {
   @values.push(value)
 }
 
+pub fn Batch.extend(edit self, test_numbers: [TestNumber], values: [F64]) {
+  require test_numbers.size == values.size
+
+  @test_numbers.extend(test_numbers)
+  @values.extend(values)
+}
+
+pub fn Batch.clear(edit self) {
+  @test_numbers.clear()
+  @values.clear()
+}
+
 pub fn Limit.has_bound(self) -> Bool { @low is not :missing or @high is not :missing }
 
 pub spec fn meets_low(bound: Bound, value: F64) -> Bool {

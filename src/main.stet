@@ -6,10 +6,10 @@ import cli
 import io
 import printf
 import system
-import ./benchmark
-import ./comparison { Outcome, Tally, UnknownTests }
+import ./benchmark { Stopwatch }
+import ./comparison { Findings, Tally, UnknownTests }
 import ./compiled { Table }
-import ./formats { BadLine, Recording }
+import ./formats { BadLine }
 import ./limits { Batch, Limit, Verdict }
 import ./probes
 
@@ -33,60 +33,64 @@ fn load_limits(file: cli.File) -> List<Limit> {
   }
 }
 
-fn load_recording(file: cli.File) -> Recording {
-  var reader = io.reader(file.path())
-  recording = formats.read_recording(() => reader.next()) catch BadLine(bad) {
-    fail BadInput { message: "{file.text()}: {bad.message()}" }
-  }
-
-  // The checkers would agree on an empty file, which says nothing about them.
-  if recording.batch.size() == 0 {
-    fail BadInput { message: "{file.text()}: it has no readings" }
-  }
-
-  recording
-}
-
 // Prints the report, and returns the exit code. `check` is the compiled table's checker, so that a
 // test can pass a faulty one.
 fn run(options: Options, check: fn(Table, Batch) -> List<Verdict>) -> u8 {
   listed = load_limits(options.limits)
-  recordings = options.readings.map(load_recording)
   table = compiled.compile(listed)
 
-  var tallies = List<Tally>(), unknown = UnknownTests.new()
-  for i, recording in recordings {
+  var by_file = List<Findings>(), unknown = UnknownTests.new(), stopwatch = Stopwatch.new()
+  for file in options.readings {
+    var reader = io.reader(file.path()), findings = Findings(options.verdicts)
+    formats.read_recording(
+      () => reader.next(),
+      recording => {
+        (naive, fast) = stopwatch.time(
+          recording.batch,
+          batch => limits.check_naively(listed, batch),
+          batch => check(table, batch),
+        )
+        findings.add(recording.batch, naive, fast, at => recording.lines[at])
+        unknown.add(recording.batch, naive)
+      },
+    ) catch BadLine(bad) {
+      fail BadInput { message: "{file.text()}: {bad.message()}" }
+    }
+
+    // The checkers would agree on an empty file, which says nothing about them.
+    if findings.readings() == 0 {
+      fail BadInput { message: "{file.text()}: it has no readings" }
+    }
+
+    by_file.push(findings)
+  }
+
+  var tallies = List<Tally>()
+  for i, findings in by_file {
     name = printf.replace_control_chars(options.readings[i].text())
-    batch = recording.batch
-    outcome = Outcome(limits.check_naively(listed, batch), check(table, batch))
-    shown = if options.verdicts {
-      List.filled_by(batch.size(), at => at)
-    } else {
-      copy outcome.differences
-    }
-
-    for at in shown {
-      Console.print("{name}:{recording.lines[at]}: {outcome.describe(batch, at)}")
-    }
-
-    tallies.push(outcome.tally(name))
-    unknown.add(batch, outcome.naive)
+    for outcome in findings.shown { Console.print("{name}:{outcome.line}: {outcome.describe()}") }
+    tallies.push(findings.tally(name))
   }
 
-  edges = probes.at_boundaries(listed)
-  probed = Outcome(limits.check_naively(listed, edges), check(table, edges))
-  for at in probed.differences {
-    Console.print("boundary probe: {probed.describe(edges, at)}")
+  // There are a dozen probes for each limit, so they're made a few limits at a time.
+  var probed = Findings(shows_all: false)
+  for some_limits in listed.chunks(64) {
+    edges = probes.at_boundaries(some_limits)
+    probed.add(edges, limits.check_naively(listed, edges), check(table, edges), _ => 0)
   }
 
+  for outcome in probed.shown { Console.print("boundary probe: {outcome.describe()}") }
   tallies.push(probed.tally("boundary probes"))
 
   Console.print(comparison.tally_table(tallies).trim_end())
   for line in unknown.lines() { Console.print(line) }
 
-  // Timing takes several more passes, so show what's known before it starts.
-  _ = Stdout.flush()
-  Console.print("\n{benchmark.measure(listed, recordings)}")
+  timings = stopwatch.report(
+    listed,
+    batch => limits.check_naively(listed, batch),
+    batch => table.check(batch),
+  )
+  Console.print("\n{timings}")
 
   differences = tallies.sum(tally => tally.differences)
   Console.print("\n{comparison.conclusion(differences)}")
