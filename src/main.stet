@@ -11,6 +11,7 @@ import ./comparison { Findings, Tally, UnknownTests }
 import ./compiled { Table }
 import ./formats { BadLine }
 import ./limits { Batch, Limit, Verdict }
+import ./naive { LimitList }
 import ./probes
 
 // Compares a compiled limit table with the naive lookup, on recorded readings.
@@ -36,7 +37,8 @@ fn load_limits(file: cli.File) -> List<Limit> {
 // Prints the report, and returns the exit code. `check` is the compiled table's checker, so that a
 // test can pass a faulty one.
 fn run(options: Options, check: fn(Table, Batch) -> List<Verdict>) -> u8 {
-  listed = load_limits(options.limits)
+  limit_list = LimitList(load_limits(options.limits))
+  listed = limit_list.listed
   table = compiled.compile(listed)
 
   var by_file = List<Findings>(), unknown = UnknownTests.new(), stopwatch = Stopwatch.new()
@@ -45,13 +47,13 @@ fn run(options: Options, check: fn(Table, Batch) -> List<Verdict>) -> u8 {
     formats.read_recording(
       () => reader.next(),
       recording => {
-        (naive, fast) = stopwatch.time(
+        (expected, found) = stopwatch.time(
           recording.batch,
-          batch => limits.check_naively(listed, batch),
+          batch => limit_list.check(batch),
           batch => check(table, batch),
         )
-        findings.add(recording.batch, naive, fast, at => recording.lines[at])
-        unknown.add(recording.batch, naive)
+        findings.add(recording.batch, expected, found, at => recording.lines[at])
+        unknown.add(recording.batch, expected)
       },
     ) catch BadLine(bad) {
       fail BadInput { message: "{file.text()}: {bad.message()}" }
@@ -76,7 +78,7 @@ fn run(options: Options, check: fn(Table, Batch) -> List<Verdict>) -> u8 {
   var probed = Findings(shows_all: false)
   for some_limits in listed.chunks(64) {
     edges = probes.at_boundaries(some_limits)
-    probed.add(edges, limits.check_naively(listed, edges), check(table, edges), _ => 0)
+    probed.add(edges, limit_list.check(edges), check(table, edges), _ => 0)
   }
 
   for outcome in probed.shown { Console.print("boundary probe: {outcome.describe()}") }
@@ -85,11 +87,7 @@ fn run(options: Options, check: fn(Table, Batch) -> List<Verdict>) -> u8 {
   Console.print(comparison.tally_table(tallies).trim_end())
   for line in unknown.lines() { Console.print(line) }
 
-  timings = stopwatch.report(
-    listed,
-    batch => limits.check_naively(listed, batch),
-    batch => table.check(batch),
-  )
+  timings = stopwatch.report(listed, batch => limit_list.check(batch), batch => table.check(batch))
   Console.print("\n{timings}")
 
   differences = tallies.sum(tally => tally.differences)
