@@ -1,9 +1,9 @@
-// Reads limits and recorded readings from CSV. A `source` returns the next piece of a file, or none
-// at its end. Whatever can't be read stops the whole file, so that no reading goes unchecked.
+// Reads CSV a row at a time: the limits, and the cells that recordings have too. A `source` returns
+// the next piece of a file, or none at its end. Whatever can't be read stops the whole file.
 import csv
 import streams
 import system
-import ./limits { Batch, Bound, Limit, TestNumber, Threshold }
+import ./limits { Bound, Limit, TestNumber, Threshold }
 
 pub type Problem =
   | not_csv(csv.ErrorKind)
@@ -30,15 +30,9 @@ pub fn BadLine.message(self) -> Text {
   "line {@line}: {reason}"
 }
 
-// A batch of this many readings stays in a core's nearest cache, and takes long enough to time.
-const batch_size = 1024
+pub fn parse_test_number(cell: Str) -> TestNumber? { u32.of(try cell.trim().parse_digits(10)) }
 
-// A batch of recorded readings. `lines` has the line of the file that each came from.
-pub data Recording { batch: Batch, lines: List<Int> } where lines.size == batch.values.size
-
-fn parse_test_number(cell: Str) -> TestNumber? { u32.of(try cell.trim().parse_digits(10)) }
-
-fn parse_number(cell: Str) -> F64? {
+pub fn parse_number(cell: Str) -> F64? {
   text = cell.trim()
   text.to_float() else text.to_inf_or_nan()
 }
@@ -54,7 +48,7 @@ fn parse_bound(cell: Str, sign: Str) -> Bound? {
   }
 }
 
-fn find_columns(header: [Text], names: [Str], line: Int) -> List<Int> {
+pub fn find_columns(header: [Text], names: [Str], line: Int) -> List<Int> {
   names.map(name => {
     if header.count(cell => cell.trim() == name) > 1 {
       fail BadLine { line, problem: :not_csv(:duplicate_column) }
@@ -65,15 +59,19 @@ fn find_columns(header: [Text], names: [Str], line: Int) -> List<Int> {
   })
 }
 
+pub fn row_reader() -> csv.LineReader {
+  var rows = csv.named_line_reader(',')
+  rows.max_row_bytes = system.no_limit
+  rows
+}
+
 // Calls `handle` with each row's line and cells, and with where the named columns are among those.
-fn each_row<E>(
+pub fn each_row<E>(
   source: fn() -> List<u8>? fails E,
   names: [Str],
   handle: fn(Int, [Text], [Int]) fails BadLine,
 ) fails E | BadLine {
-  var lines = streams.LineReader.new(system.no_limit), rows = csv.named_line_reader(',')
-  var columns = List<Int>()
-  rows.max_row_bytes = system.no_limit
+  var lines = streams.LineReader.new(system.no_limit), rows = row_reader(), columns = List<Int>()
 
   while lines.next(() => source()) catch streams.LineTooLong(_) { panic("lines have no limit") } {
     match rows.add_line(lines.line_with_ending()) {
@@ -108,24 +106,4 @@ pub fn read_limits<E>(source: fn() -> List<u8>? fails E) -> List<Limit> fails E 
   })
 
   listed
-}
-
-// Passes the readings to `handle` a batch at a time.
-pub fn read_recording<E>(source: fn() -> List<u8>? fails E, handle: fn(Recording))
-    fails E | BadLine {
-  var batch = Batch.new(), lines = List<Int>()
-  each_row(() => source(), ["test", "value"], (line, cells, columns) => {
-    test_number = parse_test_number(cells[columns[0]])
-      else fail BadLine { line, problem: :bad_test_number }
-    value = parse_number(cells[columns[1]]) else fail BadLine { line, problem: :bad_value }
-    batch.add(test_number, value)
-    lines.push(line)
-    if lines.size == batch_size {
-      handle(Recording { batch, lines })
-      batch.clear()
-      lines.clear()
-    }
-  })
-
-  if not lines.is_empty() { handle(Recording { batch, lines }) }
 }

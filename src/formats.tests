@@ -1,4 +1,7 @@
+import random
 import tasks
+import ./limits { Batch }
+import ./recordings { Parser, Recording }
 
 // Returns a few bytes at a time, so that lines span pieces.
 fn next_piece(text: [u8], edit at: Size) -> List<u8>? {
@@ -13,17 +16,19 @@ fn limits_in(text: [u8]) -> List<Limit> {
   read_limits(() => next_piece(text, edit at))
 }
 
-fn recording_in(text: [u8]) -> Recording {
-  var at: Size = 0, batch = Batch.new(), lines = List<Int>()
-  read_recording(
-    () => next_piece(text, edit at),
-    part => {
-      batch.extend(part.batch.test_numbers, part.batch.values)
-      lines.extend(part.lines)
-    },
-  )
+fn Recording.extend(edit self, other: Recording) {
+  @batch.extend(other.batch.test_numbers, other.batch.values)
+  @lines.extend(other.lines)
+}
 
-  Recording { batch, lines }
+fn recording_in(text: [u8], piece_size: Size = 5) -> Recording {
+  var parser = Parser.new(), all = Recording { batch: Batch.new(), lines: [] }, at: Size = 0
+  for end in piece_size..text.size + piece_size by piece_size {
+    at += parser.add(text[at..min(end, text.size)], part => all.extend(part))
+  }
+
+  parser.finish(text[at..], part => all.extend(part))
+  all
 }
 
 test "each kind of bound is read" {
@@ -124,4 +129,106 @@ test "a damaged file is read or refused, with no panic or hang" (position: u16, 
     _ = limits_in(text) catch BadLine(_) {}
     _ = recording_in(text) catch BadLine(_) {}
   })
+}
+
+// The plain version of `recording_in`, which passes every line to the CSV reader.
+fn plain_recording_in(text: [u8]) -> Recording {
+  var at: Size = 0, batch = Batch.new(), lines = List<Int>()
+  each_row(() => next_piece(text, edit at), ["test", "value"], (line, cells, columns) => {
+    test_number = parse_test_number(cells[columns[0]])
+      else fail BadLine { line, problem: :bad_test_number }
+    value = parse_number(cells[columns[1]]) else fail BadLine { line, problem: :bad_value }
+    batch.add(test_number, value)
+    lines.push(line)
+  })
+
+  Recording { batch, lines }
+}
+
+// Returns the refusal or the readings, in a form that tells minus zero from zero.
+fn outcome_of(
+  read: fn() -> Recording fails BadLine,
+) -> (BadLine?, List<u32>, List<u64>, List<Int>) {
+  all = read() catch bad { return (bad, [], [], []) }
+  (none, all.batch.test_numbers, all.batch.values.map(value => value.bits()), all.lines)
+}
+
+fn expect_plain_outcome(text: [u8], piece_size: Size) {
+  expect outcome_of(() => recording_in(text, piece_size))
+    == outcome_of(() => plain_recording_in(text))
+}
+
+fn pick(edit rng: random.Rng, choices: [Str]) -> Text { choices[rng.below(choices.size)] }
+
+// Returns a valid recording, in which about one cell or line in `odd` is written in an unusual way.
+fn any_recording(edit rng: random.Rng, rows: Int, odd: Int) -> List<u8> {
+  width = [2, 2, 3, 4, 4, 40][rng.below(6)]
+  test_column = rng.below(width)
+  value_column = (test_column + 1 + rng.below(width - 1)) % width
+  ending = pick(edit rng, ["\n", "\r\n"])
+  var text = ""
+  for row in 0..=rows {
+    for column in 0..width {
+      var cell = if column == test_column {
+        if row == 0 { "test" } else { "{rng.below(1 << rng.below(33))}" }
+      } else if column == value_column {
+        value = F64(rng.below(2000) - 1000) / 10.0.powi(rng.below(12))
+        if row == 0 { "value" } else if rng.below(odd) == 0 { "nan" } else { "{value}" }
+      } else if row > 0 and rng.below(odd) == 0 {
+        pick(edit rng, ["é", "a b"])
+      } else {
+        if row == 0 { "note {column}" } else { "u".repeat(rng.below(3) * rng.below(8)) }
+      }
+
+      if rng.below(odd) == 0 {
+        is_note = row > 0 and column != test_column and column != value_column
+        quoted = if is_note { "\"\n1,1\n{",".repeat(width - 1)}\"\"\n\"" } else { "\"{cell}\"" }
+        cell = pick(edit rng, [quoted, " {cell}\t"])
+      }
+
+      text.add(if column == 0 { cell } else { ",{cell}" })
+    }
+
+    text.add(
+      if rng.below(odd) > 0 { ending } else { pick(edit rng, ["\n", "\r\n", "\n\n", "\r\n\r\n"]) }
+    )
+  }
+
+  text.into_bytes()
+}
+
+test "generated recordings are read as the CSV reader alone reads them" (rows: u8, seed: u16) {
+  var rng = random.new(seed)
+  text = any_recording(edit rng, rows, [3, 50, 10_000][rng.below(3)])
+  expect recording_in(text, 1 << 20).lines.size == rows
+  expect_plain_outcome(text, [70, 1000, 1 << 20][rng.below(3)])
+}
+
+test "a long recording is read as the CSV reader alone reads it" {
+  var rng = random.new(1)
+  expect_plain_outcome(any_recording(edit rng, 3 * 1024, 10_000), 1 << 16)
+  expect_plain_outcome("test,value\n" + "1,2\n".repeat(3 * 1024), 1 << 16)
+  expect_plain_outcome(
+    "test,value{",".repeat(3000)}\n" + "1,2{",".repeat(3000)}\n".repeat(3),
+    1 << 16,
+  )
+}
+
+test "a byte that's changed anywhere in a block has the same effect as for the CSV reader alone" {
+  ending = each("\n", "\r\n")
+  new_byte = each(u8(','), '\n', '\r', '"', ' ', 'e', 0, 0xc3)
+  valid = "unit,test,value{ending}" + "u,100,1.25{ending}".repeat(24)
+  for at in 0..160 {
+    var text = copy valid.bytes
+    text[at] = new_byte
+    expect_plain_outcome(text, 1 << 20)
+  }
+}
+
+test "a short row isn't made up for by a long one" {
+  padding = "3,3,3\n".repeat(20)
+  expect recording_in(
+    "test,value,unit\n{padding}{each("1,1\n2,2,2,2", "1,1,1,1\n2,2", "1\n1,1")}\n{padding}",
+    1 << 20,
+  ) fails BadLine { line: 22, problem: :not_csv(:wrong_cell_count) }
 }

@@ -13,6 +13,7 @@ import ./formats { BadLine }
 import ./limits { Batch, Limit, Verdict }
 import ./naive { LimitList }
 import ./probes
+import ./recordings { Parser, Recording }
 
 // Compares a compiled limit table with the naive lookup, on recorded readings.
 data Options {
@@ -34,6 +35,19 @@ fn load_limits(file: cli.File) -> List<Limit> {
   }
 }
 
+fn read_recording(file: cli.File, handle: fn(Recording)) {
+  var reader = io.reader(file.path()), parser = Parser.new()
+  loop {
+    // Asking for twice what's left over keeps a long line from being searched many times.
+    wanted = 2 * reader.buffered().size + 1
+    is_at_end = reader.fill(wanted) < wanted
+    reader.skip(parser.add(reader.buffered(), handle))
+    if is_at_end { break }
+  }
+
+  parser.finish(reader.buffered(), handle)
+}
+
 // Prints the report, and returns the exit code. `check` is the compiled table's checker, so that a
 // test can pass a faulty one.
 fn run(options: Options, check: fn(Table, Batch) -> List<Verdict>) -> u8 {
@@ -43,19 +57,16 @@ fn run(options: Options, check: fn(Table, Batch) -> List<Verdict>) -> u8 {
 
   var by_file = List<Findings>(), unknown = UnknownTests.new(), stopwatch = Stopwatch.new()
   for file in options.readings {
-    var reader = io.reader(file.path()), findings = Findings(options.verdicts)
-    formats.read_recording(
-      () => reader.next(),
-      recording => {
-        (expected, found) = stopwatch.time(
-          recording.batch,
-          batch => limit_list.check(batch),
-          batch => check(table, batch),
-        )
-        findings.add(recording.batch, expected, found, at => recording.lines[at])
-        unknown.add(recording.batch, expected)
-      },
-    ) catch BadLine(bad) {
+    var findings = Findings(options.verdicts)
+    read_recording(file, recording => {
+      (expected, found) = stopwatch.time(
+        recording.batch,
+        batch => limit_list.check(batch),
+        batch => check(table, batch),
+      )
+      findings.add(recording.batch, expected, found, at => recording.lines[at])
+      unknown.add(recording.batch, expected)
+    }) catch BadLine(bad) {
       fail BadInput { message: "{file.text()}: {bad.message()}" }
     }
 

@@ -1,0 +1,97 @@
+// Reads recorded readings from CSV, a batch at a time. Whatever can't be read stops the whole file,
+// so that no reading goes unchecked.
+import csv
+import ./formats { BadLine }
+import ./limits { Batch }
+import ./plain_rows { Layout, Scanner }
+
+// A batch of about this many readings stays in a core's cache, and takes long enough to time.
+const batch_size = 1024
+
+// A batch of recorded readings. `lines` has the line of the file that each came from.
+pub data Recording { batch: Batch, lines: List<Int> }
+
+// `scanner` reads the lines that it can, and `rows` reads the header and the rest.
+// - `layout` is none until the header has been read.
+// - `lines` counts the lines so far, and `scanned_lines` those of them that `rows` hasn't seen.
+pub type Parser {
+  rows: csv.LineReader,
+  scanner: Scanner = Scanner.new(),
+  layout: Layout? = none,
+  lines: Int = 0,
+  scanned_lines: Int = 0,
+  pending: Recording = Recording { batch: Batch.new(), lines: [] },
+}
+
+pub fn Parser.new() -> Parser { Parser { rows: formats.row_reader() } }
+
+fn Parser.not_csv(self, kind: csv.ErrorKind) -> BadLine {
+  BadLine { line: @scanned_lines + @rows.error_line(), problem: :not_csv(kind) }
+}
+
+fn Parser.add_line(edit self, text: [u8]) {
+  @lines += 1
+  match @rows.add_line(text) {
+    :row => {
+      layout = @layout else panic("the header comes first")
+      line = @scanned_lines + @rows.line
+      test_number = formats.parse_test_number(@rows.row[layout.test_column])
+        else fail BadLine { line, problem: :bad_test_number }
+      value = formats.parse_number(@rows.row[layout.value_column])
+        else fail BadLine { line, problem: :bad_value }
+      @pending.batch.add(test_number, value)
+      @pending.lines.push(line)
+    }
+    :invalid(kind) => fail @not_csv(kind)
+    :need_input => if @layout is none and not @rows.names.is_empty() {
+      columns = formats.find_columns(@rows.names, ["test", "value"], @lines)
+      @layout = Layout {
+        width: @rows.names.size,
+        test_column: columns[0],
+        value_column: columns[1],
+      }
+    }
+  }
+}
+
+// Returns the number of bytes that the scanner could read.
+fn Parser.scan(edit self, text: [u8]) -> Size {
+  layout = @layout else return 0
+  if @rows.is_mid_row() { return 0 }
+
+  size = @scanner.read(text, layout, edit @pending.batch)
+  count = @pending.batch.size() - @pending.lines.size
+  for line in @lines + 1..@lines + 1 + count { @pending.lines.push(line) }
+  @lines += count
+  @scanned_lines += count
+  size
+}
+
+fn Parser.flush(edit self, handle: fn(Recording)) {
+  handle(@pending)
+  @pending.batch.clear()
+  @pending.lines.clear()
+}
+
+// Reads the whole lines at the start of the text, and returns the number of bytes in them.
+pub fn Parser.add(edit self, text: [u8], handle: fn(Recording)) -> Size {
+  var at: Size = 0
+  loop {
+    var size = @scan(text[at..])
+    if size == 0 {
+      size = 1 + (text[at..].find('\n') else return at)
+      @add_line(text[at..at + size])
+    }
+
+    at += size
+    if @pending.lines.size >= batch_size { @flush(handle) }
+  }
+}
+
+// Ends the input. `rest` is what comes after its last LF.
+pub fn Parser.finish(edit self, rest: [u8], handle: fn(Recording)) {
+  if not rest.is_empty() { @add_line(rest) }
+  if @rows.end() is :invalid(kind) { fail @not_csv(kind) }
+  if @layout is none { fail BadLine { line: 1, problem: :no_column("test") } }
+  if not @pending.lines.is_empty() { @flush(handle) }
+}
