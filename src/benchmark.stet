@@ -32,9 +32,16 @@ pub type Stopwatch { shares: List<Share>, dealt: Size, kept: Batch? }
 
 pub fn Stopwatch.new() -> Stopwatch { Stopwatch { shares: [], dealt: 0, kept: Batch.new() } }
 
+pub fn Stopwatch.for_many_readings() -> Stopwatch { Stopwatch { shares: [], dealt: 0, kept: none } }
+
 fn Stopwatch.deal(edit self, share: Share) {
   if @dealt < share_count { @shares.push(share) } else { @shares[@dealt % share_count].add(share) }
   @dealt += 1
+}
+
+pub fn Stopwatch.append(edit self, other: Stopwatch) {
+  for share in other.shares { @deal(share) }
+  @kept = none
 }
 
 // Returns each checker's verdicts on the batch.

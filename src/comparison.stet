@@ -36,7 +36,7 @@ pub fn Outcome.describe(self) -> Text {
 // - `shown` has the readings on which the checkers differ, or with `shows_all`, every reading.
 // - `by_verdict` counts the naive lookup's verdicts, in `Verdict.all`'s order.
 pub type Findings {
-  shows_all: Bool,
+  pub readonly shows_all: Bool,
   pub readonly shown: List<Outcome> = [],
   by_verdict: [Int; Verdict.all.size] = [0; Verdict.all.size],
   pub readonly differences: Int = 0,
@@ -68,6 +68,16 @@ pub fn Findings.add(
       compiled: compiled[at],
     })
   }
+}
+
+// Adds the findings for a later part of the file, which has `lines_before` lines before it.
+pub fn Findings.append(edit self, later: Findings, lines_before: Int) {
+  for outcome in later.shown {
+    @shown.push(Outcome { ..outcome, line: lines_before + outcome.line })
+  }
+
+  for i, count in later.by_verdict { @by_verdict[i] += count }
+  @differences += later.differences
 }
 
 // A row of the report's table.
@@ -102,6 +112,10 @@ pub fn UnknownTests.add(edit self, batch: Batch, verdicts: [Verdict]) {
   for i, verdict in verdicts {
     if verdict is :unknown { @readings.increment(batch.test_numbers[i]) }
   }
+}
+
+pub fn UnknownTests.append(edit self, other: UnknownTests) {
+  for test_number, count in other.readings { @readings.get_or_insert(test_number, 0) += count }
 }
 
 pub fn UnknownTests.lines(self) -> List<Text> {

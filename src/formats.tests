@@ -24,7 +24,7 @@ fn Recording.extend(edit self, other: Recording) {
 fn recording_in(text: [u8], piece_size: Size = 5) -> Recording {
   var parser = Parser.new(), all = Recording { batch: Batch.new(), lines: [] }, at: Size = 0
   for end in piece_size..text.size + piece_size by piece_size {
-    at += parser.add(text[at..min(end, text.size)], part => all.extend(part))
+    at += parser.add(text[at..min(end, text.size)], text.size, part => all.extend(part))
   }
 
   parser.finish(text[at..], part => all.extend(part))

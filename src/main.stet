@@ -7,13 +7,13 @@ import io
 import printf
 import system
 import ./benchmark { Stopwatch }
-import ./comparison { Findings, Tally, UnknownTests }
+import ./comparison { Findings, Tally }
 import ./compiled { Table }
 import ./formats { BadLine }
 import ./limits { Batch, Limit, Verdict }
 import ./naive { LimitList }
 import ./probes
-import ./recordings { Parser, Recording }
+import ./survey { Survey }
 
 // Compares a compiled limit table with the naive lookup, on recorded readings.
 data Options {
@@ -35,40 +35,29 @@ fn load_limits(file: cli.File) -> List<Limit> {
   }
 }
 
-fn read_recording(file: cli.File, handle: fn(Recording)) {
-  var reader = io.reader(file.path()), parser = Parser.new()
-  loop {
-    // Asking for twice what's left over keeps a long line from being searched many times.
-    wanted = 2 * reader.buffered().size + 1
-    is_at_end = reader.fill(wanted) < wanted
-    reader.skip(parser.add(reader.buffered(), handle))
-    if is_at_end { break }
-  }
-
-  parser.finish(reader.buffered(), handle)
-}
-
 // Prints the report, and returns the exit code. `check` is the compiled table's checker, so that a
 // test can pass a faulty one.
-fn run(options: Options, check: fn(Table, Batch) -> List<Verdict>) -> u8 {
+fn run(
+  options: Options,
+  span_size: Size,
+  check: concurrent fn(Table, Batch) -> List<Verdict>,
+) -> u8 {
   limit_list = LimitList(load_limits(options.limits))
   listed = limit_list.listed
   table = compiled.compile(listed)
 
-  var by_file = List<Findings>(), unknown = UnknownTests.new(), stopwatch = Stopwatch.new()
+  var by_file = List<Findings>(), surveyed = Survey(options.verdicts, Stopwatch.new())
   for file in options.readings {
-    var findings = Findings(options.verdicts)
-    read_recording(file, recording => {
-      (expected, found) = stopwatch.time(
-        recording.batch,
-        batch => limit_list.check(batch),
-        batch => check(table, batch),
-      )
-      findings.add(recording.batch, expected, found, at => recording.lines[at])
-      unknown.add(recording.batch, expected)
-    }) catch BadLine(bad) {
+    surveyed = surveyed.add_file(
+      file.path(),
+      span_size,
+      batch => limit_list.check(batch),
+      batch => check(table, batch),
+    ) catch BadLine(bad) {
       fail BadInput { message: "{file.text()}: {bad.message()}" }
     }
+
+    findings = replace(edit surveyed.findings, Findings(options.verdicts))
 
     // The checkers would agree on an empty file, which says nothing about them.
     if findings.readings() == 0 {
@@ -96,9 +85,10 @@ fn run(options: Options, check: fn(Table, Batch) -> List<Verdict>) -> u8 {
   tallies.push(probed.tally("boundary probes"))
 
   Console.print(comparison.tally_table(tallies).trim_end())
-  for line in unknown.lines() { Console.print(line) }
+  for line in surveyed.unknown.lines() { Console.print(line) }
 
-  timings = stopwatch.report(listed, batch => limit_list.check(batch), batch => table.check(batch))
+  timings =
+    surveyed.stopwatch.report(listed, batch => limit_list.check(batch), batch => table.check(batch))
   Console.print("\n{timings}")
 
   differences = tallies.sum(tally => tally.differences)
@@ -106,9 +96,9 @@ fn run(options: Options, check: fn(Table, Batch) -> List<Verdict>) -> u8 {
   if differences == 0 { 0 } else { 1 }
 }
 
-fn command(check: fn(Table, Batch) -> List<Verdict>) -> u8 {
+fn command(span_size: Size, check: concurrent fn(Table, Batch) -> List<Verdict>) -> u8 {
   options = cli.read<Options>("limitbench") catch e { return cli.report(e) }
-  run(options, check) catch e {
+  run(options, span_size, check) catch e {
     message = match e {
       BadInput(bad) => bad.message
       io.Error(failure) => "{failure.unquoted()}"
@@ -118,4 +108,6 @@ fn command(check: fn(Table, Batch) -> List<Verdict>) -> u8 {
   }
 }
 
-fn main() -> u8 { command((table, batch) => table.check(batch)) }
+fn main() -> u8 {
+  command(survey.usual_span_size, (table, batch) => table.check(batch))
+}

@@ -1,4 +1,5 @@
 // These tests run the whole command on a simulated machine.
+import io
 import server/scenarios { CommandResult, run_command, write_file }
 
 const limits_file = "test,low,high\n100,>=4.75,<=5.25\n200,>0,<0.5\n300,,<=85\n400,,\n"
@@ -24,16 +25,16 @@ fn run_without_timings(arguments: Str) -> CommandResult {
 }
 
 // Has the mistake of letting a reading through on the exclusive bound of test 200.
-fn faulty_main() -> u8 {
-  command((table, batch) => {
-    var verdicts = table.check(batch)
-    for i, value in batch.values {
-      if batch.test_numbers[i] == 200 and value == 0.5 { verdicts[i] = :pass }
-    }
+fn faulty_check(table: Table, batch: Batch) -> List<Verdict> {
+  var verdicts = table.check(batch)
+  for i, value in batch.values {
+    if batch.test_numbers[i] == 200 and value == 0.5 { verdicts[i] = :pass }
+  }
 
-    verdicts
-  })
+  verdicts
 }
+
+fn faulty_main() -> u8 { command(survey.usual_span_size, faulty_check) }
 
 test "checkers that agree get a tally and exit code 0" with scenarios {
   with_tool(main, () => {
@@ -112,5 +113,53 @@ test "bad input gives exit code 2, and no report at all" with scenarios {
     expect run_command("limits a absent") == refusal("absent: no such file or folder")
     expect run_command("a limits") == refusal("a: line 1: the header has no column named low")
     expect run_command("limits").exit_code == 2
+  })
+}
+
+// Takes the size of a span from a file, so that a test can vary it.
+fn faulty_main_in_spans() -> u8 {
+  text = io.read_text("span_size") catch e { panic("{e}") }
+  command(text.to_int() else panic("expected a number"), faulty_check)
+}
+
+fn run_in_spans(span_size: Int, arguments: Str) -> CommandResult {
+  write_file("span_size", "{span_size}")
+  ran = run_command(arguments)
+  CommandResult { ..ran, stdout: ran.stdout.cut_text("\n\nTime to").0 }
+}
+
+// Its quoted cells hold lines that look like rows, like mistakes and like the start of a quote.
+const awkward_file = "\n\"a\nnote\",test,value\r\nx,100,5\n\"\ny,200,0.5\n\",200,0.5\r\n\n"
+  + "\"a\nb,c\n\"\"\n\",999,1\n{"long".repeat(20)},300,nan\n\"\n\",999,2\n"
+  + "z,100,4\n".repeat(12)
+  + "z,200,0.5"
+
+test "the report is the same wherever a file is cut into spans" with scenarios {
+  set_time_limit(120s)
+
+  with_tool(faulty_main_in_spans, () => {
+    write_file("c", awkward_file)
+    arguments = each("limits b c a", "--verdicts limits c")
+    whole = run_in_spans(1 << 20, arguments)
+    expect whole.stdout.contains("c:5: test 200, value 0.5: DIFFERS")
+    expect whole.stdout.contains("c:28: test 200, value 0.5: DIFFERS")
+    for span_size in [1, 2, 3, 5, 7, 8, 13, 30, 100, awkward_file.size - 1] {
+      expect run_in_spans(span_size, arguments) == whole
+    }
+  })
+}
+
+test "the first mistake is the one reported, wherever a file is cut into spans" with scenarios {
+  set_time_limit(120s)
+
+  with_tool(faulty_main_in_spans, () => {
+    (mistake, message) = each(
+      ("z,1,x\nz,x,1\n", "expected a value that fits a 64-bit float, or nan or inf"),
+      ("\"z,1,1\nz,1,1\nz,1,1\n", "a quote isn't closed"),
+    )
+    write_file("c", "{awkward_file}\n{mistake}")
+    for span_size in [1, 7, 30, 100, 1 << 20] {
+      expect run_in_spans(span_size, "limits a c absent") == refusal("c: line 29: {message}")
+    }
   })
 }

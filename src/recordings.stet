@@ -13,20 +13,30 @@ pub data Recording { batch: Batch, lines: List<Int> }
 
 // `scanner` reads the lines that it can, and `rows` reads the header and the rest.
 // - `layout` is none until the header has been read.
-// - `lines` counts the lines so far, and `scanned_lines` those of them that `rows` hasn't seen.
+// - `lines` counts the lines so far, and `line_offset` is how many more that is than `rows` counts.
 pub type Parser {
   rows: csv.LineReader,
   scanner: Scanner = Scanner.new(),
-  layout: Layout? = none,
-  lines: Int = 0,
-  scanned_lines: Int = 0,
+  pub readonly layout: Layout? = none,
+  pub readonly lines: Int = 0,
+  line_offset: Int = 0,
   pending: Recording = Recording { batch: Batch.new(), lines: [] },
 }
 
 pub fn Parser.new() -> Parser { Parser { rows: formats.row_reader() } }
 
+// Returns a parser that starts at a row in the middle of a file, and calls that row's line 1.
+pub fn Parser.after_header(layout: Layout) -> Parser {
+  // The CSV reader only needs a header that's as wide as the real one.
+  var rows = formats.row_reader()
+  _ = rows.add_line(",".repeat(layout.width - 1))
+  Parser { rows, layout, line_offset: -1 }
+}
+
+pub fn Parser.is_between_rows(self) -> Bool { @layout is not none and not @rows.is_mid_row() }
+
 fn Parser.not_csv(self, kind: csv.ErrorKind) -> BadLine {
-  BadLine { line: @scanned_lines + @rows.error_line(), problem: :not_csv(kind) }
+  BadLine { line: @line_offset + @rows.error_line(), problem: :not_csv(kind) }
 }
 
 fn Parser.add_line(edit self, text: [u8]) {
@@ -34,7 +44,7 @@ fn Parser.add_line(edit self, text: [u8]) {
   match @rows.add_line(text) {
     :row => {
       layout = @layout else panic("the header comes first")
-      line = @scanned_lines + @rows.line
+      line = @line_offset + @rows.line
       test_number = formats.parse_test_number(@rows.row[layout.test_column])
         else fail BadLine { line, problem: :bad_test_number }
       value = formats.parse_number(@rows.row[layout.value_column])
@@ -56,14 +66,12 @@ fn Parser.add_line(edit self, text: [u8]) {
 
 // Returns the number of bytes that the scanner could read.
 fn Parser.scan(edit self, text: [u8]) -> Size {
-  layout = @layout else return 0
-  if @rows.is_mid_row() { return 0 }
-
+  layout = @layout else panic("the header comes first")
   size = @scanner.read(text, layout, edit @pending.batch)
   count = @pending.batch.size() - @pending.lines.size
   for line in @lines + 1..@lines + 1 + count { @pending.lines.push(line) }
   @lines += count
-  @scanned_lines += count
+  @line_offset += count
   size
 }
 
@@ -73,11 +81,12 @@ fn Parser.flush(edit self, handle: fn(Recording)) {
   @pending.lines.clear()
 }
 
-// Reads the whole lines at the start of the text, and returns the number of bytes in them.
-pub fn Parser.add(edit self, text: [u8], handle: fn(Recording)) -> Size {
+// Reads the whole lines at the start of the text, and returns the number of bytes in them. It stops
+// before any row that doesn't begin in the first `enough` bytes.
+pub fn Parser.add(edit self, text: [u8], enough: Size, handle: fn(Recording)) -> Size {
   var at: Size = 0
-  loop {
-    var size = @scan(text[at..])
+  while at < enough or not @is_between_rows() {
+    var size = if @is_between_rows() { @scan(text[at..].first_items(enough - at)) } else { 0 }
     if size == 0 {
       size = 1 + (text[at..].find('\n') else return at)
       @add_line(text[at..at + size])
@@ -86,6 +95,8 @@ pub fn Parser.add(edit self, text: [u8], handle: fn(Recording)) -> Size {
     at += size
     if @pending.lines.size >= batch_size { @flush(handle) }
   }
+
+  at
 }
 
 // Ends the input. `rest` is what comes after its last LF.

@@ -42,3 +42,17 @@ grep '^readings.csv ' report | tr -d , | tr -s ' ' | diff expected -
 grep -q '^naive .* readings/s' report
 grep -q '^compiled .* readings/s .*x faster' report
 tail -n 1 report | grep -q '^IDENTICAL'
+
+# A file is read in spans on every core, and a pipe from start to end on one.
+cat readings.csv | "$PROGRAM" limits.csv /dev/stdin > piped
+grep '^/dev/stdin ' piped | tr -d , | tr -s ' ' | sed 's|/dev/stdin|readings.csv|' | diff expected -
+grep '^Test ' report > unknown
+grep '^Test ' piped | diff unknown -
+
+# A mistake is reported by its line in the whole file.
+sed '2500000s/,/;/; 2900000s/$/x/' readings.csv > damaged.csv
+status=0
+"$PROGRAM" limits.csv damaged.csv > report 2> message || status=$?
+[ "$status" = 2 ]
+[ ! -s report ]
+grep -q '^limitbench: damaged.csv: line 2500000: a row has a different number of cells' message

@@ -1,0 +1,157 @@
+// Runs both checkers on each file of readings as it's read, and on all cores if the file is large.
+//
+// A large file is cut into spans of bytes. A span has the rows that begin in it. The core that
+// reads one guesses that its first line begins a row, which is wrong only if a quoted cell has a
+// line break there. That's noticed when the spans are joined in order, and the span is then read
+// again.
+import cores
+import io
+import system
+import ./benchmark { Stopwatch }
+import ./comparison { Findings, UnknownTests }
+import ./formats { BadLine }
+import ./limits { Batch, Verdict }
+import ./plain_rows { Layout }
+import ./recordings { Parser, Recording }
+
+// Larger spans leave cores idle for longer at the end of a file, and smaller ones cost more to
+// start.
+pub const usual_span_size = 512 * 1024
+
+// What has come of the readings so far. `findings` covers only the current file.
+pub data Survey { findings: Findings, unknown: UnknownTests, stopwatch: Stopwatch }
+
+pub fn Survey.new(shows_all: Bool, take stopwatch: Stopwatch) -> Survey {
+  Survey { findings: Findings(shows_all), unknown: UnknownTests.new(), stopwatch }
+}
+
+fn Survey.check(
+  edit self,
+  recording: Recording,
+  check_naively: fn(Batch) -> List<Verdict>,
+  check_compiled: fn(Batch) -> List<Verdict>,
+) {
+  (naive, compiled) = @stopwatch.time(recording.batch, check_naively, check_compiled)
+  @findings.add(recording.batch, naive, compiled, at => recording.lines[at])
+  @unknown.add(recording.batch, naive)
+}
+
+// Reads the header, if the parser hasn't had it, and the rows that begin before the offset `until`.
+fn read_rows(edit reader: io.Reader, edit parser: Parser, until: Size, handle: fn(Recording)) {
+  loop {
+    // Asking for twice what's left over keeps a long line from being searched many times.
+    wanted = 2 * reader.buffered().size + 1
+    is_at_end = reader.fill(wanted) < wanted
+    reader.skip(parser.add(reader.buffered(), max(until - reader.position(), 0), handle))
+    if reader.position() >= until and parser.is_between_rows() { return parser.finish([], handle) }
+    if is_at_end { break }
+  }
+
+  parser.finish(reader.buffered(), handle)
+  reader.skip(reader.buffered().size)
+}
+
+// Skips past the next LF, but gives up once it has reached the offset `until`.
+fn skip_line(edit reader: io.Reader, until: Size) {
+  while reader.position() < until and reader.fill(1) > 0 {
+    if reader.buffered().find('\n') is some(at) { return reader.skip(at + 1) }
+    reader.skip(reader.buffered().size)
+  }
+}
+
+// The rows from the offset `start` to `end`. Its lines are numbered from `start`.
+// `mistake` is what stopped it early, which may only be the result of a wrong guess.
+type Span { start: Int, end: Int, lines: Int, survey: Survey, mistake: BadLine? = none }
+
+fn Span.append(edit self, take next: Span) {
+  require next.start == @end
+
+  if next.mistake is some(bad) { fail BadLine { ..bad, line: @lines + bad.line } }
+  @survey.findings.append(next.survey.findings, @lines)
+  @survey.unknown.append(next.survey.unknown)
+  @survey.stopwatch.append(next.survey.stopwatch)
+  @lines += next.lines
+  @end = next.end
+}
+
+// A file whose header has been read. Whatever is added to it after `size` is left out.
+type LargeFile { file: io.File, size: Size, layout: Layout, shows_all: Bool }
+
+// Reads the rows that begin from the offset `from` up to `until`. `from` comes after the header.
+fn LargeFile.read_span(
+  self,
+  from: Size,
+  until: Size,
+  check_naively: fn(Batch) -> List<Verdict>,
+  check_compiled: fn(Batch) -> List<Verdict>,
+) -> Span {
+  var reader = @file.reader(at: from - 1, max_bytes: @size - from + 1)
+  skip_line(edit reader, until)
+  start = reader.position()
+
+  var survey = Survey(@shows_all, Stopwatch.for_many_readings())
+  var parser = Parser.after_header(@layout), mistake: BadLine? = none
+  read_rows(edit reader, edit parser, until, recording => {
+    survey.check(recording, check_naively, check_compiled)
+  }) catch BadLine(bad) {
+    mistake = bad
+  }
+
+  Span { start, end: reader.position(), lines: parser.lines, survey, mistake }
+}
+
+fn Survey.add_in_spans(
+  take self,
+  take file: io.File,
+  span_size: Size,
+  check_naively: concurrent fn(Batch) -> List<Verdict>,
+  check_compiled: concurrent fn(Batch) -> List<Verdict>,
+) -> Survey {
+  size = file.size()
+  var reader = file.reader(max_bytes: size), parser = Parser.new()
+  read_rows(edit reader, edit parser, 0, _ => panic("no row begins before offset 0"))
+  layout = parser.layout else panic("a file with no header is refused")
+  large = LargeFile { file, size, layout, shows_all: @findings.shows_all }
+
+  header_end = reader.position()
+  untils =
+    List.filled_by((size - header_end).ceil_div(span_size), i => header_end + (i + 1) * span_size)
+  whole = cores.fold(
+    untils,
+    :in_order,
+    Span { start: 0, end: header_end, lines: parser.lines, survey: self },
+    until => (until, large.read_span(until - span_size, until, check_naively, check_compiled)),
+    (edit done, take guess) => {
+      (until, span) = take guess
+      if span.start == done.end {
+        done.append(span)
+      } else if done.end < min(until, size) {
+        done.append(large.read_span(done.end, until, check_naively, check_compiled))
+      }
+    },
+  )
+
+  if whole.end != size { fail large.file.error(:busy) }
+  take whole.survey
+}
+
+// Adds a file's readings. It's read on one core if it's a pipe, or no larger than a span.
+pub fn Survey.add_file(
+  take self,
+  path: Path,
+  span_size: Size,
+  check_naively: concurrent fn(Batch) -> List<Verdict>,
+  check_compiled: concurrent fn(Batch) -> List<Verdict>,
+) -> Survey {
+  var reader = io.reader(path)
+  if reader.size() is some(size) and size > span_size {
+    return @add_in_spans(io.open(path), span_size, check_naively, check_compiled)
+  }
+
+  var survey = self, parser = Parser.new()
+  read_rows(edit reader, edit parser, system.no_limit, recording => {
+    survey.check(recording, check_naively, check_compiled)
+  })
+
+  survey
+}
