@@ -1,25 +1,26 @@
 import random
 import ./formats
 
-// `before` repeats in front of the cell, as the rest of its row would.
-fn words_ending_with(cell: [u8], before: Str) -> (u64, u64) {
-  text = concat([before.repeat(16), cell])
-  (text.load_le64(text.size - 16), text.load_le64(text.size - 8))
+// Returns the cell's value as a decimal and as a whole number. `before` repeats in front of it, as
+// the rest of its row would.
+fn converted(cell: [u8], before: Str = ",") -> (F64, u32) {
+  text = concat([before.repeat(16), cell, "\n"])
+  end = text.size - 1
+  var decimals = Decimals.new(), whole_numbers = WholeNumbers.new()
+  decimals.load(0, text, end - cell.size, end)
+  decimals.convert(1)
+  whole_numbers.load(0, text, end - cell.size, end)
+  whole_numbers.convert(1)
+  (decimals.values[0], whole_numbers.values[0])
 }
 
-fn as_decimal(cell: [u8], before: Str = ",") -> F64 {
-  (before_last, last) = words_ending_with(cell, before)
-  decimal_number(cell.first() else ',', before_last, last, i32(cell.size))
-}
+fn as_decimal(cell: [u8], before: Str = ",") -> F64 { converted(cell, before).0 }
 
-fn as_whole(cell: [u8], before: Str = ",") -> u32 {
-  whole_number(words_ending_with(cell, before).1, i32(cell.size))
-}
+fn as_whole(cell: [u8], before: Str = ",") -> u32 { converted(cell, before).1 }
 
 fn expect_declined_or_parsed_alike(cell: [u8], before: Str) {
   text = cell.utf8_lossy()
-  decimal = as_decimal(cell, before)
-  whole = as_whole(cell, before)
+  (decimal, whole) = converted(cell, before)
   expect decimal.is_nan() or formats.parse_number(text)?.bits() == decimal.bits()
   expect whole == declined or formats.parse_test_number(text) == whole
 }
