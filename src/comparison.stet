@@ -1,4 +1,5 @@
 // Compares the two checkers' verdicts, and words the result.
+import masks
 import unicode
 import ./limits { Batch, TestNumber, Verdict }
 
@@ -10,8 +11,30 @@ fn find_differences(naive: [Verdict], compiled: [Verdict]) -> List<Int> {
   claim every i in result { 0 <= i < naive.size }
 
   var positions = List<Int>()
+  if naive == compiled { return positions }
   for i in 0..naive.size {
     if naive[i] != compiled[i] { positions.push(i) }
+  }
+
+  positions
+}
+
+// Returns the positions of the readings that didn't pass. They're usually few, so only they are
+// counted one by one.
+simd fn find_not_passed(verdicts: [Verdict]) -> List<Int> {
+  var positions = List<Int>(), at: Size = 0
+  while at + 64 <= verdicts.size {
+    var found = masks.bitmask_x64(k => verdicts[at + k] != :pass)
+    while found != 0 {
+      positions.push(at + masks.first_set_bit(found))
+      found = masks.clear_first_set_bit(found)
+    }
+
+    at += 64
+  }
+
+  for i in at..verdicts.size {
+    if verdicts[i] != :pass { positions.push(i) }
   }
 
   positions
@@ -46,17 +69,25 @@ pub fn Findings.new(shows_all: Bool) -> Findings { Findings { shows_all } }
 
 pub fn Findings.readings(self) -> Int { @by_verdict.sum() }
 
-// `line_of` gives the line of the reading at a position in the batch.
+// `line_of` gives the line of the reading at a position in the batch. `on_unknown` is called for
+// each unknown reading.
 pub fn Findings.add(
   edit self,
   batch: Batch,
   naive: [Verdict],
   compiled: [Verdict],
   line_of: fn(Int) -> Int,
+  on_unknown: fn(TestNumber),
 ) {
   differences = find_differences(naive, compiled)
   @differences += differences.size
-  for verdict in naive { @by_verdict[Int(verdict)] += 1 }
+
+  not_passed = find_not_passed(naive)
+  @by_verdict[Int(Verdict.pass)] += naive.size - not_passed.size
+  for at in not_passed {
+    @by_verdict[Int(naive[at])] += 1
+    if naive[at] is :unknown { on_unknown(batch.test_numbers[at]) }
+  }
 
   positions = if @shows_all { List.filled_by(batch.size(), at => at) } else { differences }
   for at in positions {
@@ -108,11 +139,7 @@ pub type UnknownTests { readings: Map<TestNumber, Int> }
 
 pub fn UnknownTests.new() -> UnknownTests { UnknownTests { readings: Map() } }
 
-pub fn UnknownTests.add(edit self, batch: Batch, verdicts: [Verdict]) {
-  for i, verdict in verdicts {
-    if verdict is :unknown { @readings.increment(batch.test_numbers[i]) }
-  }
-}
+pub fn UnknownTests.add(edit self, test_number: TestNumber) { @readings.increment(test_number) }
 
 pub fn UnknownTests.append(edit self, other: UnknownTests) {
   for test_number, count in other.readings { @readings.get_or_insert(test_number, 0) += count }

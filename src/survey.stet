@@ -32,8 +32,13 @@ fn Survey.check(
   check_compiled: fn(Batch) -> List<Verdict>,
 ) {
   (naive, compiled) = @stopwatch.time(recording.batch, check_naively, check_compiled)
-  @findings.add(recording.batch, naive, compiled, at => recording.lines[at])
-  @unknown.add(recording.batch, naive)
+  @findings.add(
+    recording.batch,
+    naive,
+    compiled,
+    at => recording.lines[at],
+    test_number => @unknown.add(test_number),
+  )
 }
 
 // Reads the header, if the parser hasn't had it, and the rows that begin before the offset `until`.
