@@ -10,13 +10,14 @@ import system
 import ./benchmark { Stopwatch }
 import ./comparison { Findings, UnknownTests }
 import ./formats { BadLine }
+import ./input { Input }
 import ./limits { Batch, Verdict }
 import ./plain_rows { Layout }
 import ./recordings { Parser, Recording }
 
 // Larger spans leave cores idle for longer at the end of a file, and smaller ones cost more to
 // start.
-pub const usual_span_size = 512 * 1024
+pub const usual_span_size = 256 * 1024
 
 // What has come of the readings so far. `findings` covers only the current file.
 pub data Survey { findings: Findings, unknown: UnknownTests, stopwatch: Stopwatch }
@@ -42,26 +43,50 @@ fn Survey.check(
 }
 
 // Reads the header, if the parser hasn't had it, and the rows that begin before the offset `until`.
-fn read_rows(edit reader: io.Reader, edit parser: Parser, until: Size, handle: fn(Recording)) {
+fn read_rows(
+  edit input: Input,
+  edit parser: Parser,
+  until: Size,
+  read_at: fn(Size, edit [u8]) -> Size fails io.Error,
+  handle: fn(Recording),
+) {
   loop {
-    // Asking for twice what's left over keeps a long line from being searched many times.
-    wanted = 2 * reader.buffered().size + 1
-    is_at_end = reader.fill(wanted) < wanted
-    reader.skip(parser.add(reader.buffered(), max(until - reader.position(), 0), handle))
-    if reader.position() >= until and parser.is_between_rows() { return parser.finish([], handle) }
-    if is_at_end { break }
+    input.skip(parser.add(input.unread(), max(until - input.position, 0), handle))
+    if input.position >= until and parser.is_between_rows() { return parser.finish([], handle) }
+    if not input.read_more(until, read_at) { break }
   }
 
-  parser.finish(reader.buffered(), handle)
-  reader.skip(reader.buffered().size)
+  parser.finish(input.unread(), handle)
+  input.skip(input.unread().size)
 }
 
 // Skips past the next LF, but gives up once it has reached the offset `until`.
-fn skip_line(edit reader: io.Reader, until: Size) {
-  while reader.position() < until and reader.fill(1) > 0 {
-    if reader.buffered().find('\n') is some(at) { return reader.skip(at + 1) }
-    reader.skip(reader.buffered().size)
+fn skip_line(edit input: Input, until: Size, read_at: fn(Size, edit [u8]) -> Size fails io.Error) {
+  while input.position < until and input.read_more(until, read_at) {
+    if input.unread().find('\n') is some(at) { return input.skip(at + 1) }
+    input.skip(input.unread().size)
   }
+}
+
+// Fills the slice, unless the file ends first. `size` is the size it had when it was opened, and
+// whatever has been added since is left out.
+fn read_file(file: io.File, size: Size, at: Size, edit into: [u8]) -> Size {
+  wanted = min(into.size, size - at)
+  if file.read_at(at, edit into[..wanted]) < wanted { fail file.error(:busy) }
+  wanted
+}
+
+// Fills the slice, unless the stream ends first.
+fn read_stream(edit reader: io.Reader, edit into: [u8]) -> Size {
+  var filled: Size = 0
+  while filled < into.size and reader.fill(1) > 0 {
+    piece = reader.buffered().first_items(into.size - filled)
+    into[filled..filled + piece.size].copy_from(piece)
+    filled += piece.size
+    reader.skip(piece.size)
+  }
+
+  filled
 }
 
 // The rows from the offset `start` to `end`. Its lines are numbered from `start`.
@@ -79,7 +104,7 @@ fn Span.append(edit self, take next: Span) {
   @end = next.end
 }
 
-// A file whose header has been read. Whatever is added to it after `size` is left out.
+// A file whose header has been read.
 type LargeFile { file: io.File, size: Size, layout: Layout, shows_all: Bool }
 
 // Reads the rows that begin from the offset `from` up to `until`. `from` comes after the header.
@@ -90,19 +115,23 @@ fn LargeFile.read_span(
   check_naively: fn(Batch) -> List<Verdict>,
   check_compiled: fn(Batch) -> List<Verdict>,
 ) -> Span {
-  var reader = @file.reader(at: from - 1, max_bytes: @size - from + 1)
-  skip_line(edit reader, until)
-  start = reader.position()
+  var input = Input.at(from - 1)
+  skip_line(edit input, until, (at, edit into) => read_file(@file, @size, at, edit into))
+  start = input.position
 
   var survey = Survey(@shows_all, Stopwatch.for_many_readings())
   var parser = Parser.after_header(@layout), mistake: BadLine? = none
-  read_rows(edit reader, edit parser, until, recording => {
-    survey.check(recording, check_naively, check_compiled)
-  }) catch BadLine(bad) {
+  read_rows(
+    edit input,
+    edit parser,
+    until,
+    (at, edit into) => read_file(@file, @size, at, edit into),
+    recording => { survey.check(recording, check_naively, check_compiled) },
+  ) catch BadLine(bad) {
     mistake = bad
   }
 
-  Span { start, end: reader.position(), lines: parser.lines, survey, mistake }
+  Span { start, end: input.position, lines: parser.lines, survey, mistake }
 }
 
 fn Survey.add_in_spans(
@@ -113,12 +142,18 @@ fn Survey.add_in_spans(
   check_compiled: concurrent fn(Batch) -> List<Verdict>,
 ) -> Survey {
   size = file.size()
-  var reader = file.reader(max_bytes: size), parser = Parser.new()
-  read_rows(edit reader, edit parser, 0, _ => panic("no row begins before offset 0"))
+  var input = Input.at(0), parser = Parser.new()
+  read_rows(
+    edit input,
+    edit parser,
+    0,
+    (at, edit into) => read_file(file, size, at, edit into),
+    _ => panic("no row begins before offset 0"),
+  )
   layout = parser.layout else panic("a file with no header is refused")
   large = LargeFile { file, size, layout, shows_all: @findings.shows_all }
 
-  header_end = reader.position()
+  header_end = input.position
   untils =
     List.filled_by((size - header_end).ceil_div(span_size), i => header_end + (i + 1) * span_size)
   whole = cores.fold(
@@ -136,7 +171,7 @@ fn Survey.add_in_spans(
     },
   )
 
-  if whole.end != size { fail large.file.error(:busy) }
+  if whole.end != size { panic("the spans cover the file") }
   take whole.survey
 }
 
@@ -153,10 +188,14 @@ pub fn Survey.add_file(
     return @add_in_spans(io.open(path), span_size, check_naively, check_compiled)
   }
 
-  var survey = self, parser = Parser.new()
-  read_rows(edit reader, edit parser, system.no_limit, recording => {
-    survey.check(recording, check_naively, check_compiled)
-  })
+  var survey = self, input = Input.at(0), parser = Parser.new()
+  read_rows(
+    edit input,
+    edit parser,
+    system.no_limit,
+    (_, edit into) => read_stream(edit reader, edit into),
+    recording => { survey.check(recording, check_naively, check_compiled) },
+  )
 
   survey
 }
