@@ -35,6 +35,7 @@ fn Directory.new(sorted: [TestNumber]) -> Directory {
   shift = Shift(max(span.bit_width() - bucket_bits, 0))
 
   var first_rows = List<u32>(), window = 1
+  first_rows.reserve(Int(span >> shift) + 1)
   for row, test_number in sorted {
     bucket = Int((test_number - base) >> shift)
     first_rows.grow_to(bucket + 1, u32(row))

@@ -30,17 +30,16 @@ inline fn has_tag(tags: [u16], tag: u16) -> Bool {
 
   var least = [u16(0); 32]
   for k in 0..32 {
-    least[k] =
+    first_half =
       min(min(tags[k] ^ tag, tags[k + 32] ^ tag), min(tags[k + 64] ^ tag, tags[k + 96] ^ tag))
-  }
-
-  0 != masks.bitmask_x32(k => {
-    (least[k] == 0)
-      | (tags[k + 128] == tag)
+    is_in_second_half = (tags[k + 128] == tag)
       | (tags[k + 160] == tag)
       | (tags[k + 192] == tag)
       | (tags[k + 224] == tag)
-  })
+    least[k] = if is_in_second_half { 0 } else { first_half }
+  }
+
+  masks.bitmask_x32(k => least[k] == 0) != 0
 }
 
 // Returns the position of the test's first limit, or the number of limits if it has none.

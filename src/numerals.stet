@@ -167,7 +167,7 @@ inline fn Decimals.align_digits(edit self, row: Row) {
   @high.bytes.store_le64(8 * row, high_digits)
 
   // Without a point nothing moves, and the 16 places that this would give count as none.
-  places = (u64((~low_moves).count_ones() + (~high_moves).count_ones()) >> 3) & 15
+  places = ((((~low_moves & each_byte) + (~high_moves & each_byte)) *% each_byte) >> 56) & 15
   lone_point = if bits == 8 { low_moves } else { 0 }
   @places[row] = if non_digits(high_digits) | non_digits(low_digits) | lone_point == 0 {
     places
