@@ -28,6 +28,8 @@ pub fn LimitList.new(take listed: List<Limit>) -> LimitList {
 inline fn has_tag(tags: [u16], tag: u16) -> Bool {
   require tags.size == stride
 
+  claim result or (every i in 0..stride { tags[i] != tag })
+
   var least = [u16(0); 32]
   for k in 0..32 {
     first_half =
@@ -42,21 +44,44 @@ inline fn has_tag(tags: [u16], tag: u16) -> Bool {
   masks.bitmask_x32(k => least[k] == 0) != 0
 }
 
+spec fn is_absent_before(listed: [Limit], test_number: TestNumber, end: Int) -> Bool {
+  every i, limit in listed { i >= end or limit.test_number != test_number }
+}
+
 // Returns the position of the test's first limit, or the number of limits if it has none.
 inline fn find(listed: [Limit], tags: [u16], test_number: TestNumber) -> Size {
+  proved require tags.size % stride == 0 and tags.size >= listed.size
+  proved require every i, limit in listed { tags[i] == tag_of(limit.test_number) }
+
+  claim result <= listed.size
+  claim if result < listed.size { listed[result].test_number == test_number }
+  claim is_absent_before(listed, test_number, result)
+
   tag = tag_of(test_number)
   var at: Size = 0
   while at + stride <= tags.size {
+    invariant at % stride == 0
+    invariant is_absent_before(listed, test_number, at)
+
     if has_tag(tags[at..at + stride], tag) {
       for part in 0..stride / 64 {
+        invariant is_absent_before(listed, test_number, at + 64 * part)
+
         first = at + 64 * part
         var matches = masks.bitmask_x64(k => tags[first + k] == tag)
+        spec var from = 0
         while matches != 0 {
+          invariant 0 <= from <= 64 and is_absent_before(listed, test_number, first + from)
+          invariant every k in 0..64 {
+            has_bit(matches, k) == (k >= from and tags[first + k] == tag)
+          }
+
           position = first + masks.first_set_bit(matches)
           if position < listed.size and listed[position].test_number == test_number {
             return position
           }
 
+          spec from = position - first + 1
           matches = masks.clear_first_set_bit(matches)
         }
       }
@@ -69,13 +94,18 @@ inline fn find(listed: [Limit], tags: [u16], test_number: TestNumber) -> Size {
 }
 
 pub simd fn LimitList.check(self, batch: Batch) -> List<Verdict> {
-  tested claim result == limits.check_naively(@listed, batch)
+  claim result == limits.check_naively(@listed, batch)
 
   simd512.enable()
   (listed, tags) = (@listed[..], @tags[..])
   (test_numbers, values) = (batch.test_numbers[..], batch.values[..])
   var verdicts = List.filled(batch.size(), Verdict.unknown)
   for i, edit verdict in verdicts {
+    invariant every j in 0..verdicts.size {
+      verdicts[j]
+        == if j < i { limits.look_up(listed, test_numbers[j], values[j]) } else { :unknown }
+    }
+
     position = find(listed, tags, test_numbers[i])
     if position < listed.size { verdict = listed[position].judge(values[i]) }
   }
