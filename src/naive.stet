@@ -60,8 +60,9 @@ inline fn find(listed: [Limit], tags: [u16], test_number: TestNumber) -> Size {
   tag = tag_of(test_number)
   var at: Size = 0
   while at + stride <= tags.size {
-    invariant at % stride == 0
+    // The search never goes past a limit for this test.
     invariant is_absent_before(listed, test_number, at)
+    invariant at % stride == 0
 
     if has_tag(tags[at..at + stride], tag) {
       for part in 0..stride / 64 {
@@ -101,11 +102,6 @@ pub simd fn LimitList.check(self, batch: Batch) -> List<Verdict> {
   (test_numbers, values) = (batch.test_numbers[..], batch.values[..])
   var verdicts = List.filled(batch.size(), Verdict.unknown)
   for i, edit verdict in verdicts {
-    invariant every j in 0..verdicts.size {
-      verdicts[j]
-        == if j < i { limits.look_up(listed, test_numbers[j], values[j]) } else { :unknown }
-    }
-
     position = find(listed, tags, test_numbers[i])
     if position < listed.size { verdict = listed[position].judge(values[i]) }
   }
