@@ -5,7 +5,9 @@
   missing bound never rejects, and that a test with no limits never passes. Reporting its readings
   as unknown satisfies both, so that is what happens.
 - **How did the old checker find a test's limits?** The naive lookup here scans the limits in file
-  order for each reading. If the real one used a hash table, the speed-up reported is too generous.
+  order for each reading, in vector code, and the table is about 6 times as fast for 2,200 tests.
+  If the real one compared one limit at a time, the true speed-up is about 125. If it used a hash
+  table, the speed-up reported is too generous.
 - **What do the stations' files look like?** The spec gives no format. They are taken to be CSV, with
   tests identified by 32-bit numbers, as in STDF.
 
@@ -29,6 +31,8 @@
 - A limits file that lists a test twice is refused. So is a reading file with no readings.
 - Blank lines, and spaces around a cell, are ignored.
 - All the files are read before anything is printed, so bad input never gives part of a report.
+- If several lines or files are bad, the first is the one reported.
+- What's added to a file after it has been opened is left out. A file that shrinks stops the run.
 - The tally counts the naive lookup's verdicts. A difference on a boundary probe fails the run just
   as one on a recorded reading does, but probes aren't timed.
 - Timings never affect the exit code.

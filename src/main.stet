@@ -36,7 +36,7 @@ fn load_limits(file: cli.File) -> List<Limit> {
 }
 
 // Prints the report, and returns the exit code. `check` is the compiled table's checker, so that a
-// test can pass a faulty one.
+// test can pass a faulty one. Tests also pass a small `span_size`, to divide small files.
 fn run(
   options: Options,
   span_size: Size,
