@@ -13,7 +13,7 @@ import ./formats { BadLine }
 import ./limits { Batch, Limit, Verdict }
 import ./naive { LimitList }
 import ./probes
-import ./survey { Survey }
+import ./survey { SpanSize, Survey }
 
 // Compares a compiled limit table with the naive lookup, on recorded readings.
 data Options {
@@ -39,7 +39,7 @@ fn load_limits(file: cli.File) -> List<Limit> {
 // test can pass a faulty one. Tests also pass a small `span_size`, to divide small files.
 fn run(
   options: Options,
-  span_size: Size,
+  span_size: SpanSize,
   check: concurrent fn(Table, Batch) -> List<Verdict>,
 ) -> u8 {
   limit_list = LimitList(load_limits(options.limits))
@@ -96,7 +96,7 @@ fn run(
   if differences == 0 { 0 } else { 1 }
 }
 
-fn command(span_size: Size, check: concurrent fn(Table, Batch) -> List<Verdict>) -> u8 {
+fn command(span_size: SpanSize, check: concurrent fn(Table, Batch) -> List<Verdict>) -> u8 {
   options = cli.read<Options>("limitbench") catch e { return cli.report(e) }
   run(options, span_size, check) catch e {
     message = match e {

@@ -1,5 +1,4 @@
 // These tests run the whole command on a simulated machine.
-import io
 import server/scenarios { CommandResult, run_command, write_file }
 
 const limits_file = "test,low,high\n100,>=4.75,<=5.25\n200,>0,<0.5\n300,,<=85\n400,,\n"
@@ -116,15 +115,17 @@ test "bad input gives exit code 2, and no report at all" with scenarios {
   })
 }
 
-// Takes the size of a span from a file, so that a test can vary it.
-fn faulty_main_in_spans() -> u8 {
-  text = io.read_text("span_size") catch e { panic("{e}") }
-  command(text.to_int() else panic("expected a number"), faulty_check)
-}
+// Runs the faulty checker with `contents` in the file c, and leaves out the timings.
+fn run_in_spans(span_size: SpanSize, contents: Str, arguments: Str) -> CommandResult {
+  var ran = CommandResult {}
+  with_tool(
+    () => command(span_size, faulty_check),
+    () => {
+      write_file("c", contents)
+      ran = run_command(arguments)
+    },
+  )
 
-fn run_in_spans(span_size: Int, arguments: Str) -> CommandResult {
-  write_file("span_size", "{span_size}")
-  ran = run_command(arguments)
   CommandResult { ..ran, stdout: ran.stdout.cut_text("\n\nTime to").0 }
 }
 
@@ -137,29 +138,24 @@ const awkward_file = "\n\"a\nnote\",test,value\r\nx,100,5\n\"\ny,200,0.5\n\",200
 test "the report is the same wherever a file is cut into spans" with scenarios {
   set_time_limit(120s)
 
-  with_tool(faulty_main_in_spans, () => {
-    write_file("c", awkward_file)
-    arguments = each("limits b c a", "--verdicts limits c")
-    whole = run_in_spans(1 << 20, arguments)
-    expect whole.stdout.contains("c:5: test 200, value 0.5: DIFFERS")
-    expect whole.stdout.contains("c:28: test 200, value 0.5: DIFFERS")
-    for span_size in [1, 2, 3, 5, 7, 8, 13, 30, 100, awkward_file.size - 1] {
-      expect run_in_spans(span_size, arguments) == whole
-    }
-  })
+  arguments = each("limits b c a", "--verdicts limits c")
+  whole = run_in_spans(1 << 20, awkward_file, arguments)
+  expect whole.stdout.contains("c:5: test 200, value 0.5: DIFFERS")
+  expect whole.stdout.contains("c:28: test 200, value 0.5: DIFFERS")
+  span_size = each(1, 2, 3, 5, 7, 8, 13, 30, 100, awkward_file.size - 1)
+  expect run_in_spans(span_size, awkward_file, arguments) == whole
 }
 
 test "the first mistake is the one reported, wherever a file is cut into spans" with scenarios {
   set_time_limit(120s)
 
-  with_tool(faulty_main_in_spans, () => {
-    (mistake, message) = each(
-      ("z,1,x\nz,x,1\n", "expected a value that fits a 64-bit float, or nan or inf"),
-      ("\"z,1,1\nz,1,1\nz,1,1\n", "a quote isn't closed"),
-    )
-    write_file("c", "{awkward_file}\n{mistake}")
-    for span_size in [1, 7, 30, 100, 1 << 20] {
-      expect run_in_spans(span_size, "limits a c absent") == refusal("c: line 29: {message}")
-    }
-  })
+  (mistake, message) = each(
+    ("z,1,x\nz,x,1\n", "expected a value that fits a 64-bit float, or nan or inf"),
+    ("\"z,1,1\nz,1,1\nz,1,1\n", "a quote isn't closed"),
+  )
+  expect run_in_spans(
+    each(1, 7, 30, 100, 1 << 20),
+    "{awkward_file}\n{mistake}",
+    "limits a c absent",
+  ) == refusal("c: line 29: {message}")
 }

@@ -15,6 +15,8 @@ import ./limits { Batch, Verdict }
 import ./plain_rows { Layout }
 import ./recordings { Parser, Recording }
 
+pub type SpanSize = Size where it > 0
+
 // Larger spans leave cores idle for longer at the end of a file, and smaller ones cost more to
 // start.
 pub const usual_span_size = 256 * 1024
@@ -137,7 +139,7 @@ fn LargeFile.read_span(
 fn Survey.add_in_spans(
   take self,
   take file: io.File,
-  span_size: Size,
+  span_size: SpanSize,
   check_naively: concurrent fn(Batch) -> List<Verdict>,
   check_compiled: concurrent fn(Batch) -> List<Verdict>,
 ) -> Survey {
@@ -179,7 +181,7 @@ fn Survey.add_in_spans(
 pub fn Survey.add_file(
   take self,
   path: Path,
-  span_size: Size,
+  span_size: SpanSize,
   check_naively: concurrent fn(Batch) -> List<Verdict>,
   check_compiled: concurrent fn(Batch) -> List<Verdict>,
 ) -> Survey {
