@@ -16,6 +16,24 @@ pub type Table {
   highest: List<F64>,
   directory: Directory,
 } where lowest.size == test_numbers.size, highest.size == test_numbers.size
+  // The search can find every row, and can't leave the table.
+  claim is_ascending(@test_numbers)
+  claim every row, test_number in @test_numbers { @directory.leads_to(test_number, row) }
+  claim every first in @directory.first_rows { first < @test_numbers.size }
+  claim @directory.window <= @test_numbers.size <= 1 << 32, @directory.first_rows.size <= 1 << 32
+
+// What the table says about a reading. `compile` makes this the naive lookup's verdict, and
+// `Table.check` works it out.
+pub spec fn Table.verdict(self, test_number: TestNumber, value: F64) -> Verdict {
+  row = @test_numbers.find(test_number) else return :unknown
+  verdict_between(@lowest[row], @highest[row], value)
+}
+
+spec fn verdict_between(lowest: F64, highest: F64, value: F64) -> Verdict {
+  if value.is_nan() { return :not_a_number }
+  if not (value >= lowest) { return :too_low }
+  if value <= highest { :pass } else { :too_high }
+}
 
 // Narrows the search for a test to a few rows, and for evenly spaced test numbers to just one.
 // A test's bucket is `(test_number - base) >> shift`. If it has a row, that's among the `window`
@@ -26,7 +44,26 @@ type Shift = Int where 0 <= it < 32
 // At four bytes a bucket, the directory still fits in a core's own cache.
 const max_bucket_bits = 16
 
+spec fn is_ascending(test_numbers: [TestNumber]) -> Bool {
+  every j in 0..test_numbers.size {
+    every i in 0..j { test_numbers[i] < test_numbers[j] }
+  }
+}
+
+// True if a search for this test begins with a window that has this row in it.
+spec fn Directory.leads_to(self, test_number: TestNumber, row: Int) -> Bool {
+  test_number >= @base
+    and @first_rows.get((test_number - @base) >> @shift) is some(first)
+    and first <= row < first + @window
+}
+
 fn Directory.new(sorted: [TestNumber]) -> Directory {
+  proved require is_ascending(sorted)
+
+  claim every row, test_number in sorted { result.leads_to(test_number, row) }
+  claim every first in result.first_rows { first < sorted.size }
+  claim result.window <= sorted.size <= 1 << 32, result.first_rows.size <= 1 << 32
+
   base = sorted.first() else return Directory { base: 0, shift: 0, first_rows: [], window: 0 }
   span = sorted[sorted.size - 1] - base
 
@@ -37,6 +74,11 @@ fn Directory.new(sorted: [TestNumber]) -> Directory {
   var first_rows = List<u32>(), window = 1
   first_rows.reserve(Int(span >> shift) + 1)
   for row, test_number in sorted {
+    invariant 1 <= window <= max(row, 1) and (every first in first_rows { first < row })
+    invariant every i in 0..row {
+      first_rows.get((sorted[i] - base) >> shift) is some(first) and first <= i < first + window
+    }
+
     bucket = Int((test_number - base) >> shift)
     first_rows.grow_to(bucket + 1, u32(row))
     window = max(window, row - first_rows[bucket] + 1)
@@ -68,21 +110,83 @@ fn last_passing(bound: Bound, outward: F64) -> F64 {
   }
 }
 
-pub fn compile(listed: [Limit]) -> Table {
+// Returns each test's first limit, which the naive lookup would find, in order of test number.
+fn first_limits(listed: [Limit]) -> List<Limit> {
+  claim every j in 0..result.size {
+    every i in 0..j { result[i].test_number < result[j].test_number }
+  }
+
+  claim every limit in listed {
+    any row in result { row.test_number == limit.test_number }
+  }
+
+  claim every row in result {
+    identical(listed.first_where(limit => limit.test_number == row.test_number), some(row))
+  }
+
+  // The sort is stable, so each test's first limit is still its first.
   var rows = listed.sorted_by(limit => limit.test_number)
-
-  // The sort is stable, so this keeps each test's first limit, which the naive lookup would find.
   rows.dedup_by(limit => limit.test_number)
+  rows
+}
 
-  // A test with neither bound gets no row, which makes its readings unknown.
+// Returns the limits that get a row. A test with neither bound doesn't, which makes its readings
+// unknown.
+fn deciding_limits(listed: [Limit]) -> List<Limit> {
+  claim every j in 0..result.size {
+    every i in 0..j { result[i].test_number < result[j].test_number }
+  }
+
+  claim every row in result { row.has_bound() }
+  claim every row in result {
+    every value: F64 {
+      limits.look_up(listed, row.test_number, value) == row.judge(value)
+    }
+  }
+
+  claim every test_number: TestNumber {
+    every value: F64 {
+      limits.look_up(listed, test_number, value) == :unknown
+        or any row in result { row.test_number == test_number }
+    }
+  }
+
+  var rows = first_limits(listed)
   rows.retain(limit => limit.has_bound())
+  rows
+}
 
+pub fn compile(listed: [Limit]) -> Table {
+  claim every test_number: TestNumber {
+    every value: F64 {
+      result.verdict(test_number, value) == limits.look_up(listed, test_number, value)
+    }
+  }
+
+  rows = deciding_limits(listed)
   test_numbers = rows.map(limit => limit.test_number)
-  Table {
-    directory: Directory(test_numbers),
-    test_numbers,
-    lowest: rows.map(limit => last_passing(limit.low, -infinity)),
-    highest: rows.map(limit => last_passing(limit.high, infinity)),
+  lowest = rows.map(limit => last_passing(limit.low, -infinity))
+  highest = rows.map(limit => last_passing(limit.high, infinity))
+
+  // A row's two numbers give the verdicts that its limit does.
+  prove every i, row in rows {
+    every value: F64 {
+      verdict_between(lowest[i], highest[i], value) == row.judge(value)
+    }
+  }
+
+  Table { directory: Directory(test_numbers), test_numbers, lowest, highest }
+}
+
+// True if `first` is a row, and any row for the wanted test is among the `window` that begin there.
+spec fn is_in_window(
+  test_numbers: [TestNumber],
+  wanted: TestNumber,
+  first: Int,
+  window: Int,
+) -> Bool {
+  first < test_numbers.size and every row, test_number in test_numbers {
+    if test_number == wanted { first <= row < first + window }
   }
 }
 
@@ -90,6 +194,13 @@ pub fn compile(listed: [Limit]) -> Table {
 // which every test takes the same number of steps, so nothing branches on the data.
 inline fn Table.find_rows<n>(self, wanted: [TestNumber]) -> [u32; n] {
   require wanted.size == n
+
+  claim every k in 0..n { result[k] < @test_numbers.size }
+  claim every k in 0..n {
+    every row, test_number in @test_numbers {
+      if test_number == wanted[k] { result[k] == row }
+    }
+  }
 
   test_numbers = @test_numbers[..]
   first_rows = @directory.first_rows[..]
@@ -99,14 +210,26 @@ inline fn Table.find_rows<n>(self, wanted: [TestNumber]) -> [u32; n] {
   // A test number outside the table's range goes to the last bucket, by wrapping if it's below.
   var rows = [u32(0); n]
   for k in 0..n {
+    invariant every j in 0..k {
+      is_in_window(test_numbers, wanted[j], rows[j], @directory.window)
+    }
+
     rows[k] = first_rows[min((wanted[k] -% @directory.base) >> @directory.shift, last_bucket)]
   }
 
   var window = @directory.window
   while window > 1 {
+    invariant every j in 0..n { is_in_window(test_numbers, wanted[j], rows[j], window) }
+
     half = u32(window / 2)
     last_start = last_row - half
     for k in 0..n {
+      invariant every j in 0..k {
+        is_in_window(test_numbers, wanted[j], rows[j], window - half)
+      }
+
+      invariant every j in k..n { is_in_window(test_numbers, wanted[j], rows[j], window) }
+
       // A window may reach past the end of the table, so stop at the last row.
       middle = min(rows[k], last_start) + half
       rows[k] = if test_numbers[middle] <= wanted[k] { middle } else { rows[k] }
@@ -133,6 +256,8 @@ inline fn Table.check_block<n>(
 ) {
   require wanted.size == n, values.size == n, verdicts.size == n
 
+  claim every k in 0..n { verdicts[k] == @verdict(wanted[k], values[k]) }
+
   rows = @find_rows<n>(wanted)
   test_numbers = @test_numbers[..]
   last_row = u32(test_numbers.size - 1)
@@ -158,12 +283,21 @@ inline fn Table.check_block<n>(
 }
 
 pub simd fn Table.check(self, batch: Batch) -> List<Verdict> {
+  claim never panics
+  claim terminates
+  claim result.size == batch.size()
+  claim every i, verdict in result { verdict == @verdict(batch.test_numbers[i], batch.values[i]) }
+
   simd.enable_gathers()
 
   var verdicts = List.filled(batch.size(), Verdict.unknown), at: Size = 0
   if @test_numbers.is_empty() { return verdicts }
 
   while at + block_size <= batch.size() {
+    invariant every i in 0..at {
+      verdicts[i] == @verdict(batch.test_numbers[i], batch.values[i])
+    }
+
     end = at + block_size
     @check_block<block_size>(
       batch.test_numbers[at..end],
@@ -174,15 +308,44 @@ pub simd fn Table.check(self, batch: Batch) -> List<Verdict> {
   }
 
   for i in at..batch.size() {
+    invariant every j in 0..i {
+      verdicts[j] == @verdict(batch.test_numbers[j], batch.values[j])
+    }
+
     @check_block<1>(batch.test_numbers[i..i + 1], batch.values[i..i + 1], edit verdicts[i..i + 1])
   }
 
   verdicts
 }
 
-// The table's two steps as one call, to state the rule that it has to meet.
-pub fn compile_and_check(listed: [Limit], batch: Batch) -> List<Verdict> {
-  tested claim result == limits.check_naively(listed, batch)
+// The main rule, which follows from the claims of `compile` and `Table.check`.
+pub proof fn matches_naive_lookup(listed: [Limit], batch: Batch) {
+  claim if compile(listed) returns table {
+    table.check(batch) == limits.check_naively(listed, batch)
+  }
+}
 
-  compile(listed).check(batch)
+// What a station relies on, said without the naive lookup. A limits file lists each test once.
+pub proof fn keeps_the_rules(listed: [Limit], batch: Batch, at: Size) {
+  require compile(listed) returns _
+  require at < batch.size()
+  require every j in 0..listed.size {
+    every i in 0..j { listed[i].test_number != listed[j].test_number }
+  }
+
+  spec test_number = batch.test_numbers[at]
+  spec value = batch.values[at]
+  spec verdict = compile(listed).check(batch)[at]
+
+  claim if value.is_nan() { verdict != :pass }
+  claim (verdict == :unknown)
+    == not listed.any(limit => limit.test_number == test_number and limit.has_bound())
+  claim every limit in listed {
+    if limit.test_number == test_number {
+      (if limit.low is :missing { verdict != :too_low })
+        and (if limit.high is :missing { verdict != :too_high })
+        and (if limit.low is :exclusive(low) and value == low { verdict != :pass })
+        and (if limit.high is :exclusive(high) and value == high { verdict != :pass })
+    }
+  }
 }

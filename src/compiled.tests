@@ -22,7 +22,7 @@ fn edge_bounds() -> List<Bound> {
 }
 
 fn expect_agreement(listed: [Limit], batch: Batch) {
-  expect compile_and_check(listed, batch) == limits.check_naively(listed, batch)
+  expect compile(listed).check(batch) == limits.check_naively(listed, batch)
 }
 
 test "every pair of edge bounds agrees on every edge reading" {
