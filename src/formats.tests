@@ -1,6 +1,5 @@
 import random
 import tasks
-import ./limits { Batch }
 import ./recordings { Parser, Recording }
 
 // Returns a few bytes at a time, so that lines span pieces.
@@ -17,12 +16,14 @@ fn limits_in(text: [u8]) -> List<Limit> {
 }
 
 fn Recording.extend(edit self, other: Recording) {
-  @batch.extend(other.batch.test_numbers, other.batch.values)
-  @lines.extend(other.lines)
+  expect other.lines.size == other.batch.size()
+  for i, line in other.lines {
+    @add(other.batch.test_numbers[i], other.batch.values[i], line)
+  }
 }
 
 fn recording_in(text: [u8], piece_size: Size = 5) -> Recording {
-  var parser = Parser.new(), all = Recording { batch: Batch.new(), lines: [] }, at: Size = 0
+  var parser = Parser.new(), all = Recording.new(), at: Size = 0
   for end in piece_size..text.size + piece_size by piece_size {
     at += parser.add(text[at..min(end, text.size)], text.size, part => all.extend(part))
   }
@@ -133,16 +134,15 @@ test "a damaged file is read or refused, with no panic or hang" (position: u16, 
 
 // The plain version of `recording_in`, which passes every line to the CSV reader.
 fn plain_recording_in(text: [u8]) -> Recording {
-  var at: Size = 0, batch = Batch.new(), lines = List<Int>()
+  var at: Size = 0, recording = Recording.new()
   each_row(() => next_piece(text, edit at), ["test", "value"], (line, cells, columns) => {
     test_number = parse_test_number(cells[columns[0]])
       else fail BadLine { line, problem: :bad_test_number }
     value = parse_number(cells[columns[1]]) else fail BadLine { line, problem: :bad_value }
-    batch.add(test_number, value)
-    lines.push(line)
+    recording.add(test_number, value, line)
   })
 
-  Recording { batch, lines }
+  recording
 }
 
 // Returns the refusal or the readings, in a form that tells minus zero from zero.

@@ -161,6 +161,8 @@ inline fn Scanner.convert(edit self, text: [u8], layout: Layout, rows: RowCount)
 // Adds the readings of some rows at the start of the text, perhaps none, to the batch. Returns the
 // number of bytes in those rows, each of which is one line.
 pub simd fn Scanner.read(edit self, text: [u8], layout: Layout, edit batch: Batch) -> Size {
+  claim batch.size() >= old batch.size()
+
   simd512.enable()
   simd.enable_gathers()
 

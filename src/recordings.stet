@@ -2,14 +2,23 @@
 // so that no reading goes unchecked.
 import csv
 import ./formats { BadLine }
-import ./limits { Batch }
+import ./limits { Batch, TestNumber }
 import ./plain_rows { Layout, Scanner }
 
 // A batch of about this many readings stays in a core's cache, and takes long enough to time.
 const batch_size = 1024
 
 // A batch of recorded readings. `lines` has the line of the file that each came from.
-pub data Recording { batch: Batch, lines: List<Int> }
+pub type Recording { pub readonly batch: Batch, pub readonly lines: List<Int> }
+  // Each reading has its line.
+  claim @lines.size == @batch.values.size
+
+pub fn Recording.new() -> Recording { Recording { batch: Batch.new(), lines: [] } }
+
+pub fn Recording.add(edit self, test_number: TestNumber, value: F64, line: Int) {
+  @batch.add(test_number, value)
+  @lines.push(line)
+}
 
 // `scanner` reads the lines that it can, and `rows` reads the header and the rest.
 // - `layout` is none until the header has been read.
@@ -20,7 +29,7 @@ pub type Parser {
   pub readonly layout: Layout? = none,
   pub readonly lines: Int = 0,
   line_offset: Int = 0,
-  pending: Recording = Recording { batch: Batch.new(), lines: [] },
+  pending: Recording = Recording.new(),
 }
 
 pub fn Parser.new() -> Parser { Parser { rows: formats.row_reader() } }
@@ -49,8 +58,7 @@ fn Parser.add_line(edit self, text: [u8]) {
         else fail BadLine { line, problem: :bad_test_number }
       value = formats.parse_number(@rows.row[layout.value_column])
         else fail BadLine { line, problem: :bad_value }
-      @pending.batch.add(test_number, value)
-      @pending.lines.push(line)
+      @pending.add(test_number, value, line)
     }
     :invalid(kind) => fail @not_csv(kind)
     :need_input => if @layout is none and not @rows.names.is_empty() {
