@@ -1,4 +1,6 @@
 // Compares the two checkers' verdicts, and words the result.
+part proofs/comparison
+
 import masks
 import unicode
 import ./limits { Batch, TestNumber, Verdict }
@@ -19,25 +21,75 @@ fn find_differences(naive: [Verdict], compiled: [Verdict]) -> List<Int> {
   positions
 }
 
+spec fn not_passed_before(verdicts: [Verdict], end: Int) -> List<Int> {
+  range_list(0, end).filter(i => verdicts.get(i) != :pass)
+}
+
 // Returns the positions of the readings that didn't pass. They're usually few, so only they are
 // counted one by one.
 simd fn find_not_passed(verdicts: [Verdict]) -> List<Int> {
+  claim result == not_passed_before(verdicts, verdicts.size)
+
   var positions = List<Int>(), at: Size = 0
   while at + 64 <= verdicts.size {
+    invariant positions == not_passed_before(verdicts, at)
+
     var found = masks.bitmask_x64(k => verdicts[at + k] != :pass)
+    spec var from = 0
     while found != 0 {
-      positions.push(at + masks.first_set_bit(found))
+      invariant 0 <= from <= 64 and positions == not_passed_before(verdicts, at + from)
+      invariant every k in 0..64 {
+        has_bit(found, k) == (k >= from and verdicts[at + k] != :pass)
+      }
+
+      position = at + masks.first_set_bit(found)
+      prove every i in at + from..position + 1 { not_passed_before(verdicts, i) == positions }
+      positions.push(position)
+      spec from = position - at + 1
       found = masks.clear_first_set_bit(found)
     }
 
+    prove every i in at + from..at + 65 { not_passed_before(verdicts, i) == positions }
     at += 64
   }
 
   for i in at..verdicts.size {
+    invariant positions == not_passed_before(verdicts, i)
+
     if verdicts[i] != :pass { positions.push(i) }
   }
 
   positions
+}
+
+// A count for each verdict, in `Verdict.all`'s order.
+type Counts = [Int; Verdict.all.size]
+
+fn count_verdicts(edit counts: Counts, verdicts: [Verdict]) {
+  claim every verdict: Verdict {
+    counts[Int(verdict)] == (old counts)[Int(verdict)] + verdicts.count_of(verdict)
+  }
+
+  not_passed = find_not_passed(verdicts)
+  counts[Int(Verdict.pass)] += verdicts.size - not_passed.size
+  spec with_passes = counts
+  for done, at in not_passed {
+    invariant every verdict: Verdict {
+      counts[Int(verdict)]
+        == with_passes[Int(verdict)] + not_passed[..done].count(i => verdicts.get(i) == verdict)
+    }
+
+    counts[Int(verdicts[at])] += 1
+  }
+
+  prove every verdict: Verdict {
+    not_passed.count(i => verdicts.get(i) == verdict)
+      == if verdict == :pass { 0 } else { verdicts.count_of(verdict) }
+  } by {
+    only_passes_are_left_out(verdicts, verdicts.size, verdict)
+  }
+
+  proof only_passes_are_left_out(verdicts, verdicts.size, :pass)
 }
 
 // What both checkers made of one reading.
@@ -57,37 +109,37 @@ pub fn Outcome.describe(self) -> Text {
 
 // All that the report needs from some readings, so that they don't have to be kept.
 // - `shown` has the readings on which the checkers differ, or with `shows_all`, every reading.
-// - `by_verdict` counts the naive lookup's verdicts, in `Verdict.all`'s order.
+// - `by_verdict` counts the naive lookup's verdicts.
 pub type Findings {
   pub readonly shows_all: Bool,
   pub readonly shown: List<Outcome> = [],
-  by_verdict: [Int; Verdict.all.size] = [0; Verdict.all.size],
+  by_verdict: Counts = [0; Verdict.all.size],
   pub readonly differences: Int = 0,
 }
 
 pub fn Findings.new(shows_all: Bool) -> Findings { Findings { shows_all } }
 
+pub spec fn Findings.count(self, verdict: Verdict) -> Int { @by_verdict[Int(verdict)] }
+
 pub fn Findings.readings(self) -> Int { @by_verdict.sum() }
 
-// `line_of` gives the line of the reading at a position in the batch. `on_unknown` is called for
-// each unknown reading.
+// `line_of` gives the line of the reading at a position in the batch.
 pub fn Findings.add(
   edit self,
   batch: Batch,
   naive: [Verdict],
   compiled: [Verdict],
   line_of: fn(Int) -> Int,
-  on_unknown: fn(TestNumber),
 ) {
+  // Each reading is counted once, under the naive lookup's verdict.
+  claim every verdict: Verdict {
+    @count(verdict) == (old self).count(verdict) + naive.count_of(verdict)
+  }
+
   differences = find_differences(naive, compiled)
   @differences += differences.size
 
-  not_passed = find_not_passed(naive)
-  @by_verdict[Int(Verdict.pass)] += naive.size - not_passed.size
-  for at in not_passed {
-    @by_verdict[Int(naive[at])] += 1
-    if naive[at] is :unknown { on_unknown(batch.test_numbers[at]) }
-  }
+  count_verdicts(edit @by_verdict, naive)
 
   positions = if @shows_all { List.filled_by(batch.size(), at => at) } else { differences }
   for at in positions {
@@ -103,6 +155,10 @@ pub fn Findings.add(
 
 // Adds the findings for a later part of the file, which has `lines_before` lines before it.
 pub fn Findings.append(edit self, later: Findings, lines_before: Int) {
+  claim every verdict: Verdict {
+    @count(verdict) == (old self).count(verdict) + later.count(verdict)
+  }
+
   for outcome in later.shown {
     @shown.push(Outcome { ..outcome, line: lines_before + outcome.line })
   }
@@ -115,6 +171,10 @@ pub fn Findings.append(edit self, later: Findings, lines_before: Int) {
 pub data Tally { name: Text, readings: Int, by_verdict: List<Int>, differences: Int }
 
 pub fn Findings.tally(self, name: Str) -> Tally {
+  claim result.by_verdict == Verdict.all.map(verdict => @count(verdict))
+  claim result.readings == result.by_verdict.sum()
+  claim result.name == name and result.differences == @differences
+
   Tally { name, readings: @readings(), by_verdict: copy @by_verdict[..], differences: @differences }
 }
 
@@ -139,9 +199,53 @@ pub type UnknownTests { readings: Map<TestNumber, Int> }
 
 pub fn UnknownTests.new() -> UnknownTests { UnknownTests { readings: Map() } }
 
-pub fn UnknownTests.add(edit self, test_number: TestNumber) { @readings.increment(test_number) }
+pub spec fn UnknownTests.count(self, test_number: TestNumber) -> Int {
+  @readings.get(test_number) else 0
+}
+
+// How many of the readings at these positions are for this test, and unknown.
+pub spec fn unknown_among(
+  positions: [Int],
+  batch: Batch,
+  verdicts: [Verdict],
+  test_number: TestNumber,
+) -> Int {
+  positions.count(at => verdicts.get(at) == :unknown and batch.test_numbers.get(at) == test_number)
+}
+
+pub fn UnknownTests.add(edit self, batch: Batch, verdicts: [Verdict]) {
+  require verdicts.size == batch.size()
+
+  claim every test_number: TestNumber {
+    @count(test_number)
+      == (old self).count(test_number)
+        + unknown_among(range_list(0, verdicts.size), batch, verdicts, test_number)
+  }
+
+  not_passed = find_not_passed(verdicts)
+  for done, at in not_passed {
+    invariant every test_number: TestNumber {
+      @count(test_number)
+        == (old self).count(test_number)
+          + unknown_among(not_passed[..done], batch, verdicts, test_number)
+    }
+
+    if verdicts[at] is :unknown { @readings.get_or_insert(batch.test_numbers[at], 0) += 1 }
+  }
+
+  prove every test_number: TestNumber {
+    unknown_among(not_passed, batch, verdicts, test_number)
+      == unknown_among(range_list(0, verdicts.size), batch, verdicts, test_number)
+  } by {
+    no_unknown_is_left_out(batch, verdicts, verdicts.size, test_number)
+  }
+}
 
 pub fn UnknownTests.append(edit self, other: UnknownTests) {
+  claim every test_number: TestNumber {
+    @count(test_number) == (old self).count(test_number) + other.count(test_number)
+  }
+
   for test_number, count in other.readings { @readings.get_or_insert(test_number, 0) += count }
 }
 

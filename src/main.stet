@@ -78,7 +78,7 @@ fn run(
   var probed = Findings(shows_all: false)
   for some_limits in listed.chunks(64) {
     edges = probes.at_boundaries(some_limits)
-    probed.add(edges, limit_list.check(edges), check(table, edges), _ => 0, _ => {})
+    probed.add(edges, limit_list.check(edges), check(table, edges), _ => 0)
   }
 
   for outcome in probed.shown { Console.print("boundary probe: {outcome.describe()}") }

@@ -35,13 +35,8 @@ fn Survey.check(
   check_compiled: fn(Batch) -> List<Verdict>,
 ) {
   (naive, compiled) = @stopwatch.time(recording.batch, check_naively, check_compiled)
-  @findings.add(
-    recording.batch,
-    naive,
-    compiled,
-    at => recording.lines[at],
-    test_number => @unknown.add(test_number),
-  )
+  @findings.add(recording.batch, naive, compiled, at => recording.lines[at])
+  @unknown.add(recording.batch, naive)
 }
 
 // Reads the header, if the parser hasn't had it, and the rows that begin before the offset `until`.
