@@ -5,12 +5,17 @@ import masks
 import unicode
 import ./limits { Batch, TestNumber, Verdict }
 
+pub spec fn differing(naive: [Verdict], compiled: [Verdict]) -> List<Int> {
+  range_list(0, naive.size).filter(i => naive.get(i) != compiled.get(i))
+}
+
 // Returns the positions at which the verdicts differ.
 fn find_differences(naive: [Verdict], compiled: [Verdict]) -> List<Int> {
   require naive.size == compiled.size
 
   claim every i in 0..naive.size { result.has(i) == (naive[i] != compiled[i]) }
   claim every i in result { 0 <= i < naive.size }
+  claim result == differing(naive, compiled)
 
   var positions = List<Int>()
   if naive == compiled { return positions }
@@ -101,6 +106,8 @@ pub data Outcome {
   compiled: Verdict,
 }
 
+pub spec fn Outcome.differs(self) -> Bool { @naive != @compiled }
+
 pub fn Outcome.describe(self) -> Text {
   reading = "test {@test_number}, value {@value}"
   if @naive == @compiled { return "{reading}: {@naive.name}" }
@@ -116,6 +123,8 @@ pub type Findings {
   by_verdict: Counts = [0; Verdict.all.size],
   pub readonly differences: Int = 0,
 }
+  // The differences that are counted are the ones that are listed.
+  claim @differences == @shown.count(outcome => outcome.differs())
 
 pub fn Findings.new(shows_all: Bool) -> Findings { Findings { shows_all } }
 
@@ -131,9 +140,30 @@ pub fn Findings.add(
   compiled: [Verdict],
   line_of: fn(Int) -> Int,
 ) {
+  require naive.size == batch.size(), compiled.size == batch.size()
+
   // Each reading is counted once, under the naive lookup's verdict.
   claim every verdict: Verdict {
     @count(verdict) == (old self).count(verdict) + naive.count_of(verdict)
+  }
+
+  // Each difference is counted, and listed after what was there, with its own reading and line.
+  spec listed = if old @shows_all {
+    range_list(0, batch.size())
+  } else {
+    differing(naive, compiled)
+  }
+
+  claim @differences == old @differences + differing(naive, compiled).size
+  claim @shown.size == old @shown.size + listed.size
+  claim identical(@shown[..old @shown.size], old @shown)
+  claim every i, at in listed {
+    outcome = @shown[old @shown.size + i]
+    outcome.line == line_of(at)
+      and outcome.test_number == batch.test_numbers[at]
+      and identical(outcome.value, batch.values[at])
+      and outcome.naive == naive[at]
+      and outcome.compiled == compiled[at]
   }
 
   differences = find_differences(naive, compiled)
@@ -158,6 +188,13 @@ pub fn Findings.append(edit self, later: Findings, lines_before: Int) {
   claim every verdict: Verdict {
     @count(verdict) == (old self).count(verdict) + later.count(verdict)
   }
+
+  claim @differences == old @differences + later.differences
+  claim identical(
+    @shown,
+    old @shown
+      + later.shown.map(outcome => Outcome { ..outcome, line: lines_before + outcome.line }),
+  )
 
   for outcome in later.shown {
     @shown.push(Outcome { ..outcome, line: lines_before + outcome.line })
