@@ -51,6 +51,8 @@ pub fn Stopwatch.time(
   naive: fn(Batch) -> List<Verdict>,
   compiled: fn(Batch) -> List<Verdict>,
 ) -> (List<Verdict>, List<Verdict>) {
+  claim result.0 == naive(batch) and result.1 == compiled(batch)
+
   start = FineClock.nanos()
   naive_verdicts = naive(batch)
   middle = FineClock.nanos()

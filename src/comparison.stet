@@ -26,6 +26,11 @@ fn find_differences(naive: [Verdict], compiled: [Verdict]) -> List<Int> {
   positions
 }
 
+// For a function's claims, the number of differences that it has found so far.
+pub spec fn differences_found() -> Int {
+  find_differences.calls.sum(call => call.result?.size else 0)
+}
+
 spec fn not_passed_before(verdicts: [Verdict], end: Int) -> List<Int> {
   range_list(0, end).filter(i => verdicts.get(i) != :pass)
 }
@@ -130,6 +135,15 @@ pub fn Findings.new(shows_all: Bool) -> Findings { Findings { shows_all } }
 
 pub spec fn Findings.count(self, verdict: Verdict) -> Int { @by_verdict[Int(verdict)] }
 
+pub spec fn Findings.lists(self, outcome: Outcome) -> Bool {
+  any listed in @shown { identical(listed, outcome) }
+}
+
+// True if it lists all that `earlier` does, in the same order and ahead of any others.
+pub spec fn Findings.begins_with(self, earlier: Findings) -> Bool {
+  earlier.shown.size <= @shown.size and identical(@shown[..earlier.shown.size], earlier.shown)
+}
+
 pub fn Findings.readings(self) -> Int { @by_verdict.sum() }
 
 // `line_of` gives the line of the reading at a position in the batch.
@@ -156,7 +170,7 @@ pub fn Findings.add(
 
   claim @differences == old @differences + differing(naive, compiled).size
   claim @shown.size == old @shown.size + listed.size
-  claim identical(@shown[..old @shown.size], old @shown)
+  claim @begins_with(old self)
   claim every i, at in listed {
     outcome = @shown[old @shown.size + i]
     outcome.line == line_of(at)

@@ -8,7 +8,7 @@ import cores
 import io
 import system
 import ./benchmark { Stopwatch }
-import ./comparison { Findings, UnknownTests }
+import ./comparison { Findings, Outcome, UnknownTests, differences_found }
 import ./formats { BadLine }
 import ./input { Input }
 import ./limits { Batch, Verdict }
@@ -34,6 +34,27 @@ fn Survey.check(
   check_naively: fn(Batch) -> List<Verdict>,
   check_compiled: fn(Batch) -> List<Verdict>,
 ) {
+  spec batch = recording.batch
+  spec by_lookup = check_naively(batch)
+  spec by_table = check_compiled(batch)
+
+  claim @findings.begins_with(old @findings)
+  claim @findings.differences == old @findings.differences + differences_found()
+  claim differences_found() == comparison.differing(by_lookup, by_table).size
+  claim every at in comparison.differing(by_lookup, by_table) {
+    @findings.lists(Outcome {
+      line: recording.lines[at],
+      value: batch.values[at],
+      test_number: batch.test_numbers[at],
+      naive: by_lookup[at],
+      compiled: by_table[at],
+    })
+  }
+
+  claim every verdict: Verdict {
+    @findings.count(verdict) == (old @findings).count(verdict) + by_lookup.count_of(verdict)
+  }
+
   (naive, compiled) = @stopwatch.time(recording.batch, check_naively, check_compiled)
   @findings.add(recording.batch, naive, compiled, at => recording.lines[at])
   @unknown.add(recording.batch, naive)
@@ -93,6 +114,32 @@ type Span { start: Int, end: Int, lines: Int, survey: Survey, mistake: BadLine? 
 fn Span.append(edit self, take next: Span) {
   require next.start == @end
 
+  spec earlier = old @survey.findings
+  spec later = (old next).survey.findings
+
+  claim fails == (next.mistake is not none)
+  claim if succeeds {
+    @start == old @start and @end == next.end and @lines == old @lines + next.lines
+  }
+
+  claim if succeeds {
+    @survey.findings.differences == earlier.differences + later.differences
+  }
+
+  claim if succeeds {
+    identical(
+      @survey.findings.shown,
+      earlier.shown
+        + later.shown.map(outcome => Outcome { ..outcome, line: old @lines + outcome.line }),
+    )
+  }
+
+  claim if succeeds {
+    every verdict: Verdict {
+      @survey.findings.count(verdict) == earlier.count(verdict) + later.count(verdict)
+    }
+  }
+
   if next.mistake is some(bad) { fail BadLine { ..bad, line: @lines + bad.line } }
   @survey.findings.append(next.survey.findings, @lines)
   @survey.unknown.append(next.survey.unknown)
@@ -112,6 +159,11 @@ fn LargeFile.read_span(
   check_naively: fn(Batch) -> List<Verdict>,
   check_compiled: fn(Batch) -> List<Verdict>,
 ) -> Span {
+  claim if succeeds { result.survey.findings.differences == differences_found() }
+  claim if succeeds {
+    every Survey.check(checked) returned _ { result.survey.findings.begins_with(checked.findings) }
+  }
+
   var input = Input.at(from - 1)
   skip_line(edit input, until, (at, edit into) => read_file(@file, @size, at, edit into))
   start = input.position
@@ -138,6 +190,11 @@ fn Survey.add_in_spans(
   check_naively: concurrent fn(Batch) -> List<Verdict>,
   check_compiled: concurrent fn(Batch) -> List<Verdict>,
 ) -> Survey {
+  // Nothing that has been joined is lost.
+  claim if succeeds {
+    every Span.append(joined, _) returned _ { result.findings.begins_with(joined.survey.findings) }
+  }
+
   size = file.size()
   var input = Input.at(0), parser = Parser.new()
   read_rows(
@@ -172,17 +229,18 @@ fn Survey.add_in_spans(
   take whole.survey
 }
 
-// Adds a file's readings. It's read on one core if it's a pipe, or no larger than a span.
-pub fn Survey.add_file(
+fn Survey.add_in_order(
   take self,
-  path: Path,
-  span_size: SpanSize,
-  check_naively: concurrent fn(Batch) -> List<Verdict>,
-  check_compiled: concurrent fn(Batch) -> List<Verdict>,
+  take reader: io.Reader,
+  check_naively: fn(Batch) -> List<Verdict>,
+  check_compiled: fn(Batch) -> List<Verdict>,
 ) -> Survey {
-  var reader = io.reader(path)
-  if reader.size() is some(size) and size > span_size {
-    return @add_in_spans(io.open(path), span_size, check_naively, check_compiled)
+  claim if succeeds {
+    result.findings.differences == @findings.differences + differences_found()
+  }
+
+  claim if succeeds {
+    every Survey.check(checked) returned _ { result.findings.begins_with(checked.findings) }
   }
 
   var survey = self, input = Input.at(0), parser = Parser.new()
@@ -195,4 +253,25 @@ pub fn Survey.add_file(
   )
 
   survey
+}
+
+// Adds a file's readings. It's read on one core if it's a pipe, or no larger than a span.
+pub fn Survey.add_file(
+  take self,
+  path: Path,
+  span_size: SpanSize,
+  check_naively: concurrent fn(Batch) -> List<Verdict>,
+  check_compiled: concurrent fn(Batch) -> List<Verdict>,
+) -> Survey {
+  claim if succeeds {
+    (last Survey.add_in_spans returned survey and identical(result, survey))
+      or (last Survey.add_in_order returned survey and identical(result, survey))
+  }
+
+  reader = io.reader(path)
+  if reader.size() is some(size) and size > span_size {
+    @add_in_spans(io.open(path), span_size, check_naively, check_compiled)
+  } else {
+    @add_in_order(reader, check_naively, check_compiled)
+  }
 }
