@@ -74,13 +74,7 @@ fn run(
     tallies.push(findings.tally(name))
   }
 
-  // There are a dozen probes for each limit, so they're made a few limits at a time.
-  var probed = Findings(shows_all: false)
-  for some_limits in listed.chunks(64) {
-    edges = probes.at_boundaries(some_limits)
-    probed.add(edges, limit_list.check(edges), check(table, edges), _ => 0)
-  }
-
+  probed = probes.compare(listed, batch => limit_list.check(batch), batch => check(table, batch))
   for outcome in probed.shown { Console.print("boundary probe: {outcome.describe()}") }
   tallies.push(probed.tally("boundary probes"))
 

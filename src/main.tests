@@ -159,3 +159,30 @@ test "the first mistake is the one reported, wherever a file is cut into spans" 
     "limits a c absent",
   ) == refusal("c: line 29: {message}")
 }
+
+// Probes are made 64 limits at a time, so these are at both ends of each group.
+test "a fault is caught on a probe, however far down the limits its test is" with scenarios {
+  position = each(0, 63, 64, 127, 128, 149)
+  rows = List.filled_by(150, i => if i == position {
+    "200,>0,<0.5\n"
+  } else {
+    "{1000 + 10 * i},>0,<0.5\n"
+  })
+
+  with_tool(faulty_main, () => {
+    write_file("many", "test,low,high\n{rows.join("")}")
+    write_file("tame", "test,value\n200,0.25\n")
+    expect run_without_timings("many tame") == CommandResult {
+      exit_code: 1,
+      stdout: """
+        boundary probe: test 200, value 0.5: DIFFERS, naive says too_high, compiled says pass
+                         readings  pass  too_low  too_high  not_a_number  unknown  differ
+        tame                    1     1        0         0             0        0       0
+        boundary probes     1,950   300      750       450           150      300       1
+
+        DIFFERENT: the checkers disagree on 1 reading. Keep the compiled table off the line.
+
+        """,
+    }
+  })
+}
