@@ -7,7 +7,7 @@ import io
 import printf
 import system
 import ./benchmark { Stopwatch }
-import ./comparison { Findings, Tally }
+import ./comparison { Findings, Outcome, UnknownTests }
 import ./compiled { Table }
 import ./formats { BadLine }
 import ./limits { Batch, Limit, Verdict }
@@ -35,24 +35,39 @@ fn load_limits(file: cli.File) -> List<Limit> {
   }
 }
 
-// Prints the report, and returns the exit code. `check` is the compiled table's checker, so that a
-// test can pass a faulty one. Tests also pass a small `span_size`, to divide small files.
-fn run(
+// What came of one file of readings.
+type FileResult { name: Text, findings: Findings }
+
+// Returns each file's findings, and the survey that has their unknown tests and timings.
+fn survey_files(
   options: Options,
   span_size: SpanSize,
-  check: concurrent fn(Table, Batch) -> List<Verdict>,
-) -> u8 {
-  limit_list = LimitList(load_limits(options.limits))
-  listed = limit_list.listed
-  table = compiled.compile(listed)
+  check_naively: concurrent fn(Batch) -> List<Verdict>,
+  check_compiled: concurrent fn(Batch) -> List<Verdict>,
+) -> (List<FileResult>, Survey) {
+  // Each file starts with nothing listed, and its findings are returned as they were made.
+  claim before Survey.add_file(so_far) { so_far.findings.shown.is_empty() }
+  claim if succeeds { Survey.add_file never failed }
+  claim if succeeds { result.0.size == options.readings.size }
+  claim if succeeds {
+    identical(
+      result.0.map(file => some(file.findings)),
+      Survey.add_file.calls.map(call => call.result?.findings),
+    )
+  }
 
-  var by_file = List<Findings>(), surveyed = Survey(options.verdicts, Stopwatch.new())
+  var files = List<FileResult>(), surveyed = Survey(options.verdicts, Stopwatch.new())
   for file in options.readings {
+    invariant identical(
+      files.map(done => some(done.findings)),
+      Survey.add_file.calls.map(call => call.result?.findings),
+    )
+
     surveyed = surveyed.add_file(
       file.path(),
       span_size,
-      batch => limit_list.check(batch),
-      batch => check(table, batch),
+      check_naively,
+      check_compiled,
     ) catch BadLine(bad) {
       fail BadInput { message: "{file.text()}: {bad.message()}" }
     }
@@ -64,33 +79,88 @@ fn run(
       fail BadInput { message: "{file.text()}: it has no readings" }
     }
 
-    by_file.push(findings)
+    files.push(FileResult { name: printf.replace_control_chars(file.text()), findings })
   }
 
-  var tallies = List<Tally>()
-  for i, findings in by_file {
-    name = printf.replace_control_chars(options.readings[i].text())
-    for outcome in findings.shown { Console.print("{name}:{outcome.line}: {outcome.describe()}") }
-    tallies.push(findings.tally(name))
+  (files, surveyed)
+}
+
+fn file_line(name: Str, outcome: Outcome) -> Text { "{name}:{outcome.line}: {outcome.describe()}" }
+
+fn probe_line(outcome: Outcome) -> Text { "boundary probe: {outcome.describe()}" }
+
+// Prints the report, and returns the exit code.
+fn print_report(files: [FileResult], probed: Findings, unknown: UnknownTests, timings: Str) -> u8 {
+  spec total = files.sum(file => file.findings.differences) + probed.differences
+
+  // Every difference is printed, counted in the last line, and makes the exit code 1.
+  claim every file in files {
+    every outcome in file.findings.shown { Console.print(file_line(file.name, outcome)) called }
   }
 
-  probed = probes.compare(listed, batch => limit_list.check(batch), batch => check(table, batch))
-  for outcome in probed.shown { Console.print("boundary probe: {outcome.describe()}") }
+  claim every outcome in probed.shown { Console.print(probe_line(outcome)) called }
+  claim last comparison.conclusion(count) returned text
+    and count == total
+    and last Console.print(line) returned _
+    and line == "\n{text}"
+  claim result == if total == 0 { 0 } else { 1 }
+
+  for file in files {
+    for outcome in file.findings.shown { Console.print(file_line(file.name, outcome)) }
+  }
+
+  for outcome in probed.shown { Console.print(probe_line(outcome)) }
+
+  var tallies = files.map(file => file.findings.tally(file.name))
   tallies.push(probed.tally("boundary probes"))
-
   Console.print(comparison.tally_table(tallies).trim_end())
-  for line in surveyed.unknown.lines() { Console.print(line) }
-
-  timings =
-    surveyed.stopwatch.report(listed, batch => limit_list.check(batch), batch => table.check(batch))
+  for line in unknown.lines() { Console.print(line) }
   Console.print("\n{timings}")
 
-  differences = tallies.sum(tally => tally.differences)
+  differences = files.sum(file => file.findings.differences) + probed.differences
   Console.print("\n{comparison.conclusion(differences)}")
   if differences == 0 { 0 } else { 1 }
 }
 
+// Returns the exit code. `check` is the compiled table's checker, so that a test can pass a faulty
+// one. Tests also pass a small `span_size`, to divide small files.
+fn run(
+  options: Options,
+  span_size: SpanSize,
+  check: concurrent fn(Table, Batch) -> List<Verdict>,
+) -> u8 {
+  // The table that's built gives the verdicts of the naive lookup that it's compared with.
+  claim before survey_files {
+    last LimitList.new returned lookup
+      and last compiled.compile returned built
+      and every batch: Batch { built.check(batch) == lookup.check(batch) }
+  }
+
+  // The report is of all that was found, and bad input gives no part of one.
+  claim before print_report(files, probed) {
+    (last survey_files returned surveyed and identical(files, surveyed.0))
+      and (last probes.compare returned findings and identical(probed, findings))
+  }
+
+  claim if succeeds { last print_report returned code and result == code }
+  claim if fails { Console.print never called }
+
+  limit_list = LimitList(load_limits(options.limits))
+  listed = limit_list.listed
+  table = compiled.compile(listed)
+
+  (files, surveyed) =
+    survey_files(options, span_size, batch => limit_list.check(batch), batch => check(table, batch))
+  probed = probes.compare(listed, batch => limit_list.check(batch), batch => check(table, batch))
+  timings =
+    surveyed.stopwatch.report(listed, batch => limit_list.check(batch), batch => table.check(batch))
+  print_report(files, probed, surveyed.unknown, timings)
+}
+
 fn command(span_size: SpanSize, check: concurrent fn(Table, Batch) -> List<Verdict>) -> u8 {
+  claim if run returned _ { last run returned code and result == code }
+  claim if run failed _ { result == 2 }
+
   options = cli.read<Options>("limitbench") catch e { return cli.report(e) }
   run(options, span_size, check) catch e {
     message = match e {
@@ -103,5 +173,7 @@ fn command(span_size: SpanSize, check: concurrent fn(Table, Batch) -> List<Verdi
 }
 
 fn main() -> u8 {
+  claim last command returned code and result == code
+
   command(survey.usual_span_size, (table, batch) => table.check(batch))
 }
