@@ -1,4 +1,5 @@
 // These tests run the whole command on a simulated machine.
+import sim
 import server/scenarios { CommandResult, run_command, write_file }
 
 const limits_file = "test,low,high\n100,>=4.75,<=5.25\n200,>0,<0.5\n300,,<=85\n400,,\n"
@@ -15,13 +16,14 @@ fn with_tool(tool: concurrent fn() -> u8, scene: fn()) {
 }
 
 // The simulated clock stands still during a call, so the timings are left to test/large.sh.
-fn run_without_timings(arguments: Str) -> CommandResult {
-  ran = run_command(arguments)
+fn without_timings(ran: CommandResult) -> CommandResult {
   paragraphs = ran.stdout.split_text("\n\n").list()
   expect paragraphs.size == 4
   expect paragraphs[1].starts_with("Time to check") and paragraphs[2].starts_with("Time to compile")
   CommandResult { ..ran, stdout: "{paragraphs[0]}\n\n{paragraphs[3]}" }
 }
+
+fn run_without_timings(arguments: Str) -> CommandResult { without_timings(run_command(arguments)) }
 
 // Has the mistake of letting a reading through on the exclusive bound of test 200.
 fn faulty_check(table: Table, batch: Batch) -> List<Verdict> {
@@ -185,4 +187,70 @@ test "a fault is caught on a probe, however far down the limits its test is" wit
         """,
     }
   })
+}
+
+const plain_file = "test,value\n" + "100,5\n".repeat(20)
+
+// Whether a run read a file as it was before a change or after it, or else stopped.
+type Saw = changed | original | stopped
+
+// Runs the tool once for each of its file operations, and changes a file just before that one.
+fn change_during_runs(span_size: SpanSize, name: Str, original: Str, changed: Str) -> List<Saw> {
+  var saw = List<Saw>()
+  with_tool(
+    () => command(span_size, faulty_check),
+    () => {
+      write_file("c", plain_file)
+      write_file(name, changed)
+      on_changed = run_without_timings("limits c")
+      write_file(name, original)
+      on_original = run_without_timings("limits c")
+      expect on_changed != on_original
+
+      loop {
+        write_file(name, original)
+        (ran, change) = sim.pause_at_file_operation(
+          saw.size + 1,
+          1m,
+          () => run_command("limits c"),
+          _ => write_file(name, changed),
+        )
+        if change is none { break }
+        if ran.exit_code == 2 {
+          expect ran == refusal("{name}: it's busy")
+          saw.push(:stopped)
+        } else {
+          report = without_timings(ran)
+          expect report == on_changed or report == on_original
+          saw.push(if report == on_changed { :changed } else { :original })
+        }
+      }
+    },
+  )
+
+  saw
+}
+
+test "once a file is open, what's added is left out, and shrinking stops the run" with scenarios {
+  set_time_limit(120s)
+
+  // Both changes leave a valid file, so only its size gives them away.
+  (name, original, last_rows) =
+    each(("limits", limits_file, "400,,\n"), ("c", plain_file, "100,5\n".repeat(10)))
+  longer = original + if name == "c" { "200,0.5\n" } else { "500,>1,\n" }
+  shorter = original.trim_suffix(last_rows)
+
+  // The file is open from the same moment, whether or not it's then read in spans.
+  opening = change_during_runs(1 << 20, name, original, shorter).count(saw => saw == :changed)
+  span_size = each(50, 1 << 20)
+
+  grown = change_during_runs(span_size, name, original, longer)
+  expect grown.size > opening
+  expect grown
+    == List.filled_by(grown.size, at => if at < opening { Saw.changed } else { :original })
+
+  // A file that has already been read to its end may shrink.
+  shrunk = change_during_runs(span_size, name, original, shorter)
+  expect shrunk.find(:stopped) == opening
+  expect shrunk.chunks_by(saw => saw).map(alike => alike[0]) == [:changed, :stopped, :original]
 }

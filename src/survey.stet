@@ -186,6 +186,7 @@ fn LargeFile.read_span(
 fn Survey.add_in_spans(
   take self,
   take file: io.File,
+  size: Size,
   span_size: SpanSize,
   check_naively: concurrent fn(Batch) -> List<Verdict>,
   check_compiled: concurrent fn(Batch) -> List<Verdict>,
@@ -195,7 +196,6 @@ fn Survey.add_in_spans(
     every Span.append(joined, _) returned _ { result.findings.begins_with(joined.survey.findings) }
   }
 
-  size = file.size()
   var input = Input.at(0), parser = Parser.new()
   read_rows(
     edit input,
@@ -268,9 +268,11 @@ pub fn Survey.add_file(
       or (last Survey.add_in_order returned survey and identical(result, survey))
   }
 
-  reader = io.reader(path)
+  // It's opened and measured just once, so that a change to it can't slip in between.
+  file = io.open(path)
+  reader = file.reader()
   if reader.size() is some(size) and size > span_size {
-    @add_in_spans(io.open(path), span_size, check_naively, check_compiled)
+    @add_in_spans(file, size, span_size, check_naively, check_compiled)
   } else {
     @add_in_order(reader, check_naively, check_compiled)
   }
