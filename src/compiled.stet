@@ -67,6 +67,9 @@ fn Directory.new(sorted: [TestNumber]) -> Directory {
   base = sorted.first() else return Directory { base: 0, shift: 0, first_rows: [], window: 0 }
   span = sorted[sorted.size - 1] - base
 
+  // No row's position is above its test number, so it fits in 32 bits too.
+  prove every row in 0..sorted.size { row <= sorted[row] }
+
   // This allows 8 to 16 buckets for each row, so that uneven gaps seldom put two rows in one.
   bucket_bits = min(sorted.size.bit_width() + 3, max_bucket_bits)
   shift = Shift(max(span.bit_width() - bucket_bits, 0))
@@ -157,6 +160,8 @@ fn deciding_limits(listed: [Limit]) -> List<Limit> {
 }
 
 pub fn compile(listed: [Limit]) -> Table {
+  claim never panics
+  claim terminates
   claim every test_number: TestNumber {
     every value: F64 {
       result.verdict(test_number, value) == limits.look_up(listed, test_number, value)
@@ -320,18 +325,13 @@ pub simd fn Table.check(self, batch: Batch) -> List<Verdict> {
 
 // The main rule, which follows from the claims of `compile` and `Table.check`.
 pub proof fn matches_naive_lookup(listed: [Limit], batch: Batch) {
-  claim if compile(listed) returns table {
-    table.check(batch) == limits.check_naively(listed, batch)
-  }
+  claim compile(listed).check(batch) == limits.check_naively(listed, batch)
 }
 
 // What a station relies on, said without the naive lookup. A limits file lists each test once.
 pub proof fn keeps_the_rules(listed: [Limit], batch: Batch, at: Size) {
-  require compile(listed) returns _
   require at < batch.size()
-  require every j in 0..listed.size {
-    every i in 0..j { listed[i].test_number != listed[j].test_number }
-  }
+  require limits.has_no_repeats(listed)
 
   spec test_number = batch.test_numbers[at]
   spec value = batch.values[at]

@@ -38,6 +38,12 @@ pub fn Batch.clear(edit self) {
 
 pub fn Limit.has_bound(self) -> Bool { @low is not :missing or @high is not :missing }
 
+pub spec fn has_no_repeats(listed: [Limit]) -> Bool {
+  every j in 0..listed.size {
+    every i in 0..j { listed[i].test_number != listed[j].test_number }
+  }
+}
+
 pub spec fn meets_low(bound: Bound, value: F64) -> Bool {
   match bound {
     :missing => true
