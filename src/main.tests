@@ -254,3 +254,141 @@ test "once a file is open, what's added is left out, and shrinking stops the run
   expect shrunk.find(:stopped) == opening
   expect shrunk.chunks_by(saw => saw).map(alike => alike[0]) == [:changed, :stopped, :original]
 }
+
+// Readings for `limits_file`, with the verdicts that SPEC.md gives them. `faulty_check` passes the
+// last one.
+table Sample   | test_number: Int | value: Str | verdict: Verdict {
+  on_inclusive | 100              | "4.75"     | :pass
+  below        | 100              | "4.5"      | :too_low
+  on_exclusive | 200              | "0"        | :too_low
+  no_low_bound | 300              | "-1000"    | :pass
+  nan          | 300              | "NaN"      | :not_a_number
+  no_bounds    | 400              | "1"        | :unknown
+  unlisted     | 999              | "NaN"      | :unknown
+  misjudged    | 200              | "0.5"      | :too_high
+}
+
+// The ways to write a row.
+table Form       | before: Str | note: Str           | ending: Str {
+  plain          | ""          | "x"                 | "\n"
+  with_cr        | ""          | "x"                 | "\r\n"
+  after_blank    | "\n"        | "x"                 | "\n"
+  not_ascii      | ""          | "é"                 | "\n"
+  with_false_row | ""          | "\"\nx,200,0.5\n\"" | "\n"
+}
+
+type Repeats = Int where 1 <= it <= 8
+type Rows = List<(Sample, Form, Repeats)> where 1 <= it.size <= 8
+type SmallSpan = Int where 8 <= it <= 400
+
+// Returns the file's text, and each of its readings with its line.
+fn written(rows: Rows) -> (Text, List<(Int, Sample)>) {
+  var text = "note,test,value\n", readings = List<(Int, Sample)>()
+  for (sample, form, repeats) in rows {
+    for _ in 0..repeats {
+      text.add(form.before)
+      readings.push((text.count("\n") + 1, sample))
+      text.add("{form.note},{sample.test_number},{sample.value}{form.ending}")
+    }
+  }
+
+  (text, readings)
+}
+
+// The report of `faulty_check` on these files, with one space between words and no timings.
+fn model_report(files: [(Str, List<(Int, Sample)>)], shows_all: Bool) -> List<Text> {
+  differs = "DIFFERS, naive says too_high, compiled says pass"
+  var lines = List<Text>(), all = List<Sample>()
+  for (name, readings) in files {
+    for (line, sample) in readings {
+      all.push(sample)
+      reading = "{name}:{line}: test {sample.test_number}, value {sample.value}"
+      if sample is :misjudged {
+        lines.push("{reading}: {differs}")
+      } else if shows_all {
+        lines.push("{reading}: {sample.verdict.name}")
+      }
+    }
+  }
+
+  lines.push("boundary probe: test 200, value 0.5: {differs}")
+  lines.push("readings pass too_low too_high not_a_number unknown differ")
+  for (name, readings) in files {
+    counts = Verdict.all.map(verdict => "{readings.count(reading => reading.1.verdict == verdict)}")
+    misjudged = readings.count(reading => reading.1 is :misjudged)
+    lines.push("{name} {readings.size} {counts.join(" ")} {misjudged}")
+  }
+
+  lines.push("boundary probes 43 11 9 7 3 13 1")
+  for unknown in [Sample.no_bounds, :unlisted] {
+    count = all.count(sample => sample == unknown)
+    if count > 0 {
+      lines.push(
+        "Test {unknown.test_number} has no limits: {count.with_noun("reading", "readings")} unknown."
+      )
+    }
+  }
+
+  total = (1 + all.count(sample => sample is :misjudged)).with_noun("reading", "readings")
+  lines.extend([
+    "",
+    "DIFFERENT: the checkers disagree on {total}. Keep the compiled table off the line.",
+  ])
+  lines
+}
+
+test "the report on any files, in any spans, is a plain model's" (
+  first: Rows,
+  second: Rows,
+  span_size: SmallSpan,
+  shows_all: Bool,
+) with scenarios {
+  set_time_limit(120s)
+
+  (first_text, first_readings) = written(first)
+  (second_text, second_readings) = written(second)
+  with_tool(
+    () => command(span_size, faulty_check),
+    () => {
+      write_file("c", first_text)
+      write_file("d", second_text.trim_end())
+      ran = run_without_timings(if shows_all { "--verdicts limits c d" } else { "limits c d" })
+      expect ran.exit_code == 1
+      expect ran.stdout.lines().map(line => line.words().list().join(" "))
+        == model_report([("c", first_readings), ("d", second_readings)], shows_all)
+    },
+  )
+}
+
+test "the report is the same in whatever order the cores read their spans" with scenarios {
+  set_time_limit(120s)
+
+  with_tool(
+    () => command(30, faulty_check),
+    () => {
+      write_file("c", awkward_file)
+      whole = run_without_timings("limits b c")
+      expect without_timings(simulate(only: [], () => run_command("limits b c"))) == whole
+    },
+  )
+}
+
+test "if the disk fails, the report is whole or there's none" with scenarios {
+  set_time_limit(120s)
+
+  with_tool(
+    () => command(30, faulty_check),
+    () => {
+      write_file("c", awkward_file)
+      whole = run_without_timings("limits b c")
+
+      // The tool saves nothing, so killing it would leave nothing to check.
+      ran = simulate(except: [:crash, :power_loss], () => run_command("limits b c"))
+      if ran.exit_code == 2 {
+        expect ran.stdout == "" and ran.stderr.starts_with("limitbench: ")
+      } else {
+        expect without_timings(ran) == whole
+      }
+    },
+  )
+}
