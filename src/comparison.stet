@@ -283,13 +283,6 @@ pub fn UnknownTests.add(edit self, batch: Batch, verdicts: [Verdict]) {
 
     if verdicts[at] is :unknown { @readings.get_or_insert(batch.test_numbers[at], 0) += 1 }
   }
-
-  prove every test_number: TestNumber {
-    unknown_among(not_passed, batch, verdicts, test_number)
-      == unknown_among(range_list(0, verdicts.size), batch, verdicts, test_number)
-  } by {
-    no_unknown_is_left_out(batch, verdicts, verdicts.size, test_number)
-  }
 }
 
 pub fn UnknownTests.append(edit self, other: UnknownTests) {

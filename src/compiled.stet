@@ -78,6 +78,8 @@ fn Directory.new(sorted: [TestNumber]) -> Directory {
   first_rows.reserve(Int(span >> shift) + 1)
   for row, test_number in sorted {
     invariant 1 <= window <= max(row, 1) and (every first in first_rows { first < row })
+
+    // Each row so far is within a window of its bucket's first.
     invariant every i in 0..row {
       first_rows.get((sorted[i] - base) >> shift) is some(first) and first <= i < first + window
     }

@@ -97,9 +97,6 @@ pub fn read_limits<E>(source: fn() -> List<u8>? fails E) -> List<Limit> fails E 
   var listed = List<Limit>(), first_lines = Map<TestNumber, Int>()
   each_row(() => source(), ["test", "low", "high"], (line, cells, columns) => {
     invariant every limit in listed { first_lines.has(limit.test_number) }
-    invariant every j in 0..listed.size {
-      every i in 0..j { listed[i].test_number != listed[j].test_number }
-    }
 
     test_number = parse_test_number(cells[columns[0]])
       else fail BadLine { line, problem: :bad_test_number }

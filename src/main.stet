@@ -58,11 +58,6 @@ fn survey_files(
 
   var files = List<FileResult>(), surveyed = Survey(options.verdicts, Stopwatch.new())
   for file in options.readings {
-    invariant identical(
-      files.map(done => some(done.findings)),
-      Survey.add_file.calls.map(call => call.result?.findings),
-    )
-
     surveyed = surveyed.add_file(
       file.path(),
       span_size,

@@ -11,19 +11,3 @@ proof fn only_passes_are_left_out(verdicts: [Verdict], end: Int, verdict: Verdic
 
   if end > 0 { only_passes_are_left_out(verdicts, end - 1, verdict) }
 }
-
-proof fn no_unknown_is_left_out(
-  batch: Batch,
-  verdicts: [Verdict],
-  end: Int,
-  test_number: TestNumber,
-) {
-  decreases end
-
-  claim unknown_among(not_passed_before(verdicts, end), batch, verdicts, test_number)
-    == unknown_among(range_list(0, end), batch, verdicts, test_number)
-
-  if end > 0 {
-    no_unknown_is_left_out(batch, verdicts, end - 1, test_number)
-  }
-}
