@@ -153,6 +153,7 @@ fn run(
 }
 
 fn command(span_size: SpanSize, check: concurrent fn(Table, Batch) -> List<Verdict>) -> u8 {
+  claim run called or cli.read failed _
   claim if run returned _ { last run returned code and result == code }
   claim if run failed _ { result == 2 }
 
