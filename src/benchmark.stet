@@ -29,6 +29,13 @@ fn Share.add(edit self, other: Share) {
 
 // `kept` has all the readings so far, or is none if there are too many.
 pub type Stopwatch { shares: List<Share>, dealt: Size, kept: Batch? }
+  // Whether readings are timed repeatedly depends only on how many there are.
+  claim match @kept {
+    some(kept) => kept.values.size == readings_in(@shares) <= max_kept_readings
+    none => readings_in(@shares) > max_kept_readings
+  }
+
+spec fn readings_in(shares: [Share]) -> Int { shares.sum(share => share.readings) }
 
 pub fn Stopwatch.new() -> Stopwatch { Stopwatch { shares: [], dealt: 0, kept: Batch.new() } }
 
