@@ -27,28 +27,39 @@ fn Share.add(edit self, other: Share) {
   @compiled_ns += other.compiled_ns
 }
 
-// `kept` has all the readings so far, or is none if there are too many.
-pub type Stopwatch { shares: List<Share>, dealt: Size, kept: Batch? }
-  // Whether readings are timed repeatedly depends only on how many there are.
-  claim match @kept {
-    some(kept) => kept.values.size == readings_in(@shares) <= max_kept_readings
-    none => readings_in(@shares) > max_kept_readings
-  }
+// The times so far, and how many batches or shares they were dealt from.
+type Deck { shares: List<Share> = [], dealt: Size = 0 }
 
-spec fn readings_in(shares: [Share]) -> Int { shares.sum(share => share.readings) }
+spec fn Deck.readings(self) -> Int { @shares.sum(share => share.readings) }
 
-pub fn Stopwatch.new() -> Stopwatch { Stopwatch { shares: [], dealt: 0, kept: Batch.new() } }
+fn Deck.deal(edit self, share: Share) {
+  claim @readings() == (old self).readings() + share.readings
 
-pub fn Stopwatch.for_many_readings() -> Stopwatch { Stopwatch { shares: [], dealt: 0, kept: none } }
-
-fn Stopwatch.deal(edit self, share: Share) {
   if @dealt < share_count { @shares.push(share) } else { @shares[@dealt % share_count].add(share) }
   @dealt += 1
 }
 
+// `kept` has all the readings so far, or is none if there are too many.
+pub type Stopwatch { deck: Deck, kept: Batch? }
+  // Whether readings are timed repeatedly depends only on how many there are.
+  claim match @kept {
+    some(kept) => kept.values.size == @deck.readings() <= max_kept_readings
+    none => @deck.readings() > max_kept_readings
+  }
+
+pub fn Stopwatch.new() -> Stopwatch { Stopwatch { deck: Deck {}, kept: Batch.new() } }
+
+fn keep_if_few(edit kept: Batch?, batch: Batch) {
+  if edit kept is some(all) and all.size() + batch.size() <= max_kept_readings {
+    all.extend(batch.test_numbers, batch.values)
+  } else {
+    kept = none
+  }
+}
+
 pub fn Stopwatch.append(edit self, other: Stopwatch) {
-  for share in other.shares { @deal(share) }
-  @kept = none
+  for share in other.deck.shares { @deck.deal(share) }
+  if other.kept is some(batch) { keep_if_few(edit @kept, batch) } else { @kept = none }
 }
 
 // Returns each checker's verdicts on the batch.
@@ -65,19 +76,13 @@ pub fn Stopwatch.time(
   middle = FineClock.nanos()
   compiled_verdicts = compiled(batch)
   end = FineClock.nanos()
-  @deal(Share { readings: batch.size(), naive_ns: middle - start, compiled_ns: end - middle })
-
-  if edit @kept is some(kept) and kept.size() + batch.size() <= max_kept_readings {
-    kept.extend(batch.test_numbers, batch.values)
-  } else {
-    @kept = none
-  }
-
+  @deck.deal(Share { readings: batch.size(), naive_ns: middle - start, compiled_ns: end - middle })
+  keep_if_few(edit @kept, batch)
   (naive_verdicts, compiled_verdicts)
 }
 
 // Each round's figure is the time that all the readings would take at that round's rate.
-fn Stopwatch.single_pass_report(self) -> timing.Report {
+fn Deck.single_pass_report(self) -> timing.Report {
   readings = @shares.sum(share => share.readings)
   count = min(max(readings / readings_per_round, min_rounds), @shares.size)
   var rounds = List.filled(count, Share {})
@@ -109,7 +114,7 @@ pub fn Stopwatch.report(
       bench.time("compiled", all_readings, batch => check_compiled(batch))
     })
   } else {
-    @single_pass_report()
+    @deck.single_pass_report()
   }
 
   // A station compiles its limits once, so that's timed apart from the checking.

@@ -168,7 +168,7 @@ fn LargeFile.read_span(
   skip_line(edit input, until, (at, edit into) => read_file(@file, @size, at, edit into))
   start = input.position
 
-  var survey = Survey(@shows_all, Stopwatch.for_many_readings())
+  var survey = Survey(@shows_all, Stopwatch.new())
   var parser = Parser.after_header(@layout), mistake: BadLine? = none
   read_rows(
     edit input,
