@@ -77,6 +77,12 @@ test "columns are found by name, and each reading keeps its line" {
   expect recording.lines == [2, 5, 6]
 }
 
+test "columns that aren't used may share a name" {
+  expect recording_in("test,unit,value,unit\n3,A1,1.5,V\n").batch.values == [1.5]
+  expect limits_in("test,low,unit,high,unit\n3,>1,V,,V\n")
+    == [Limit { test_number: 3, low: :exclusive(1.0), high: :missing }]
+}
+
 test "a reading that can't be read stops the file" {
   expect recording_in(
     "test,value\n1,1\n1,{each("", "x", "1.5V", "1e999", "0x10")}\n1,1"
