@@ -238,3 +238,40 @@ test "a short row isn't made up for by a long one" {
     1 << 20,
   ) fails BadLine { line: 22, problem: :not_csv(:wrong_cell_count) }
 }
+
+// This holds both limits and readings.
+const sample_rows: List<List<Text>> = [
+  ["test", "low", "high", "value"],
+  ["7", ">=1.5", "", "2.5"],
+  ["8", "", "<3", "-4"],
+]
+
+// `lines` are those on which the two rows begin.
+fn expect_sample(text: Str, lines: [Int]) {
+  expect limits_in(text) == [
+    Limit { test_number: 7, low: :inclusive(1.5), high: :missing },
+    Limit { test_number: 8, low: :missing, high: :exclusive(3.0) },
+  ]
+
+  recording = recording_in(text, 1 << 20)
+  expect recording.batch.test_numbers == [7, 8] and recording.batch.values == [2.5, -4.0]
+  expect recording.lines == lines
+}
+
+fn in_quotes(cell: Str) -> Text { "\"{cell.replace("\"", "\"\"")}\"" }
+
+const other_names: List<Text> = ["unit", "", " unit", "Test", "values", "\"a,b\""]
+
+test "other columns change nothing, wherever they are and whatever they hold" (
+  others: List<(u8, u8, Text)>,
+) {
+  var rows = copy sample_rows
+  for (position, name, cell) in others {
+    at = Int(position) % (rows[0].size + 1)
+    rows[0].insert(at, other_names[Int(name) % other_names.size])
+    rows[1].insert(at, "")
+    rows[2].insert(at, in_quotes(cell))
+  }
+
+  expect_sample(rows.map(row => row.join(",")).join("\n"), [2, 3])
+}
