@@ -59,10 +59,12 @@ pub fn find_columns(header: [Text], names: [Str], line: Int) -> List<Int> {
   })
 }
 
+// It lets columns share a name, and `find_columns` refuses that for those that are used.
 pub fn row_reader() -> csv.LineReader {
-  var rows = csv.named_line_reader(',')
-  rows.max_row_bytes = system.no_limit
-  rows
+  csv.named_line_reader_with(csv.Options {
+    header_rules: csv.HeaderRules { duplicate_names: :first },
+    max_row_bytes: system.no_limit,
+  })
 }
 
 // Calls `handle` with each row's line and cells, and with where the named columns are among those.
