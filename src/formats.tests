@@ -83,6 +83,16 @@ test "columns that aren't used may share a name" {
     == [Limit { test_number: 3, low: :exclusive(1.0), high: :missing }]
 }
 
+test "a line of spaces is blank" {
+  expect recording_in(" \ntest,value\n3,1.5\n \t\r\n4,2\n ").lines == [3, 5]
+  expect limits_in("test,low,high\n3,,\n \n").size == 1
+}
+
+test "spaces around a quoted cell are ignored" {
+  expect recording_in("test, \"value\"\n\"3\" , \"1.5\"\n").batch.values == [1.5]
+  expect limits_in("test, low, high, name\n3, >1, , \"supply, 5 V\"\n").size == 1
+}
+
 test "a reading that can't be read stops the file" {
   expect recording_in(
     "test,value\n1,1\n1,{each("", "x", "1.5V", "1e999", "0x10")}\n1,1"
