@@ -285,3 +285,29 @@ test "other columns change nothing, wherever they are and whatever they hold" (
 
   expect_sample(rows.map(row => row.join(",")).join("\n"), [2, 3])
 }
+
+table Spaces | text: Str {
+  nothing    | ""
+  space      | " "
+  several    | " \t "
+}
+
+test "spaces, quotes and blank lines change nothing but the line numbers" (
+  cells: [[(Spaces, Bool, Spaces); 4]; 3],
+  blank_lines: [List<Spaces>; 3],
+  last_line: Spaces,
+  has_cr: Bool,
+) {
+  ending = if has_cr { "\r\n" } else { "\n" }
+  var text = "", lines = List<Int>()
+  for i, row in sample_rows {
+    for spaces in blank_lines[i] { text.add("{spaces.text}{ending}") }
+    lines.push(text.count("\n") + 1)
+    for column, (before, is_quoted, after) in cells[i] {
+      cell = if is_quoted { in_quotes(row[column]) } else { row[column] }
+      text.add("{before.text}{cell}{after.text}{if column < 3 { "," } else { ending }}")
+    }
+  }
+
+  expect_sample(text + last_line.text, lines[1..])
+}
