@@ -5,6 +5,8 @@ import streams
 import system
 import ./limits { Bound, Limit, TestNumber, Threshold }
 
+const byte_order_mark = "\u{feff}"
+
 pub type Problem =
   | not_csv(csv.ErrorKind)
   | no_column(Text)
@@ -62,9 +64,17 @@ pub fn find_columns(header: [Text], names: [Str], line: Int) -> List<Int> {
 // It lets columns share a name, and `find_columns` refuses that for those that are used.
 pub fn row_reader() -> csv.LineReader {
   csv.named_line_reader_with(csv.Options {
+    leniency: csv.Leniency { trim_around_quotes: true },
     header_rules: csv.HeaderRules { duplicate_names: :first },
     max_row_bytes: system.no_limit,
   })
+}
+
+// Passes a line to the CSV reader, which would take a line of spaces for a row.
+pub fn add_line(edit rows: csv.LineReader, line: [u8]) -> csv.LineResult {
+  is_blank =
+    not rows.is_mid_row() and (line.strip_prefix(byte_order_mark) else line).trim().is_empty()
+  rows.add_line(if is_blank { "\n" } else { line })
 }
 
 // Calls `handle` with each row's line and cells, and with where the named columns are among those.
@@ -76,7 +86,7 @@ pub fn each_row<E>(
   var lines = streams.LineReader.new(system.no_limit), rows = row_reader(), columns = List<Int>()
 
   while lines.next(() => source()) catch streams.LineTooLong(_) { panic("lines have no limit") } {
-    match rows.add_line(lines.line_with_ending()) {
+    match add_line(edit rows, lines.line_with_ending()) {
       :row => handle(rows.line, rows.row, columns)
       :invalid(kind) => fail BadLine { line: rows.error_line(), problem: :not_csv(kind) }
       :need_input => if columns.is_empty() and not rows.names.is_empty() {

@@ -85,7 +85,14 @@ test "columns that aren't used may share a name" {
 
 test "a line of spaces is blank" {
   expect recording_in(" \ntest,value\n3,1.5\n \t\r\n4,2\n ").lines == [3, 5]
-  expect limits_in("test,low,high\n3,,\n \n").size == 1
+  expect limits_in("{each("", "\u{feff} \n")}test,low,high\n3,,\n \n").size == 1
+}
+
+test "a line with more than spaces isn't blank" {
+  expect recording_in("test,value\n3,1.5\n {each("4", "\"\"", "\u{0}")} \n") fails BadLine {
+    line: 3,
+    problem: :not_csv(:wrong_cell_count),
+  }
 }
 
 test "spaces around a quoted cell are ignored" {

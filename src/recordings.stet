@@ -50,7 +50,7 @@ fn Parser.not_csv(self, kind: csv.ErrorKind) -> BadLine {
 
 fn Parser.add_line(edit self, text: [u8]) {
   @lines += 1
-  match @rows.add_line(text) {
+  match formats.add_line(edit @rows, text) {
     :row => {
       layout = @layout else panic("the header comes first")
       line = @line_offset + @rows.line
