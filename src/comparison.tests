@@ -20,3 +20,11 @@ test "one reading that didn't pass is counted wherever it is in a batch" {
       == if verdict is :unknown { "Test {at} has no limits: 1 reading unknown." } else { "" }
   }
 }
+
+fn described(value: F64) -> Text {
+  Outcome { line: 1, value, test_number: 7, naive: :pass, compiled: :too_low }.describe()
+}
+
+test "a difference on minus zero isn't reported as one on zero" {
+  expect described(-0.0) == "test 7, value -0: DIFFERS, naive says pass, compiled says too_low"
+}
