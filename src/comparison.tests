@@ -1,3 +1,5 @@
+import ./formats
+
 // Two whole blocks, and some readings that are left over.
 const size = 2 * 64 + 5
 
@@ -27,4 +29,12 @@ fn described(value: F64) -> Text {
 
 test "a difference on minus zero isn't reported as one on zero" {
   expect described(-0.0) == "test 7, value -0: DIFFERS, naive says pass, compiled says too_low"
+}
+
+test "the value that's reported reads back as the very same number" (drawn: F64) {
+  for value in [drawn, -drawn] {
+    printed = described(value).trim_prefix("test 7, value ").cut(':').0
+    read = formats.parse_number(printed) else panic("it isn't a number")
+    expect read.bits() == value.bits() or (read.is_nan() and value.is_nan())
+  }
 }
