@@ -114,7 +114,9 @@ pub data Outcome {
 pub spec fn Outcome.differs(self) -> Bool { @naive != @compiled }
 
 pub fn Outcome.describe(self) -> Text {
-  reading = "test {@test_number}, value {@value}"
+  // Interpolation leaves out the sign of minus zero.
+  sign = if @value.bits() == (-0.0).bits() { "-" } else { "" }
+  reading = "test {@test_number}, value {sign}{@value}"
   if @naive == @compiled { return "{reading}: {@naive.name}" }
   "{reading}: DIFFERS, naive says {@naive.name}, compiled says {@compiled.name}"
 }
