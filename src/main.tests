@@ -217,7 +217,7 @@ fn change_during_runs(span_size: SpanSize, name: Str, original: Str, changed: St
         )
         if change is none { break }
         if ran.exit_code == 2 {
-          expect ran == refusal("{name}: it's busy")
+          expect ran == refusal("{name}: it's busy, or it shrank while it was being read")
           saw.push(:stopped)
         } else {
           report = without_timings(ran)
