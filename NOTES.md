@@ -33,7 +33,7 @@
 - All the files are read before anything is printed, so bad input never gives part of a report.
 - If several lines or files are bad, the first is the one reported.
 - What's added to a file after it has been opened is left out. A file that shrinks while it's being
-  read stops the run, with the message "it's busy". Both hold for the limits too, and at any size.
+  read stops the run. Both hold for the limits too, and at any size.
 - The tally counts the naive lookup's verdicts. A difference on a boundary probe fails the run just
   as one on a recorded reading does, but probes aren't timed.
 - Timings never affect the exit code.

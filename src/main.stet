@@ -161,6 +161,9 @@ fn command(span_size: SpanSize, check: concurrent fn(Table, Batch) -> List<Verdi
   run(options, span_size, check) catch e {
     message = match e {
       BadInput(bad) => bad.message
+      // io.Reader gives this one reason for both.
+      io.Error(failure) if failure.reason is :busy =>
+        "{failure.unquoted()}, or it shrank while it was being read"
       io.Error(failure) => "{failure.unquoted()}"
     }
 
