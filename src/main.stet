@@ -29,6 +29,10 @@ Options is cli.Cli { limits as "LIMITS", readings as "READINGS" }
 type BadInput { message: Text }
 
 fn load_limits(file: cli.File) -> List<Limit> {
+  claim if succeeds {
+    last formats.read_limits returned listed and identical(result, listed)
+  }
+
   var reader = io.reader(file.path())
   formats.read_limits(() => reader.next()) catch BadLine(bad) {
     fail BadInput { message: "{file.text()}: {bad.message()}" }
@@ -129,6 +133,17 @@ fn run(
     last LimitList.new returned lookup
       and last compiled.compile returned built
       and every batch: Batch { built.check(batch) == lookup.check(batch) }
+  }
+
+  // Every limit that was read is in that lookup, and is probed.
+  claim before survey_files {
+    last load_limits returned loaded
+      and last LimitList.new returned lookup
+      and identical(lookup.listed, loaded)
+  }
+
+  claim before probes.compare(to_probe) {
+    last load_limits returned loaded and identical(to_probe, loaded)
   }
 
   // The report is of all that was found, and bad input gives no part of one.

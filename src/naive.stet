@@ -18,6 +18,8 @@ pub type LimitList { pub readonly listed: List<Limit>, tags: List<u16> }
   claim every i, limit in @listed { @tags[i] == tag_of(limit.test_number) }
 
 pub fn LimitList.new(take listed: List<Limit>) -> LimitList {
+  claim identical(result.listed, listed)
+
   var tags = listed.map(limit => tag_of(limit.test_number))
   tags.grow_to(listed.size.round_up(stride), 0)
   LimitList { listed, tags }
