@@ -302,6 +302,8 @@ pub fn UnknownTests.lines(self) -> List<Text> {
 }
 
 pub fn conclusion(differences: Int) -> Text {
+  claim result.starts_with(if differences == 0 { "IDENTICAL:" } else { "DIFFERENT:" })
+
   if differences == 0 {
     return "IDENTICAL: the two checkers gave the same verdict on every reading."
   }

@@ -11,7 +11,7 @@ import ./benchmark { Stopwatch }
 import ./comparison { Findings, Outcome, UnknownTests, differences_found }
 import ./formats { BadLine }
 import ./input { Input }
-import ./limits { Batch, Verdict }
+import ./limits { Batch, TestNumber, Verdict }
 import ./plain_rows { Layout }
 import ./recordings { Parser, Recording }
 
@@ -53,6 +53,12 @@ fn Survey.check(
 
   claim every verdict: Verdict {
     @findings.count(verdict) == (old @findings).count(verdict) + by_lookup.count_of(verdict)
+  }
+
+  claim every test_number: TestNumber {
+    @unknown.count(test_number)
+      == (old @unknown).count(test_number)
+        + comparison.unknown_among(range_list(0, batch.size()), batch, by_lookup, test_number)
   }
 
   (naive, compiled) = @stopwatch.time(recording.batch, check_naively, check_compiled)
@@ -137,6 +143,13 @@ fn Span.append(edit self, take next: Span) {
   claim if succeeds {
     every verdict: Verdict {
       @survey.findings.count(verdict) == earlier.count(verdict) + later.count(verdict)
+    }
+  }
+
+  claim if succeeds {
+    every test_number: TestNumber {
+      @survey.unknown.count(test_number)
+        == (old @survey.unknown).count(test_number) + (old next).survey.unknown.count(test_number)
     }
   }
 
