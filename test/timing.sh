@@ -16,3 +16,7 @@ cat report
 
 # A few readings are checked in six or more rounds. One pass would have a round for each span.
 [ "$(awk '$1 == "naive" { print $7 }' report)" -ge 6 ]
+
+# Each time is under its own checker's name. With this many limits, the table is about 100 times as
+# fast, so a busy machine can't turn that around.
+grep -q '^compiled .*x faster' report
