@@ -14,18 +14,38 @@ pub const lanes = 16
 
 const each_byte: u64 = 0x0101_0101_0101_0101
 
+type Byte = Int where 0 <= it < 8
+
+spec fn byte_of(word: u64, k: Byte) -> u64 { (word >> (8 * k)) & 0xff }
+
 // Makes each digit its own value, and each of the first `bits / 8` bytes a leading zero.
 inline fn digit_values(word: u64, bits: u64) -> u64 {
+  claim every k in 0..8 {
+    if bits % 8 == 0 {
+      byte_of(result, k) == if 8 * k < bits { 0 } else { byte_of(word, k) ^ '0' }
+    }
+  }
+
   if bits < 64 { (word ^ (each_byte * '0')) & (u64.max_value() <<% Int(bits)) } else { 0 }
 }
 
 // Returns zero if every byte is a digit's value.
 inline fn non_digits(word: u64) -> u64 {
+  claim (result == 0) == every k in 0..8 { byte_of(word, k) <= 9 }
+
   ((word +% each_byte * (0x80 - 10)) | word) & (each_byte * 0x80)
 }
 
 // Returns a mask of the bytes up to and including the first point, or zero if there's none.
 inline fn through_point(word: u64) -> u64 {
+  claim (result == 0) == every k in 0..8 { byte_of(word, k) != '.' ^ '0' }
+  claim every k in 0..8 {
+    if result != 0 {
+      byte_of(result, k)
+        == if (every j in 0..8 { j >= k or byte_of(word, j) != '.' ^ '0' }) { 0xff } else { 0 }
+    }
+  }
+
   differences = word ^ (each_byte * ('.' ^ '0'))
   points = (differences -% each_byte) & ~differences & (each_byte * 0x80)
   if points == 0 { 0 } else { points ^ (points -% 1) }
