@@ -117,6 +117,98 @@ test "bad input gives exit code 2, and no report at all" with scenarios {
   })
 }
 
+const one_limit = "test,low,high\n100,>=4.75,<=5.25\n"
+
+test "a run in which no recorded reading has limits is inconclusive" with scenarios {
+  with_tool(main, () => {
+    write_file("limits.csv", one_limit)
+    write_file("lot.csv", "test,value\n7,5\n8,nan\n7,1\n")
+    expect run_command("limits.csv lot.csv") == CommandResult {
+      exit_code: 3,
+      stdout: """
+                         readings  pass  too_low  too_high  not_a_number  unknown  differ
+        lot.csv                 3     0        0         0             0        3       0
+        boundary probes        13     4        4         2             1        2       0
+        Test 7 has no limits: 2 readings unknown.
+        Test 8 has no limits: 1 reading unknown.
+
+        INCONCLUSIVE: no recorded reading has limits.
+
+        """,
+    }
+  })
+}
+
+test "a limits file with only a header is inconclusive" with scenarios {
+  with_tool(main, () => {
+    write_file("limits.csv", "test,low,high\n")
+    write_file("lot.csv", "test,value\n100,5\n100,5.2")
+    expect run_command("--verdicts limits.csv lot.csv") == CommandResult {
+      exit_code: 3,
+      stdout: """
+        lot.csv:2: test 100, value 5: unknown
+        lot.csv:3: test 100, value 5.2: unknown
+                         readings  pass  too_low  too_high  not_a_number  unknown  differ
+        lot.csv                 2     0        0         0             0        2       0
+        boundary probes         0     0        0         0             0        0       0
+        Test 100 has no limits: 2 readings unknown.
+
+        INCONCLUSIVE: no recorded reading has limits.
+
+        """,
+    }
+  })
+}
+
+test "readings of a test with both bounds blank are inconclusive" with scenarios {
+  with_tool(main, () => {
+    write_file("limits.csv", "{one_limit}400,,\n")
+    write_file("a.csv", "test,value\n400,1001\n101,5\n")
+    write_file("b.csv", "test,value\n400,nan\n")
+    expect run_command("limits.csv a.csv b.csv") == CommandResult {
+      exit_code: 3,
+      stdout: """
+                         readings  pass  too_low  too_high  not_a_number  unknown  differ
+        a.csv                   2     0        0         0             0        2       0
+        b.csv                   1     0        0         0             0        1       0
+        boundary probes        20     4        4         2             1        9       0
+        Test 101 has no limits: 1 reading unknown.
+        Test 400 has no limits: 2 readings unknown.
+
+        INCONCLUSIVE: no recorded reading has limits.
+
+        """,
+    }
+  })
+}
+
+test "one reading with limits, in any file, is enough for IDENTICAL" with scenarios {
+  with_tool(main, () => {
+    write_file("limits.csv", one_limit)
+    write_file("a.csv", "test,value\n7,5\n100,{each("nan", "4", "5", "6")}\n")
+    write_file("b.csv", "test,value\n8,5\n")
+    ran = run_without_timings(each("limits.csv a.csv b.csv", "limits.csv b.csv a.csv"))
+    expect ran.exit_code == 0 and ran.stdout.contains("\n\nIDENTICAL: ")
+  })
+}
+
+test "a difference or bad input outranks having no readings with limits" with scenarios {
+  with_tool(faulty_main, () => {
+    write_file("a.csv", "test,value\n7,5\n")
+    ran = run_without_timings("limits a.csv")
+    expect ran.exit_code == 1 and ran.stdout.contains("\n\nDIFFERENT: ")
+
+    write_file("limits.csv", one_limit)
+    write_file("b.csv", "test,value\n8,5\n8,five\n")
+    expect run_command("limits.csv a.csv b.csv")
+      == refusal("b.csv: line 3: expected a value that fits a 64-bit float, or nan or inf")
+
+    write_file("limits.csv", "test,low,high\n")
+    write_file("lot.csv", "test,value\n")
+    expect run_command("limits.csv lot.csv") == refusal("lot.csv: it has no readings")
+  })
+}
+
 // Runs the faulty checker with `contents` in the file c, and leaves out the timings.
 fn run_in_spans(span_size: SpanSize, contents: Str, arguments: Str) -> CommandResult {
   var ran = CommandResult {}
