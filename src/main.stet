@@ -104,6 +104,13 @@ fn print_report(files: [FileResult], probed: Findings, unknown: UnknownTests, ti
     and line == "\n{text}"
   claim result == if total == 0 { 0 } else { 1 }
 
+  // The table is never cleared by a run in which no recorded reading met a limit.
+  claim if result == 0 {
+    any file in files {
+      any verdict: Verdict { verdict != :unknown and file.findings.count(verdict) > 0 }
+    }
+  }
+
   for file in files {
     for outcome in file.findings.shown { Console.print(file_line(file.name, outcome)) }
   }
