@@ -8,6 +8,7 @@
 5. A reading for a test with no limits is reported as unknown, never as a pass.
 6. Every reading where the verdicts differ is reported, and then the run doesn't succeed.
 7. No reading or limit is skipped or guessed at: a line that can't be read stops the run.
+8. The exit code is 0 only if some recorded reading had limits and the checkers differed nowhere.
 
 ## Other rules
 - Numbers are rounded to the nearest 64-bit float before they're compared, so a reading that differs

@@ -148,6 +148,12 @@ pub spec fn Findings.begins_with(self, earlier: Findings) -> Bool {
 
 pub fn Findings.readings(self) -> Int { @by_verdict.sum() }
 
+pub fn Findings.has_reading_with_limits(self) -> Bool {
+  claim result == any verdict: Verdict { verdict != :unknown and @count(verdict) > 0 }
+
+  Verdict.all.any(verdict => verdict != :unknown and @by_verdict[Int(verdict)] > 0)
+}
+
 // `line_of` gives the line of the reading at a position in the batch.
 pub fn Findings.add(
   edit self,
@@ -301,10 +307,20 @@ pub fn UnknownTests.lines(self) -> List<Text> {
   })
 }
 
-pub fn conclusion(differences: Int) -> Text {
-  claim result.starts_with(if differences == 0 { "IDENTICAL:" } else { "DIFFERENT:" })
+// `has_limits` is true if any recorded reading has. Agreeing on the others doesn't clear the table.
+pub fn conclusion(differences: Int, has_limits: Bool) -> Text {
+  claim result.starts_with(
+    if differences != 0 {
+      "DIFFERENT:"
+    } else if has_limits {
+      "IDENTICAL:"
+    } else {
+      "INCONCLUSIVE:"
+    }
+  )
 
   if differences == 0 {
+    if not has_limits { return "INCONCLUSIVE: no recorded reading has limits." }
     return "IDENTICAL: the two checkers gave the same verdict on every reading."
   }
 

@@ -91,6 +91,7 @@ fn probe_line(outcome: Outcome) -> Text { "boundary probe: {outcome.describe()}"
 // Prints the report, and returns the exit code.
 fn print_report(files: [FileResult], probed: Findings, unknown: UnknownTests, timings: Str) -> u8 {
   spec total = files.sum(file => file.findings.differences) + probed.differences
+  spec some_has_limits = files.any(file => file.findings.has_reading_with_limits())
 
   // Every difference is printed, counted in the last line, and makes the exit code 1.
   claim every file in files {
@@ -98,11 +99,12 @@ fn print_report(files: [FileResult], probed: Findings, unknown: UnknownTests, ti
   }
 
   claim every outcome in probed.shown { Console.print(probe_line(outcome)) called }
-  claim last comparison.conclusion(count) returned text
+  claim last comparison.conclusion(count, with_limits) returned text
     and count == total
+    and with_limits == some_has_limits
     and last Console.print(line) returned _
     and line == "\n{text}"
-  claim result == if total == 0 { 0 } else { 1 }
+  claim result == if total != 0 { 1 } else if some_has_limits { 0 } else { 3 }
 
   // The table is never cleared by a run in which no recorded reading met a limit.
   claim if result == 0 {
@@ -121,11 +123,12 @@ fn print_report(files: [FileResult], probed: Findings, unknown: UnknownTests, ti
   tallies.push(probed.tally("boundary probes"))
   Console.print(comparison.tally_table(tallies).trim_end())
   for line in unknown.lines() { Console.print(line) }
-  Console.print("\n{timings}")
 
   differences = files.sum(file => file.findings.differences) + probed.differences
-  Console.print("\n{comparison.conclusion(differences)}")
-  if differences == 0 { 0 } else { 1 }
+  has_limits = files.any(file => file.findings.has_reading_with_limits())
+  if differences != 0 or has_limits { Console.print("\n{timings}") }
+  Console.print("\n{comparison.conclusion(differences, has_limits)}")
+  if differences != 0 { 1 } else if has_limits { 0 } else { 3 }
 }
 
 // Returns the exit code. `check` is the compiled table's checker, so that a test can pass a faulty

@@ -28,7 +28,10 @@ BEGIN {
 }'
 
 for form in plain quoted; do
-  (cd $form && "$PROGRAM" --verdicts ../limits.csv readings.csv > report)
+  # No test has limits, so the run is inconclusive.
+  status=0
+  (cd $form && "$PROGRAM" --verdicts ../limits.csv readings.csv > report) || status=$?
+  [ "$status" = 3 ]
   grep '^readings.csv:' $form/report > $form/listed
 done
 
