@@ -209,6 +209,73 @@ test "a difference or bad input outranks having no readings with limits" with sc
   })
 }
 
+// A Windows station writes each of these characters as one byte.
+fn in_latin_1(text: Str) -> List<u8> { text.char_list().map(char => u8(Int(char))) }
+
+test "bytes that aren't UTF-8 are ignored in unused columns and their names" with scenarios {
+  limits_text = "test,low,high,°\n100,>=4.75,<=5.25,85 °C\n200,>0,<0.5,\"µ,\n°\"\n"
+  readings_text = "test,value,units,\"µ\"\n" + "100,5,µA,°\n200,0.5,\"é\",\"µ\nµ\"\n".repeat(10)
+  span_size = each(40, survey.usual_span_size)
+  with_tool(
+    () => command(span_size, faulty_check),
+    () => {
+      write_file("l", limits_text.replace("°", "d").replace("µ", "u"))
+      write_file("c", readings_text.replace("°", "d").replace("µ", "u").replace("é", "e"))
+      with_letters = run_without_timings("--verdicts l c")
+
+      write_file("l", in_latin_1(limits_text))
+      write_file("c", in_latin_1(readings_text))
+      expect run_without_timings("--verdicts l c") == with_letters
+    },
+  )
+}
+
+test "a byte that isn't UTF-8 stops the run in a column that's used" with scenarios {
+  (name, text) = each(
+    ("lot.csv", "test,value,units\n100,5,A\n100,5µ,A\n"),
+    ("lot.csv", "test,value,units\n100,5,A\nµ100,5,A\n"),
+    ("limits.csv", "test,low,high\n1,,\n100°,,\n"),
+    ("limits.csv", "test,low,high\n1,,\n100,\u{a0},\n"),
+    ("limits.csv", "test,low,high\n1,,\n100,,\"<85°\"\n"),
+  )
+  with_tool(main, () => {
+    write_file("limits.csv", one_limit)
+    write_file("lot.csv", "test,value\n100,5\n")
+    write_file(name, in_latin_1(text))
+    ran = run_command("limits.csv lot.csv")
+    expect ran.exit_code == 2 and ran.stdout == ""
+    expect ran.stderr.starts_with("limitbench: {name}: line 3: ")
+  })
+}
+
+test "a unit is refused in a value, even as UTF-8" with scenarios {
+  with_tool(main, () => {
+    write_file("limits.csv", one_limit)
+    write_file("lot.csv", "test,value,units\n100,5,µA\n100,5µ,A\n")
+    expect run_command("limits.csv lot.csv")
+      == refusal("lot.csv: line 3: expected a value that fits a 64-bit float, or nan or inf")
+  })
+}
+
+test "a UTF-16 file is refused" with scenarios {
+  (name, text) = each(("limits", limits_file), ("a", first_file))
+  is_big_endian = each(false, true)
+  bytes = "\u{feff}{text.replace("\n", each("\n", "\r\n"))}".char_list().flat_map(char => {
+    unit = u16(Int(char))
+    copy (if is_big_endian { unit.be_bytes() } else { unit.le_bytes() })[..]
+  })
+
+  with_tool(main, () => {
+    write_file(name, bytes)
+    expect run_command("limits a") == refusal("{name}: line 1: the data isn't valid UTF-8")
+
+    // Without its byte-order mark, it's refused for another reason.
+    write_file(name, bytes[2..])
+    ran = run_command("limits a")
+    expect ran.exit_code == 2 and ran.stderr.starts_with("limitbench: {name}: line 1: ")
+  })
+}
+
 // Runs the faulty checker with `contents` in the file c, and leaves out the timings.
 fn run_in_spans(span_size: SpanSize, contents: Str, arguments: Str) -> CommandResult {
   var ran = CommandResult {}
