@@ -264,7 +264,7 @@ const sample_rows: List<List<Text>> = [
 ]
 
 // `lines` are those on which the two rows begin.
-fn expect_sample(text: Str, lines: [Int]) {
+fn expect_sample(text: [u8], lines: [Int]) {
   expect limits_in(text) == [
     Limit { test_number: 7, low: :inclusive(1.5), high: :missing },
     Limit { test_number: 8, low: :missing, high: :exclusive(3.0) },
@@ -291,6 +291,66 @@ test "other columns change nothing, wherever they are and whatever they hold" (
   }
 
   expect_sample(rows.map(row => row.join(",")).join("\n"), [2, 3])
+}
+
+// Whether a cell is quoted, and what it holds.
+type AnyCell = (Bool, List<u8>)
+
+// Leaves out the bytes that only a quoted cell can hold.
+fn well_formed(cell: AnyCell) -> List<u8> {
+  (is_quoted, bytes) = cell
+  if is_quoted { return concat(["\"", bytes.replace("\"", "\"\""), "\""]) }
+  bytes.filter(byte => byte is not ',' | '"' | '\r' | '\n')
+}
+
+test "no bytes in other columns or their names change what's read" (
+  others: List<(u8, [AnyCell; 3])>,
+  has_cr: Bool,
+) {
+  var rows = sample_rows.map(row => row.map(cell => copy cell.bytes))
+  for (position, cells) in others {
+    // This column isn't another if it has the name of one that's used.
+    name = cells[0].1.utf8_lossy()
+    if sample_rows[0].any(used => name.contains(used)) { continue }
+
+    at = Int(position) % (rows[0].size + 1)
+    for i, cell in cells { rows[i].insert(at, well_formed(cell)) }
+  }
+
+  var text = List<u8>(), lines = List<Int>()
+  for row in rows {
+    lines.push(text.count(byte => byte == '\n') + 1)
+    text.extend(concat([row.join(","), if has_cr { "\r\n" } else { "\n" }]))
+  }
+
+  expect_sample(text, lines[1..])
+}
+
+test "part of a character doesn't hide the separator, quote or line ending after it" {
+  whole = each("é", "€", "😀").bytes
+  for size in 1..whole.size {
+    cell = well_formed((each(false, true), copy whole[..size]))
+    rows = sample_rows.map(row => concat([cell, ",{row.join(",")},", cell, "\n"]))
+    expect_sample(rows.flatten(), [2, 3])
+  }
+}
+
+// Rows follow the damaged one so that the scanner, which needs a whole block, gets to see it.
+test "no byte beyond ASCII is let into a reading, wherever it's put" {
+  (before, cell, after) = each(("", "100", ",1.5"), ("100,", "-1.25e-03", ""))
+  rows = "100,1.5\n".repeat(8)
+  for byte in u8(0x80)..=0xff {
+    for at in 0..=cell.size {
+      for rest in [at, min(at + 1, cell.size)] {
+        text = concat([
+          "test,value\n{rows}{before}{cell[..at]}",
+          [byte],
+          "{cell[rest..]}{after}\n{rows}",
+        ])
+        expect outcome_of(() => recording_in(text, 1 << 20)).0?.line == 10
+      }
+    }
+  }
 }
 
 table Spaces | text: Str {
