@@ -9,6 +9,8 @@
 6. Every reading where the verdicts differ is reported, and then the run doesn't succeed.
 7. No reading or limit is skipped or guessed at: a line that can't be read stops the run.
 8. The exit code is 0 only if some recorded reading had limits and the checkers differed nowhere.
+9. What an unused column holds, so long as it's well-formed CSV, never changes a verdict, a count or
+   a line number. Lines are numbered as in an editor, so a line break in a quoted cell counts.
 
 ## Other rules
 - Numbers are rounded to the nearest 64-bit float before they're compared, so a reading that differs

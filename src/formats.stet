@@ -6,6 +6,7 @@ import system
 import ./limits { Bound, Limit, TestNumber, Threshold }
 
 const byte_order_mark = "\u{feff}"
+const utf16_marks: [[u8; 2]; 2] = [[0xff, 0xfe], [0xfe, 0xff]]
 
 pub type Problem =
   | not_csv(csv.ErrorKind)
@@ -70,11 +71,23 @@ pub fn row_reader() -> csv.LineReader {
   })
 }
 
-// Passes a line to the CSV reader, which would take a line of spaces for a row.
+// Passes a line to the CSV reader, which would take a line of spaces for a row, and refuse a byte
+// that isn't UTF-8. Such a byte becomes U+FFFD, which no number and no used column's name can hold.
 pub fn add_line(edit rows: csv.LineReader, line: [u8]) -> csv.LineResult {
   is_blank =
     not rows.is_mid_row() and (line.strip_prefix(byte_order_mark) else line).trim().is_empty()
-  rows.add_line(if is_blank { "\n" } else { line })
+  if is_blank { return rows.add_line("\n") }
+
+  is_header = rows.names.is_empty()
+  if line.utf8() is not none { return rows.add_line(line) }
+  added = rows.add_line(line.utf8_lossy())
+
+  // A header with no test column is refused anyway. This gives the real reason for a UTF-16 file.
+  is_utf16 = is_header
+    and utf16_marks.any(mark => line.starts_with(mark))
+    and not rows.is_mid_row()
+    and not rows.names.any(name => name.trim() == "test")
+  if is_utf16 { :invalid(:invalid_utf8) } else { added }
 }
 
 // Calls `handle` with each row's line and cells, and with where the named columns are among those.

@@ -326,6 +326,12 @@ test "no bytes in other columns or their names change what's read" (
   expect_sample(text, lines[1..])
 }
 
+test "a column's name may look like the start of a UTF-16 file" {
+  name = concat([each(utf16_marks)[..], "t\u{0}e\u{0}s\u{0}t\u{0}"])
+  rows = sample_rows.map(row => concat([name, ",\"\n\",{row.join(",")}\n"]))
+  expect_sample(rows.flatten(), [3, 5])
+}
+
 test "part of a character doesn't hide the separator, quote or line ending after it" {
   whole = each("é", "€", "😀").bytes
   for size in 1..whole.size {
