@@ -1,4 +1,4 @@
-// Reads the rows that most recordings consist of, many at a time: lines of ASCII with no quotes.
+// Reads the rows that most recordings consist of, many at a time: lines with no quotes.
 // It stops before any other line, and before any mistake, and leaves those to the CSV reader.
 import masks
 import cpu/simd
@@ -61,10 +61,10 @@ inline fn find_cells(text: [u8], has_cr: Bool, edit starts: [u16]) -> (Size, Siz
     commas = masks.bitmask_x64(k => block[k] == ',')
     lfs = masks.bitmask_x64(k => block[k] == '\n')
     crs = masks.bitmask_x64(k => block[k] == '\r')
-    unusual = masks.bitmask_x64(k => (block[k] == '"') | (block[k] >= 0x80))
+    quotes = masks.bitmask_x64(k => block[k] == '"')
     blank_lines = ((lfs <<% 1) | (last_lfs >> 63)) & (lfs | crs)
     wrong_endings = ((crs <<% 1) | (last_crs >> 63)) ^ (lfs & needs_cr)
-    stops = unusual | blank_lines | wrong_endings
+    stops = quotes | blank_lines | wrong_endings
 
     note_positions(commas | lfs, at + 1, edit starts[cells + 1..cells + 65])
     if stops != 0 {
@@ -117,21 +117,21 @@ inline fn Scanner.load_cells(
   true
 }
 
-fn Scanner.cell(self, text: [u8], index: Size) -> Str {
-  text[@starts[index]..@starts[index + 1] - 1].utf8() else panic("a plain row is ASCII")
+fn Scanner.cell(self, text: [u8], index: Size) -> Str? {
+  text[@starts[index]..@starts[index + 1] - 1].utf8()
 }
 
 // Parses the cells of a row that were declined. Returns false if one of them can't be read.
 fn Scanner.parse_declined(edit self, text: [u8], layout: Layout, row: Row) -> Bool {
   first_cell = row * layout.width
   if @test_numbers.values[row] == numerals.declined {
-    @test_numbers.values[row] =
-      formats.parse_test_number(@cell(text, first_cell + layout.test_column)) else return false
+    cell = @cell(text, first_cell + layout.test_column) else return false
+    @test_numbers.values[row] = formats.parse_test_number(cell) else return false
   }
 
   if @values.values[row].is_nan() {
-    @values.values[row] =
-      formats.parse_number(@cell(text, first_cell + layout.value_column)) else return false
+    cell = @cell(text, first_cell + layout.value_column) else return false
+    @values.values[row] = formats.parse_number(cell) else return false
   }
 
   true

@@ -49,6 +49,11 @@ grep '^/dev/stdin ' piped | tr -d , | tr -s ' ' | sed 's|/dev/stdin|readings.csv
 grep '^Test ' report > unknown
 grep '^Test ' piped | diff unknown -
 
+# A Windows station's µ, in a column that isn't used, changes nothing.
+LC_ALL=C sed "s/\$/,$(printf '\265')A/" readings.csv > windows.csv
+"$PROGRAM" limits.csv windows.csv > report
+grep '^windows.csv ' report | tr -d , | tr -s ' ' | sed 's/windows/readings/' | diff expected -
+
 # A mistake is reported by its line in the whole file.
 sed '2500000s/,/;/; 2900000s/$/x/' readings.csv > damaged.csv
 status=0
