@@ -20,3 +20,30 @@ cat report
 # Each time is under its own checker's name. With this many limits, the table is about 100 times as
 # fast, so a busy machine can't turn that around.
 grep -q '^compiled .*x faster' report
+
+# Prints a row's time in nanoseconds.
+time_of() {
+  awk -v row="$1" '$1 == row {
+    printf "%.0f", $2 * ($3 == "s" ? 1e9 : $3 == "ms" ? 1e6 : $3 == "us" ? 1e3 : 1)
+  }' report
+}
+
+# Times $1 readings of 2,000 tests. Reading i is for the test that the expression $2 gives.
+run() {
+  awk "BEGIN { print \"test,value\"; for (i = 0; i < $1; i++) print ($2) \",3\" }" > readings.csv
+  "$PROGRAM" 2000.csv readings.csv > report
+  cat report
+}
+
+head -n 2001 limits.csv > 2000.csv
+
+# The old checker makes 2,000 comparisons to find the last test, and one to find the first. That
+# takes over 100 times as long, where in vector code it takes under 10 times as long.
+for readings in 8000 1000000; do
+  run $readings 0
+  near=$(time_of naive)
+  run $readings 1999
+  far=$(time_of naive)
+  [ "$far" -gt $((20 * near)) ]
+  grep -q '^The naive lookup .* one limit at a time, in file order' report
+done
