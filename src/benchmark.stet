@@ -3,6 +3,7 @@
 import extra/timing
 import ./compiled
 import ./limits { Batch, Limit, Verdict }
+import ./naive { LimitList }
 
 // A call that's quick enough to repeat is timed for this long.
 const repeated = timing.Options { time_per_case: 1ms, rounds: 10 }
@@ -71,6 +72,11 @@ pub fn Stopwatch.time(
 ) -> (List<Verdict>, List<Verdict>) {
   claim result.0 == naive(batch) and result.1 == compiled(batch)
 
+  // The naive time is that of the plain lookup, with the clock read just before it and just after.
+  claim limits.check_naively.calls.size == 1
+  claim before limits.check_naively { FineClock.nanos.calls.size == 2 }
+  claim before LimitList.check { FineClock.nanos never called }
+
   start = FineClock.nanos()
   naive_verdicts = naive(batch)
   middle = FineClock.nanos()
@@ -107,6 +113,9 @@ pub fn Stopwatch.report(
   check_naively: fn(Batch) -> List<Verdict>,
   check_compiled: fn(Batch) -> List<Verdict>,
 ) -> Text {
+  // The vector scan isn't what a station runs, so it's never timed.
+  claim never uses LimitList.check
+
   checking = if @kept is some(kept) {
     all_readings = timing.inputs_with_size([kept], " readings", batch => batch.size())
     timing.run(repeated, (edit bench) => {
