@@ -3,7 +3,7 @@ test "a round's figure is scaled up to all the readings, and a stall doesn't mov
   batches = each(9, 300, 10_000)
   for i in 0..batches {
     stall = if i == 3 { 1_000_000_000 } else { 0 }
-    deck.deal(Share { readings: 1000, naive_ns: 20_000, compiled_ns: 2000 + stall })
+    deck.deal(Share { readings: 1000, sampled: 20, naive_ns: 400, compiled_ns: 2000 + stall })
   }
 
   [naive, table] = deck.single_pass_report().cases else panic("expected two cases")
@@ -16,7 +16,7 @@ test "readings are kept only while they're few" {
   var stopwatch = Stopwatch.new(), batch = Batch.new()
   for _ in 0..max_kept_readings / 2 { batch.add(1, 0.0) }
   for expected in [some(max_kept_readings / 2), max_kept_readings, none, none] {
-    _ = stopwatch.time(batch, _ => [], _ => [])
+    _ = stopwatch.time(batch, LimitList([]), _ => [])
     expect stopwatch.kept.map(kept => Int(kept.size())) == expected
   }
 }
@@ -26,9 +26,51 @@ test "the readings of joined spans are kept in order" {
   for test_number in [u32(1), 2] {
     var span = Stopwatch.new(), batch = Batch.new()
     batch.add(test_number, 0.0)
-    _ = span.time(batch, _ => [], _ => [])
+    _ = span.time(batch, LimitList([]), _ => [])
     whole.append(span)
   }
 
   expect whole.kept?.test_numbers == [1, 2]
+}
+
+type BatchSize = Int where 1 <= it <= 1300
+
+test "a sample comes from every part of a batch, with no reading twice" (
+  size: BatchSize,
+  limit_count: u16,
+  seed: Int,
+) {
+  positions = sample_positions(size, limit_count, seed)
+  expect not positions.is_empty()
+
+  ends = [-1] + positions + [size]
+  for i in 1..ends.size { expect 0 < ends[i] - ends[i - 1] < 2 * max_step }
+}
+
+test "a sample doesn't fall in step with tests that repeat" {
+  period = each(2, 64, 1024)
+  positions = List.filled_by(100, seed => sample_positions(1024, 2048, seed)).flatten()
+  in_first_half = positions.count(at => at % period < period / 2)
+  expect positions.size == 1600 and 720 <= in_first_half <= 880
+}
+
+fn note_after(batches: Int, limit_count: Size) -> Text {
+  lookup = LimitList(List.filled_by(limit_count, i => Limit {
+    test_number: u32(i),
+    low: :inclusive(0.0),
+    high: :missing,
+  }))
+
+  var stopwatch = Stopwatch.new(), batch = Batch.new()
+  for i in 0..1024 { batch.add(u32(i % 100), 1.0) }
+  for _ in 0..batches { _ = stopwatch.time(batch, lookup, _ => []) }
+  stopwatch.naive_note()
+}
+
+test "the report says how the naive lookup searches, and how many readings were timed" {
+  how = "The naive lookup compares one reading at a time with one limit at a time, in file order.\n"
+  expect note_after(8, 128) == "{how}It was timed on every reading."
+  expect note_after(9, 4) == "{how}It was timed on every reading."
+  expect note_after(9, 128)
+    == "{how}It was timed on 2,304 of the 9,216 readings, spread over the run, and scaled to all."
 }

@@ -46,7 +46,7 @@ type FileResult { name: Text, findings: Findings }
 fn survey_files(
   options: Options,
   span_size: SpanSize,
-  check_naively: concurrent fn(Batch) -> List<Verdict>,
+  lookup: LimitList,
   check_compiled: concurrent fn(Batch) -> List<Verdict>,
 ) -> (List<FileResult>, Survey) {
   // Each file starts with nothing listed, and its findings are returned as they were made.
@@ -65,7 +65,7 @@ fn survey_files(
     surveyed = surveyed.add_file(
       file.path(),
       span_size,
-      check_naively,
+      lookup,
       check_compiled,
     ) catch BadLine(bad) {
       fail BadInput { message: "{file.text()}: {bad.message()}" }
@@ -169,11 +169,9 @@ fn run(
   listed = limit_list.listed
   table = compiled.compile(listed)
 
-  (files, surveyed) =
-    survey_files(options, span_size, batch => limit_list.check(batch), batch => check(table, batch))
+  (files, surveyed) = survey_files(options, span_size, limit_list, batch => check(table, batch))
   probed = probes.compare(listed, batch => limit_list.check(batch), batch => check(table, batch))
-  timings =
-    surveyed.stopwatch.report(listed, batch => limit_list.check(batch), batch => table.check(batch))
+  timings = surveyed.stopwatch.report(listed, batch => table.check(batch))
   print_report(files, probed, surveyed.unknown, timings)
 }
 

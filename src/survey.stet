@@ -12,6 +12,7 @@ import ./comparison { Findings, Outcome, UnknownTests, differences_found }
 import ./formats { BadLine }
 import ./input { Input }
 import ./limits { Batch, TestNumber, Verdict }
+import ./naive { LimitList }
 import ./plain_rows { Layout }
 import ./recordings { Parser, Recording }
 
@@ -31,11 +32,11 @@ pub fn Survey.new(shows_all: Bool, take stopwatch: Stopwatch) -> Survey {
 fn Survey.check(
   edit self,
   recording: Recording,
-  check_naively: fn(Batch) -> List<Verdict>,
+  lookup: LimitList,
   check_compiled: fn(Batch) -> List<Verdict>,
 ) {
   spec batch = recording.batch
-  spec by_lookup = check_naively(batch)
+  spec by_lookup = lookup.check(batch)
   spec by_table = check_compiled(batch)
 
   claim @findings.begins_with(old @findings)
@@ -61,7 +62,7 @@ fn Survey.check(
         + comparison.unknown_among(range_list(0, batch.size()), batch, by_lookup, test_number)
   }
 
-  (naive, compiled) = @stopwatch.time(recording.batch, check_naively, check_compiled)
+  (naive, compiled) = @stopwatch.time(recording.batch, lookup, check_compiled)
   @findings.add(recording.batch, naive, compiled, at => recording.lines[at])
   @unknown.add(recording.batch, naive)
 }
@@ -169,7 +170,7 @@ fn LargeFile.read_span(
   self,
   from: Size,
   until: Size,
-  check_naively: fn(Batch) -> List<Verdict>,
+  lookup: LimitList,
   check_compiled: fn(Batch) -> List<Verdict>,
 ) -> Span {
   claim if succeeds { result.survey.findings.differences == differences_found() }
@@ -188,7 +189,7 @@ fn LargeFile.read_span(
     edit parser,
     until,
     (at, edit into) => read_file(@file, @size, at, edit into),
-    recording => { survey.check(recording, check_naively, check_compiled) },
+    recording => { survey.check(recording, lookup, check_compiled) },
   ) catch BadLine(bad) {
     mistake = bad
   }
@@ -201,7 +202,7 @@ fn Survey.add_in_spans(
   take file: io.File,
   size: Size,
   span_size: SpanSize,
-  check_naively: concurrent fn(Batch) -> List<Verdict>,
+  lookup: LimitList,
   check_compiled: concurrent fn(Batch) -> List<Verdict>,
 ) -> Survey {
   // Nothing that has been joined is lost.
@@ -227,13 +228,13 @@ fn Survey.add_in_spans(
     untils,
     :in_order,
     Span { start: 0, end: header_end, lines: parser.lines, survey: self },
-    until => (until, large.read_span(until - span_size, until, check_naively, check_compiled)),
+    until => (until, large.read_span(until - span_size, until, lookup, check_compiled)),
     (edit done, take guess) => {
       (until, span) = take guess
       if span.start == done.end {
         done.append(span)
       } else if done.end < min(until, size) {
-        done.append(large.read_span(done.end, until, check_naively, check_compiled))
+        done.append(large.read_span(done.end, until, lookup, check_compiled))
       }
     },
   )
@@ -245,7 +246,7 @@ fn Survey.add_in_spans(
 fn Survey.add_in_order(
   take self,
   take reader: io.Reader,
-  check_naively: fn(Batch) -> List<Verdict>,
+  lookup: LimitList,
   check_compiled: fn(Batch) -> List<Verdict>,
 ) -> Survey {
   claim if succeeds {
@@ -262,7 +263,7 @@ fn Survey.add_in_order(
     edit parser,
     system.no_limit,
     (_, edit into) => read_stream(edit reader, edit into),
-    recording => { survey.check(recording, check_naively, check_compiled) },
+    recording => { survey.check(recording, lookup, check_compiled) },
   )
 
   survey
@@ -273,7 +274,7 @@ pub fn Survey.add_file(
   take self,
   path: Path,
   span_size: SpanSize,
-  check_naively: concurrent fn(Batch) -> List<Verdict>,
+  lookup: LimitList,
   check_compiled: concurrent fn(Batch) -> List<Verdict>,
 ) -> Survey {
   claim if succeeds {
@@ -285,8 +286,8 @@ pub fn Survey.add_file(
   file = io.open(path)
   reader = file.reader()
   if reader.size() is some(size) and size > span_size {
-    @add_in_spans(file, size, span_size, check_naively, check_compiled)
+    @add_in_spans(file, size, span_size, lookup, check_compiled)
   } else {
-    @add_in_order(reader, check_naively, check_compiled)
+    @add_in_order(reader, lookup, check_compiled)
   }
 }

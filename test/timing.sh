@@ -47,3 +47,18 @@ for readings in 8000 1000000; do
   [ "$far" -gt $((20 * near)) ]
   grep -q '^The naive lookup .* one limit at a time, in file order' report
 done
+
+grep -q '^It was timed on [0-9,]* of the 1,000,000 readings' report
+
+# A sample is scaled to what the whole would take. It's from the whole run, so an eighth of the
+# readings costs an eighth, wherever they are.
+run 8000 1999
+few=$(time_of naive)
+[ "$far" -gt $((125 * few / 8)) ]
+[ "$far" -lt $((125 * few * 8)) ]
+
+for slow in 'i < 125000' 'i >= 875000' 'i % 8 == 3'; do
+  run 1000000 "$slow ? 1999 : 0"
+  [ "$(time_of naive)" -gt $((far / 32)) ]
+  [ "$(time_of naive)" -lt $((far / 2)) ]
+done
