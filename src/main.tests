@@ -321,6 +321,29 @@ test "the first mistake is the one reported, wherever a file is cut into spans" 
   ) == refusal("c: line 29: {message}")
 }
 
+test "a difference deep in a large file is reported, with the usual spans" with scenarios {
+  set_time_limit(120s)
+
+  passing = "200,0.25\n"
+  with_tool(faulty_main, () => {
+    write_file("limits", "test,low,high\n200,>0,<0.5\n")
+    write_file("c", "test,value\n{passing.repeat(99_998)}200,0.5\n{passing.repeat(100_001)}")
+    expect run_without_timings("limits c") == CommandResult {
+      exit_code: 1,
+      stdout: """
+        c:100000: test 200, value 0.5: DIFFERS, naive says too_high, compiled says pass
+        boundary probe: test 200, value 0.5: DIFFERS, naive says too_high, compiled says pass
+                         readings     pass  too_low  too_high  not_a_number  unknown  differ
+        c                 200,000  199,999        0         1             0        0       1
+        boundary probes        13        2        5         3             1        2       1
+
+        DIFFERENT: the checkers disagree on 2 readings. Keep the compiled table off the line.
+
+        """,
+    }
+  })
+}
+
 // Probes are made 64 limits at a time, so these are at both ends of each group.
 test "a fault is caught on a probe, however far down the limits its test is" with scenarios {
   position = each(0, 63, 64, 127, 128, 149)
