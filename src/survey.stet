@@ -210,6 +210,13 @@ fn Survey.add_in_spans(
     every Span.append(joined, _) returned _ { result.findings.begins_with(joined.survey.findings) }
   }
 
+  claim if succeeds {
+    Span.append never called
+      or (any Span.append(joined, _) returned _ {
+        joined.end == size and identical(joined.survey, result)
+      })
+  }
+
   var input = Input.at(0), parser = Parser.new()
   read_rows(
     edit input,
@@ -228,8 +235,27 @@ fn Survey.add_in_spans(
     untils,
     :in_order,
     Span { start: 0, end: header_end, lines: parser.lines, survey: self },
-    until => (until, large.read_span(until - span_size, until, lookup, check_compiled)),
+    until => {
+      // A core hands over the span just as it was read.
+      claim if succeeds {
+        last LargeFile.read_span returned read and identical(result.1, read)
+      }
+
+      (until, large.read_span(until - span_size, until, lookup, check_compiled))
+    },
     (edit done, take guess) => {
+      // What's joined is a span just as it was read, and nothing else changes what's done.
+      claim before Span.append(so_far, next) {
+        identical(so_far, old done)
+          and (identical(next, guess.1)
+            or (last LargeFile.read_span returned again and identical(next, again)))
+      }
+
+      claim if succeeds {
+        (Span.append never called and identical(done, old done))
+          or (last Span.append(joined, _) returned _ and identical(done, joined))
+      }
+
       (until, span) = take guess
       if span.start == done.end {
         done.append(span)
