@@ -29,6 +29,11 @@ pub fn Survey.new(shows_all: Bool, take stopwatch: Stopwatch) -> Survey {
   Survey { findings: Findings(shows_all), unknown: UnknownTests.new(), stopwatch }
 }
 
+// For a function's claims, how many of the readings that it has checked so far got this verdict.
+spec fn verdicts_given(verdict: Verdict) -> Int {
+  Stopwatch.time.calls.sum(call => call.result?.0.count_of(verdict) else 0)
+}
+
 fn Survey.check(
   edit self,
   recording: Recording,
@@ -55,6 +60,8 @@ fn Survey.check(
   claim every verdict: Verdict {
     @findings.count(verdict) == (old @findings).count(verdict) + by_lookup.count_of(verdict)
   }
+
+  claim every verdict: Verdict { verdicts_given(verdict) == by_lookup.count_of(verdict) }
 
   claim every test_number: TestNumber {
     @unknown.count(test_number)
@@ -175,6 +182,12 @@ fn LargeFile.read_span(
 ) -> Span {
   claim if succeeds { result.survey.findings.differences == differences_found() }
   claim if succeeds {
+    every verdict: Verdict {
+      result.survey.findings.count(verdict) == verdicts_given(verdict)
+    }
+  }
+
+  claim if succeeds {
     every Survey.check(checked) returned _ { result.survey.findings.begins_with(checked.findings) }
   }
 
@@ -277,6 +290,12 @@ fn Survey.add_in_order(
 ) -> Survey {
   claim if succeeds {
     result.findings.differences == @findings.differences + differences_found()
+  }
+
+  claim if succeeds {
+    every verdict: Verdict {
+      result.findings.count(verdict) == @findings.count(verdict) + verdicts_given(verdict)
+    }
   }
 
   claim if succeeds {
