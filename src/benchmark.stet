@@ -94,6 +94,7 @@ pub fn Stopwatch.time(
   claim result.0 == lookup.check(batch) and result.1 == compiled(batch)
 
   // The naive time is that of the plain lookup, on all the limits, and never the vector scan's.
+  // The clock is read twice for the table, and a third time to start the naive time.
   claim limits.check_naively.calls.size == 1
   claim before limits.check_naively(searched) { identical(searched, lookup.listed) }
   claim before limits.check_naively { FineClock.nanos.calls.size == 3 }
@@ -151,7 +152,8 @@ fn Stopwatch.naive_note(self) -> Text {
   extent: Text = if timed == readings {
     "every reading"
   } else {
-    "{timed.with_commas()} of the {readings.with_commas()} readings, spread over the run, and scaled to all"
+    "{timed.with_commas()} of the {readings.with_commas()} readings,"
+      + " spread over the run, and scaled to all"
   }
 
   "The naive lookup compares one reading at a time with one limit at a time, in file order.\n"
