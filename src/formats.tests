@@ -310,7 +310,7 @@ test "no bytes in other columns or their names change what's read" (
   var rows = sample_rows.map(row => row.map(cell => copy cell.bytes))
   for (position, cells) in others {
     // This column isn't another if it has the name of one that's used.
-    name = cells[0].1.utf8_lossy()
+    name = well_formed(cells[0]).utf8_lossy()
     if sample_rows[0].any(used => name.contains(used)) { continue }
 
     at = Int(position) % (rows[0].size + 1)
