@@ -12,6 +12,11 @@
 8. The exit code is 0 only if some recorded reading had limits and the checkers differed nowhere.
 9. What an unused column holds, so long as it's well-formed CSV, never changes a verdict, a count or
    a line number. Lines are numbered as in an editor, so a line break in a quoted cell counts.
+10. With `--station`, the exit code is 0 only if some reading matched and none is an escape or an
+    overkill.
+11. With `--station`, every recorded reading is counted as exactly one of matched, an escape, an
+    overkill or not compared, and every escape and overkill is listed, however large the file is.
+12. A unit's outcome never depends on the order of its rows, or on how far apart they lie in the file.
 
 ## Other rules
 - Numbers are rounded to the nearest 64-bit float before they're compared, so a reading that differs
@@ -32,3 +37,10 @@
 - The tally counts the naive lookup's verdicts. A difference on a boundary probe fails the run just
   as one on a recorded reading does, but probes aren't timed.
 - Timings never affect the exit code.
+- The station is compared with the compiled table's verdicts, even where the naive lookup's differ.
+  Boundary probes aren't compared with it.
+- The columns that `--station` and `--unit` name are used columns. So every reading file has to have
+  each just once, and a byte that isn't UTF-8 in one of their cells stops the run.
+- Units are told apart by their exact text, less the spaces around it, so `A1` isn't `a1` and `7`
+  isn't `07`. A control character in a unit is printed as U+FFFD, as one in a file's name is.
+- A reading is "on a bound" if it equals either bound of its test, whether inclusive or exclusive.
