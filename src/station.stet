@@ -1,0 +1,76 @@
+// Compares the table's verdicts with those that the station recorded.
+import ./limits { Batch, TestNumber, Verdict }
+
+// The station's verdict on a reading.
+pub type Mark = accepted | rejected | blank
+
+pub type Class = matched | escape | overkill | not_compared
+
+fn is_rejection(verdict: Verdict) -> Bool { verdict is :too_low | :too_high | :not_a_number }
+
+// Returns none if both sides reject something, or neither does.
+table disagreement(station_rejects: Bool, table_rejects: Bool) -> Class? {
+  true  | false => :escape
+  false | true  => :overkill
+  _     | _     => none
+}
+
+pub fn classify(mark: Mark, verdict: Verdict) -> Class {
+  claim (result == :escape) == (mark == :rejected and verdict is :pass | :unknown)
+  claim (result == :overkill) == (mark != :rejected and verdict is not :pass | :unknown)
+
+  // Nothing is a match unless both sides judged it, and they passed it alike or failed it alike.
+  claim (result == :matched)
+    == (mark != :blank and verdict != :unknown and (mark == :accepted) == (verdict == :pass))
+
+  if disagreement(mark == :rejected, is_rejection(verdict)) is some(class) { return class }
+  if mark == :blank or verdict == :unknown { :not_compared } else { :matched }
+}
+
+// A reading that's an escape or an overkill. `verdict` is the table's.
+pub data Overturned {
+  line: Int,
+  value: F64,
+  test_number: TestNumber,
+  verdict: Verdict,
+  class: Class,
+}
+
+// How some readings compare with the station's verdicts, so that they don't have to be kept.
+pub type Audit {
+  pub readonly overturned: List<Overturned> = [],
+  by_class: [Int; Class.all.size] = [0; Class.all.size],
+}
+
+pub fn Audit.new() -> Audit { Audit {} }
+
+pub fn Audit.count(self, class: Class) -> Int { @by_class[Int(class)] }
+
+pub fn Audit.readings(self) -> Int { @by_class.sum() }
+
+pub fn Audit.add(edit self, batch: Batch, lines: [Int], marks: [Mark], verdicts: [Verdict]) {
+  require lines.size == batch.size(), marks.size == batch.size(), verdicts.size == batch.size()
+
+  for at, mark in marks {
+    class = classify(mark, verdicts[at])
+    @by_class[Int(class)] += 1
+    if class is :escape | :overkill {
+      @overturned.push(Overturned {
+        line: lines[at],
+        value: batch.values[at],
+        test_number: batch.test_numbers[at],
+        verdict: verdicts[at],
+        class,
+      })
+    }
+  }
+}
+
+// Adds the audit of a later part of the file, which has `lines_before` lines before it.
+pub fn Audit.append(edit self, later: Audit, lines_before: Int) {
+  for reading in later.overturned {
+    @overturned.push(Overturned { ..reading, line: lines_before + reading.line })
+  }
+
+  for i, count in later.by_class { @by_class[i] += count }
+}
