@@ -4,6 +4,7 @@ import csv
 import streams
 import system
 import ./limits { Bound, Limit, TestNumber, Threshold }
+import ./station { Mark }
 
 const byte_order_mark = "\u{feff}"
 const utf16_marks: [[u8; 2]; 2] = [[0xff, 0xfe], [0xfe, 0xff]]
@@ -15,6 +16,7 @@ pub type Problem =
   | bad_low_bound
   | bad_high_bound
   | bad_value
+  | bad_mark
   | repeated_test(first_line: Int)
 
 pub data BadLine { line: Int, problem: Problem }
@@ -27,6 +29,7 @@ pub fn BadLine.message(self) -> Text {
     :bad_low_bound => "expected a low bound such as >=1.5 or >1.5, or a blank"
     :bad_high_bound => "expected a high bound such as <=1.5 or <1.5, or a blank"
     :bad_value => "expected a value that fits a 64-bit float, or nan or inf"
+    :bad_mark => "expected the station's verdict as P, PASS, F or FAIL, or a blank"
     :repeated_test(first_line) => "this test is already listed on line {first_line}"
   }
 
@@ -38,6 +41,13 @@ pub fn parse_test_number(cell: Str) -> TestNumber? { u32.of(try cell.trim().pars
 pub fn parse_number(cell: Str) -> F64? {
   text = cell.trim()
   text.to_float() else text.to_inf_or_nan()
+}
+
+pub fn parse_mark(cell: [u8]) -> Mark? {
+  word = cell.trim()
+  if word.equals_no_case_ascii("p") or word.equals_no_case_ascii("pass") { return :accepted }
+  if word.equals_no_case_ascii("f") or word.equals_no_case_ascii("fail") { return :rejected }
+  if word.is_empty() { :blank } else { none }
 }
 
 // `sign` is ">" for a low bound, and "<" for a high one.

@@ -1,6 +1,6 @@
 import random
 import tasks
-import ./recordings { Parser, Recording }
+import ./recordings { Columns, Parser, Recording }
 
 // Returns a few bytes at a time, so that lines span pieces.
 fn next_piece(text: [u8], edit at: Size) -> List<u8>? {
@@ -23,7 +23,7 @@ fn Recording.extend(edit self, other: Recording) {
 }
 
 fn recording_in(text: [u8], piece_size: Size = 5) -> Recording {
-  var parser = Parser.new(), all = Recording.new(), at: Size = 0
+  var parser = Parser(Columns {}), all = Recording.new(), at: Size = 0
   for end in piece_size..text.size + piece_size by piece_size {
     at += parser.add(text[at..min(end, text.size)], text.size, part => all.extend(part))
   }

@@ -6,9 +6,10 @@ import cpu/simd512
 import ./formats
 import ./limits { Batch }
 import ./numerals { Decimals, Row, RowCount, WholeNumbers, lanes, max_rows }
+import ./station { Mark }
 
 // How many cells a row has, and which of them hold the reading.
-pub data Layout { width: Size, test_column: Size, value_column: Size }
+pub data Layout { width: Size, test_column: Size, value_column: Size, station_column: Size? = none }
   where test_column < width, value_column < width
 
 // One call takes no more than this, so that its scratch space stays in a core's nearest cache.
@@ -117,20 +118,20 @@ inline fn Scanner.load_cells(
   true
 }
 
-fn Scanner.cell(self, text: [u8], index: Size) -> Str? {
-  text[@starts[index]..@starts[index + 1] - 1].utf8()
+fn Scanner.cell(self, text: [u8], index: Size) -> [u8] {
+  text[@starts[index]..@starts[index + 1] - 1]
 }
 
 // Parses the cells of a row that were declined. Returns false if one of them can't be read.
 fn Scanner.parse_declined(edit self, text: [u8], layout: Layout, row: Row) -> Bool {
   first_cell = row * layout.width
   if @test_numbers.values[row] == numerals.declined {
-    cell = @cell(text, first_cell + layout.test_column) else return false
+    cell = @cell(text, first_cell + layout.test_column).utf8() else return false
     @test_numbers.values[row] = formats.parse_test_number(cell) else return false
   }
 
   if @values.values[row].is_nan() {
-    cell = @cell(text, first_cell + layout.value_column) else return false
+    cell = @cell(text, first_cell + layout.value_column).utf8() else return false
     @values.values[row] = formats.parse_number(cell) else return false
   }
 
@@ -158,9 +159,32 @@ inline fn Scanner.convert(edit self, text: [u8], layout: Layout, rows: RowCount)
   rows
 }
 
+// Adds each row's mark, if the layout has them. Returns the number of rows that come before any
+// whose mark can't be read.
+fn Scanner.read_station_cells(
+  self,
+  text: [u8],
+  layout: Layout,
+  rows: RowCount,
+  edit marks: List<Mark>,
+) -> RowCount {
+  station_column = layout.station_column else return rows
+  for row in 0..rows {
+    marks.push(formats.parse_mark(@cell(text, row * layout.width + station_column)) else return row)
+  }
+
+  rows
+}
+
 // Adds the readings of some rows at the start of the text, perhaps none, to the batch. Returns the
 // number of bytes in those rows, each of which is one line.
-pub simd fn Scanner.read(edit self, text: [u8], layout: Layout, edit batch: Batch) -> Size {
+pub simd fn Scanner.read(
+  edit self,
+  text: [u8],
+  layout: Layout,
+  edit batch: Batch,
+  edit marks: List<Mark>,
+) -> Size {
   claim batch.size() >= old batch.size()
 
   simd512.enable()
@@ -171,7 +195,8 @@ pub simd fn Scanner.read(edit self, text: [u8], layout: Layout, edit batch: Batc
   (lines, cells) = find_cells(text, has_cr, edit @starts)
   if lines * layout.width > cells or not @load_cells(text, layout, lines, has_cr) { return 0 }
 
-  rows = @convert(text, layout, lines)
+  converted = @convert(text, layout, lines)
+  rows = @read_station_cells(text, layout, converted, edit marks)
   batch.extend(@test_numbers.values[..rows], @values.values[..rows])
   @starts[rows * layout.width]
 }

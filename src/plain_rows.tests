@@ -1,9 +1,10 @@
 // formats.tests checks that what the scanner reads is right. These check that it does its share.
 const layout = Layout { width: 3, test_column: 1, value_column: 2 }
 
-fn rows_scanned(text: [u8]) -> Size {
-  var scanner = Scanner.new(), batch = Batch.new()
-  size = scanner.read(text, layout, edit batch)
+fn rows_scanned(text: [u8], used: Layout = layout) -> Size {
+  var scanner = Scanner.new(), batch = Batch.new(), marks = List<Mark>()
+  size = scanner.read(text, used, edit batch, edit marks)
+  expect marks.size == if used.station_column is none { 0 } else { batch.size() }
   expect text[..size].count(byte => byte == '\n') == batch.size()
   batch.size()
 }
@@ -22,4 +23,10 @@ test "scanning stops just before a line that isn't plain" {
   plain = "u,1000,1.5\n".repeat(each(0..70))
   odd = each("\"u\",1,1\n", "u,1,1é\n", "\n", "u,1,x\n", "u,x,1\n")
   expect rows_scanned(plain + odd + "u,1,1\n".repeat(20)) == plain.count("\n")
+}
+
+test "rows with the station's verdict are scanned, up to one that can't be read" {
+  plain = "P,1000,1.5\n fail ,1000,1.5\n,1000,1.5\n".repeat(each(0..30))
+  text = plain + "ok,1,1\n" + "P,1,1\n".repeat(20)
+  expect rows_scanned(text, Layout { ..layout, station_column: 0 }) == plain.count("\n")
 }

@@ -4,12 +4,21 @@ import csv
 import ./formats { BadLine }
 import ./limits { Batch, TestNumber }
 import ./plain_rows { Layout, Scanner }
+import ./station { Mark }
 
 // A batch of about this many readings stays in a core's cache, and takes long enough to time.
 const batch_size = 1024
 
-// A batch of recorded readings. `lines` has the line of the file that each came from.
-pub type Recording { pub readonly batch: Batch, pub readonly lines: List<Int> }
+// The names of the columns that are only read if the user asks for them.
+pub data Columns { station: Text? = none }
+
+// A batch of recorded readings. `lines` has the line of the file that each came from, and `marks`
+// has the station's verdict on each, or is empty if that column isn't read.
+pub type Recording {
+  pub readonly batch: Batch,
+  pub readonly lines: List<Int>,
+  pub readonly marks: List<Mark> = [],
+}
   // Each reading has its line.
   claim @lines.size == @batch.values.size
 
@@ -25,6 +34,7 @@ pub fn Recording.add(edit self, test_number: TestNumber, value: F64, line: Int) 
 // - `lines` counts the lines so far, and `line_offset` is how many more that is than `rows` counts.
 pub type Parser {
   rows: csv.LineReader,
+  columns: Columns = Columns {},
   scanner: Scanner = Scanner.new(),
   pub readonly layout: Layout? = none,
   pub readonly lines: Int = 0,
@@ -32,7 +42,7 @@ pub type Parser {
   pending: Recording = Recording.new(),
 }
 
-pub fn Parser.new() -> Parser { Parser { rows: formats.row_reader() } }
+pub fn Parser.new(columns: Columns) -> Parser { Parser { rows: formats.row_reader(), columns } }
 
 // Returns a parser that starts at a row in the middle of a file, and calls that row's line 1.
 pub fn Parser.after_header(layout: Layout) -> Parser {
@@ -48,6 +58,10 @@ fn Parser.not_csv(self, kind: csv.ErrorKind) -> BadLine {
   BadLine { line: @line_offset + @rows.error_line(), problem: :not_csv(kind) }
 }
 
+fn Parser.find_column(self, name: Str) -> Size {
+  formats.find_columns(@rows.names, [name], @lines)[0]
+}
+
 fn Parser.add_line(edit self, text: [u8]) {
   @lines += 1
   match formats.add_line(edit @rows, text) {
@@ -58,15 +72,20 @@ fn Parser.add_line(edit self, text: [u8]) {
         else fail BadLine { line, problem: :bad_test_number }
       value = formats.parse_number(@rows.row[layout.value_column])
         else fail BadLine { line, problem: :bad_value }
+      if layout.station_column is some(column) {
+        mark = formats.parse_mark(@rows.row[column]) else fail BadLine { line, problem: :bad_mark }
+        @pending.marks.push(mark)
+      }
+
       @pending.add(test_number, value, line)
     }
     :invalid(kind) => fail @not_csv(kind)
     :need_input => if @layout is none and not @rows.names.is_empty() {
-      columns = formats.find_columns(@rows.names, ["test", "value"], @lines)
       @layout = Layout {
         width: @rows.names.size,
-        test_column: columns[0],
-        value_column: columns[1],
+        test_column: @find_column("test"),
+        value_column: @find_column("value"),
+        station_column: @columns.station.map(name => @find_column(name)),
       }
     }
   }
@@ -75,7 +94,7 @@ fn Parser.add_line(edit self, text: [u8]) {
 // Returns the number of bytes that the scanner could read.
 fn Parser.scan(edit self, text: [u8]) -> Size {
   layout = @layout else panic("the header comes first")
-  size = @scanner.read(text, layout, edit @pending.batch)
+  size = @scanner.read(text, layout, edit @pending.batch, edit @pending.marks)
   count = @pending.batch.size() - @pending.lines.size
   for line in @lines + 1..@lines + 1 + count { @pending.lines.push(line) }
   @lines += count
@@ -87,6 +106,7 @@ fn Parser.flush(edit self, handle: fn(Recording)) {
   handle(@pending)
   @pending.batch.clear()
   @pending.lines.clear()
+  @pending.marks.clear()
 }
 
 // Reads the whole lines at the start of the text, and returns the number of bytes in them. It stops

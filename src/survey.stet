@@ -14,7 +14,7 @@ import ./input { Input }
 import ./limits { Batch, TestNumber, Verdict }
 import ./naive { LimitList }
 import ./plain_rows { Layout }
-import ./recordings { Parser, Recording }
+import ./recordings { Columns, Parser, Recording }
 
 pub type SpanSize = Size where it > 0
 
@@ -230,7 +230,7 @@ fn Survey.add_in_spans(
       })
   }
 
-  var input = Input.at(0), parser = Parser.new()
+  var input = Input.at(0), parser = Parser(Columns {})
   read_rows(
     edit input,
     edit parser,
@@ -302,7 +302,7 @@ fn Survey.add_in_order(
     every Survey.check(checked) returned _ { result.findings.begins_with(checked.findings) }
   }
 
-  var survey = self, input = Input.at(0), parser = Parser.new()
+  var survey = self, input = Input.at(0), parser = Parser(Columns {})
   read_rows(
     edit input,
     edit parser,
