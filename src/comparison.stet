@@ -113,10 +113,14 @@ pub data Outcome {
 
 pub spec fn Outcome.differs(self) -> Bool { @naive != @compiled }
 
-pub fn Outcome.describe(self) -> Text {
+pub fn describe_reading(test_number: TestNumber, value: F64) -> Text {
   // Interpolation leaves out the sign of minus zero.
-  sign = if @value.bits() == (-0.0).bits() { "-" } else { "" }
-  reading = "test {@test_number}, value {sign}{@value}"
+  sign = if value.bits() == (-0.0).bits() { "-" } else { "" }
+  "test {test_number}, value {sign}{value}"
+}
+
+pub fn Outcome.describe(self) -> Text {
+  reading = describe_reading(@test_number, @value)
   if @naive == @compiled { return "{reading}: {@naive.name}" }
   "{reading}: DIFFERS, naive says {@naive.name}, compiled says {@compiled.name}"
 }
@@ -237,20 +241,26 @@ pub fn Findings.tally(self, name: Str) -> Tally {
   Tally { name, readings: @readings(), by_verdict: copy @by_verdict[..], differences: @differences }
 }
 
-pub fn tally_table(tallies: [Tally]) -> Text {
-  var header: List<Text> = ["", "readings"]
-  for verdict in Verdict.all { header.push(verdict.name) }
-  header.push("differ")
-
-  var rows: List<List<Text>> = [header]
-  for tally in tallies {
-    counts = [tally.readings] + tally.by_verdict + [tally.differences]
-    rows.push([tally.name] + counts.map(count => count.with_commas()))
+// Lays out rows that each have a name, and a count under each heading.
+pub fn count_table(headings: [Text], rows: [(Text, List<Int>)]) -> Text {
+  var cells: List<List<Text>> = [[""] + headings]
+  for (name, counts) in rows {
+    cells.push([name] + counts.map(count => count.with_commas()))
   }
 
-  var alignments = List.filled(header.size, unicode.Align.right)
+  var alignments = List.filled(1 + headings.size, unicode.Align.right)
   alignments[0] = :left
-  unicode.format_table(rows, alignments)
+  unicode.format_table(cells, alignments)
+}
+
+pub fn tally_table(tallies: [Tally]) -> Text {
+  var headings: List<Text> = ["readings"]
+  for verdict in Verdict.all { headings.push(verdict.name) }
+  headings.push("differ")
+
+  count_table(headings, tallies.map(tally => {
+    (tally.name, [tally.readings] + tally.by_verdict + [tally.differences])
+  }))
 }
 
 // Counts the readings of each test that has no limits.

@@ -1,7 +1,7 @@
 // limitbench LIMITS READINGS...
 //
 // Runs the naive lookup and the compiled table on recorded readings, reports where they differ,
-// and times them.
+// and times them. With --station, it also compares the table with the station's own verdicts.
 import cli
 import io
 import printf
@@ -13,6 +13,8 @@ import ./formats { BadLine }
 import ./limits { Batch, Limit, Verdict }
 import ./naive { LimitList }
 import ./probes
+import ./recordings { Columns }
+import ./station { Audit, Class, Overturned }
 import ./survey { SpanSize, Survey }
 
 // Compares a compiled limit table with the naive lookup, on recorded readings.
@@ -20,11 +22,16 @@ data Options {
   limits: cli.File,  // a CSV file with the columns test, low and high
   readings: Files,   // CSV files with the columns test and value
   verdicts: Bool,    // list every reading's verdict, and not just those that differ
+  station: Text?,    // compare the table with the station's verdicts, which are in this column
 }
 
 type Files = List<cli.File> where it.size > 0
 
-Options is cli.Cli { limits as "LIMITS", readings as "READINGS" }
+Options is cli.Cli {
+  limits as "LIMITS", readings as "READINGS", station as "--station COLUMN"
+}
+
+fn Options.columns(self) -> Columns { Columns { station: @station } }
 
 type BadInput { message: Text }
 
@@ -40,7 +47,7 @@ fn load_limits(file: cli.File) -> List<Limit> {
 }
 
 // What came of one file of readings.
-type FileResult { name: Text, findings: Findings }
+type FileResult { name: Text, findings: Findings, audit: Audit }
 
 // Returns each file's findings, and the survey that has their unknown tests and timings.
 fn survey_files(
@@ -64,6 +71,7 @@ fn survey_files(
   for file in options.readings {
     surveyed = surveyed.add_file(
       file.path(),
+      options.columns(),
       span_size,
       lookup,
       check_compiled,
@@ -72,13 +80,14 @@ fn survey_files(
     }
 
     findings = replace(edit surveyed.findings, Findings(options.verdicts))
+    audit = replace(edit surveyed.audit, Audit.new())
 
     // The checkers would agree on an empty file, which says nothing about them.
     if findings.readings() == 0 {
       fail BadInput { message: "{file.text()}: it has no readings" }
     }
 
-    files.push(FileResult { name: printf.replace_control_chars(file.text()), findings })
+    files.push(FileResult { name: printf.replace_control_chars(file.text()), findings, audit })
   }
 
   (files, surveyed)
@@ -88,10 +97,39 @@ fn file_line(name: Str, outcome: Outcome) -> Text { "{name}:{outcome.line}: {out
 
 fn probe_line(outcome: Outcome) -> Text { "boundary probe: {outcome.describe()}" }
 
+fn overturned_line(name: Str, reading: Overturned) -> Text {
+  "{name}:{reading.line}: {reading.describe()}"
+}
+
+// Prints the part of the report that compares the table with the station.
+fn print_audits(files: [FileResult]) {
+  Console.print("")
+  for file in files {
+    for reading in file.audit.overturned { Console.print(overturned_line(file.name, reading)) }
+  }
+
+  headings: List<Text> = Class.all.map(class => class.heading)
+  rows = files.map(file => (file.name, Class.all.map(class => file.audit.count(class))))
+  Console.print(comparison.count_table(headings, rows).trim_end())
+}
+
 // Prints the report, and returns the exit code.
-fn print_report(files: [FileResult], probed: Findings, unknown: UnknownTests, timings: Str) -> u8 {
+fn print_report(
+  files: [FileResult],
+  probed: Findings,
+  columns: Columns,
+  unknown: UnknownTests,
+  timings: Str,
+) -> u8 {
   spec total = files.sum(file => file.findings.differences) + probed.differences
   spec some_has_limits = files.any(file => file.findings.has_reading_with_limits())
+  spec has_station = columns.station is not none
+  spec total_overturned = files.sum(file => file.audit.overturned.size)
+  spec is_changed = total == 0 and has_station and total_overturned != 0
+  spec is_not_compared = total == 0
+    and has_station
+    and total_overturned == 0
+    and not files.any(file => file.audit.count(:matched) > 0)
 
   // Every difference is printed, counted in the last line, and makes the exit code 1.
   claim every file in files {
@@ -99,12 +137,24 @@ fn print_report(files: [FileResult], probed: Findings, unknown: UnknownTests, ti
   }
 
   claim every outcome in probed.shown { Console.print(probe_line(outcome)) called }
-  claim last comparison.conclusion(count, with_limits) returned text
-    and count == total
-    and with_limits == some_has_limits
-    and last Console.print(line) returned _
-    and line == "\n{text}"
-  claim result == if total != 0 { 1 } else if some_has_limits { 0 } else { 3 }
+  claim if not is_changed and not is_not_compared {
+    last comparison.conclusion(count, with_limits) returned text
+      and count == total
+      and with_limits == some_has_limits
+      and last Console.print(line) returned _
+      and line == "\n{text}"
+  }
+
+  claim result
+    == if total != 0 {
+      1
+    } else if is_changed {
+      4
+    } else if some_has_limits and not is_not_compared {
+      0
+    } else {
+      3
+    }
 
   // The table is never cleared by a run in which no recorded reading met a limit.
   claim if result == 0 {
@@ -123,8 +173,22 @@ fn print_report(files: [FileResult], probed: Findings, unknown: UnknownTests, ti
   tallies.push(probed.tally("boundary probes"))
   Console.print(comparison.tally_table(tallies).trim_end())
   for line in unknown.lines() { Console.print(line) }
+  if columns.station is not none { print_audits(files) }
 
   differences = files.sum(file => file.findings.differences) + probed.differences
+  if differences == 0 and columns.station is not none {
+    overturned = files.sum(file => file.audit.overturned.size)
+    if overturned != 0 {
+      Console.print("\n{station.changed(overturned)}")
+      return 4
+    }
+
+    if not files.any(file => file.audit.count(:matched) > 0) {
+      Console.print("\n{station.inconclusive}")
+      return 3
+    }
+  }
+
   has_limits = files.any(file => file.findings.has_reading_with_limits())
   if differences != 0 or has_limits { Console.print("\n{timings}") }
   Console.print("\n{comparison.conclusion(differences, has_limits)}")
@@ -172,7 +236,7 @@ fn run(
   (files, surveyed) = survey_files(options, span_size, limit_list, batch => check(table, batch))
   probed = probes.compare(listed, batch => limit_list.check(batch), batch => check(table, batch))
   timings = surveyed.stopwatch.report(listed, batch => table.check(batch))
-  print_report(files, probed, surveyed.unknown, timings)
+  print_report(files, probed, options.columns(), surveyed.unknown, timings)
 }
 
 fn command(span_size: SpanSize, check: concurrent fn(Table, Batch) -> List<Verdict>) -> u8 {

@@ -574,3 +574,74 @@ test "if the disk fails, the report is whole or there's none" with scenarios {
     },
   )
 }
+
+test "a run in which no reading could be compared with the station is inconclusive" with scenarios {
+  with_tool(main, () => {
+    write_file("lot.csv", "test,value,result\n100,5,\n400,12,P\n")
+    expect run_command("--station result limits lot.csv") == CommandResult {
+      exit_code: 3,
+      stdout: """
+                         readings  pass  too_low  too_high  not_a_number  unknown  differ
+        lot.csv                 2     1        0         0             0        1       0
+        boundary probes        43    11        9         7             3       13       0
+        Test 400 has no limits: 1 reading unknown.
+
+                 matched  escapes  overkills  not_compared
+        lot.csv        0        0          0             2
+
+        INCONCLUSIVE: no reading could be compared with the station.
+
+        """,
+    }
+  })
+}
+
+test "with no reading that has limits, the station decides the ending" with scenarios {
+  (mark, exit_code, ending) = each(
+    ("P", u8(3), "INCONCLUSIVE: no reading could be compared with the station."),
+    ("F", 4, "CHANGED: the table overturns the station on 1 reading."),
+  )
+  with_tool(main, () => {
+    write_file("lot.csv", "test,value,result\n999,5,{mark}\n")
+    ran = run_command("--station result limits lot.csv")
+    expect ran.exit_code == exit_code and ran.stdout.split_text("\n\n").get(2) == "{ending}\n"
+  })
+}
+
+// Returns the part of a report that's about the station, and the ending that follows the timings.
+fn around_timings(ran: CommandResult) -> (Text, Text) {
+  paragraphs = ran.stdout.split_text("\n\n").list()
+  expect paragraphs.size == 5
+  expect paragraphs[2].starts_with("Time to check") and paragraphs[3].starts_with("Time to compile")
+  (paragraphs[1], paragraphs[4])
+}
+
+test "one reading that matches the station, in any file, is enough for IDENTICAL" with scenarios {
+  with_tool(main, () => {
+    write_file("c", "test,value,result\n400,12,P\n")
+    write_file("d", "test,value,result\n100,5,\n{each("300,nan,F", "100,5,P")}\n")
+    ran = run_command("--station result limits {each("c d", "d c")}")
+    expect ran.exit_code == 0 and around_timings(ran).1.starts_with("IDENTICAL: ")
+  })
+}
+
+test "a difference outranks an escape, and the station is compared with the table" with scenarios {
+  with_tool(faulty_main, () => {
+    write_file("c", "test,value,result\n200,0.5,F\n")
+    ran = run_command("--station result limits c")
+    (audit, ending) = around_timings(ran)
+    expect ran.exit_code == 1 and ending.starts_with("DIFFERENT: the checkers disagree on 2 ")
+    expect audit.starts_with("c:2: test 200, value 0.5: escape, table says pass\n")
+  })
+}
+
+test "a verdict or a column that can't be read stops the run" with scenarios {
+  with_tool(main, () => {
+    write_file("a.csv", "test,value,result\n200,0.5,P\n")
+    write_file("b.csv", "test,value,result\n100,5,P\n100,5,PASSED\n")
+    expect run_command("--station result limits a.csv b.csv")
+      == refusal("b.csv: line 3: expected the station's verdict as P, PASS, F or FAIL, or a blank")
+    expect run_command("--station result limits a.csv b")
+      == refusal("b: line 1: the header has no column named result")
+  })
+}

@@ -1,10 +1,16 @@
 // Compares the table's verdicts with those that the station recorded.
+import ./comparison
 import ./limits { Batch, TestNumber, Verdict }
 
 // The station's verdict on a reading.
 pub type Mark = accepted | rejected | blank
 
-pub type Class = matched | escape | overkill | not_compared
+pub table Class | heading: Str {
+  matched       | "matched"
+  escape        | "escapes"
+  overkill      | "overkills"
+  not_compared  | "not_compared"
+}
 
 fn is_rejection(verdict: Verdict) -> Bool { verdict is :too_low | :too_high | :not_a_number }
 
@@ -34,6 +40,10 @@ pub data Overturned {
   test_number: TestNumber,
   verdict: Verdict,
   class: Class,
+}
+
+pub fn Overturned.describe(self) -> Text {
+  "{comparison.describe_reading(@test_number, @value)}: {@class.name}, table says {@verdict.name}"
 }
 
 // How some readings compare with the station's verdicts, so that they don't have to be kept.
@@ -74,3 +84,11 @@ pub fn Audit.append(edit self, later: Audit, lines_before: Int) {
 
   for i, count in later.by_class { @by_class[i] += count }
 }
+
+// The ending of a run that has this many escapes and overkills.
+pub fn changed(overturned: Int) -> Text {
+  "CHANGED: the table overturns the station on {overturned.with_noun("reading", "readings")}."
+}
+
+// The ending of a run that has none, but in which no reading matched either.
+pub const inconclusive = "INCONCLUSIVE: no reading could be compared with the station."

@@ -15,6 +15,7 @@ import ./limits { Batch, TestNumber, Verdict }
 import ./naive { LimitList }
 import ./plain_rows { Layout }
 import ./recordings { Columns, Parser, Recording }
+import ./station { Audit }
 
 pub type SpanSize = Size where it > 0
 
@@ -22,11 +23,16 @@ pub type SpanSize = Size where it > 0
 // start.
 pub const usual_span_size = 256 * 1024
 
-// What has come of the readings so far. `findings` covers only the current file.
-pub data Survey { findings: Findings, unknown: UnknownTests, stopwatch: Stopwatch }
+// What has come of the readings so far. `findings` and `audit` cover only the current file.
+pub data Survey { findings: Findings, audit: Audit, unknown: UnknownTests, stopwatch: Stopwatch }
 
 pub fn Survey.new(shows_all: Bool, take stopwatch: Stopwatch) -> Survey {
-  Survey { findings: Findings(shows_all), unknown: UnknownTests.new(), stopwatch }
+  Survey {
+    findings: Findings(shows_all),
+    audit: Audit.new(),
+    unknown: UnknownTests.new(),
+    stopwatch,
+  }
 }
 
 // For a function's claims, how many of the readings that it has checked so far got this verdict.
@@ -72,6 +78,9 @@ fn Survey.check(
   (naive, compiled) = @stopwatch.time(recording.batch, lookup, check_compiled)
   @findings.add(recording.batch, naive, compiled, at => recording.lines[at])
   @unknown.add(recording.batch, naive)
+  if not recording.marks.is_empty() {
+    @audit.add(recording.batch, recording.lines, recording.marks, compiled)
+  }
 }
 
 // Reads the header, if the parser hasn't had it, and the rows that begin before the offset `until`.
@@ -163,6 +172,7 @@ fn Span.append(edit self, take next: Span) {
 
   if next.mistake is some(bad) { fail BadLine { ..bad, line: @lines + bad.line } }
   @survey.findings.append(next.survey.findings, @lines)
+  @survey.audit.append(next.survey.audit, @lines)
   @survey.unknown.append(next.survey.unknown)
   @survey.stopwatch.append(next.survey.stopwatch)
   @lines += next.lines
@@ -214,6 +224,7 @@ fn Survey.add_in_spans(
   take self,
   take file: io.File,
   size: Size,
+  columns: Columns,
   span_size: SpanSize,
   lookup: LimitList,
   check_compiled: concurrent fn(Batch) -> List<Verdict>,
@@ -230,7 +241,7 @@ fn Survey.add_in_spans(
       })
   }
 
-  var input = Input.at(0), parser = Parser(Columns {})
+  var input = Input.at(0), parser = Parser(columns)
   read_rows(
     edit input,
     edit parser,
@@ -285,6 +296,7 @@ fn Survey.add_in_spans(
 fn Survey.add_in_order(
   take self,
   take reader: io.Reader,
+  columns: Columns,
   lookup: LimitList,
   check_compiled: fn(Batch) -> List<Verdict>,
 ) -> Survey {
@@ -302,7 +314,7 @@ fn Survey.add_in_order(
     every Survey.check(checked) returned _ { result.findings.begins_with(checked.findings) }
   }
 
-  var survey = self, input = Input.at(0), parser = Parser(Columns {})
+  var survey = self, input = Input.at(0), parser = Parser(columns)
   read_rows(
     edit input,
     edit parser,
@@ -318,6 +330,7 @@ fn Survey.add_in_order(
 pub fn Survey.add_file(
   take self,
   path: Path,
+  columns: Columns,
   span_size: SpanSize,
   lookup: LimitList,
   check_compiled: concurrent fn(Batch) -> List<Verdict>,
@@ -331,8 +344,8 @@ pub fn Survey.add_file(
   file = io.open(path)
   reader = file.reader()
   if reader.size() is some(size) and size > span_size {
-    @add_in_spans(file, size, span_size, lookup, check_compiled)
+    @add_in_spans(file, size, columns, span_size, lookup, check_compiled)
   } else {
-    @add_in_order(reader, lookup, check_compiled)
+    @add_in_order(reader, columns, lookup, check_compiled)
   }
 }
