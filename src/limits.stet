@@ -38,6 +38,10 @@ pub fn Batch.clear(edit self) {
 
 pub fn Limit.has_bound(self) -> Bool { @low is not :missing or @high is not :missing }
 
+pub fn Limit.has_bound_at(self, value: F64) -> Bool {
+  [@low, @high].any(bound => bound is :inclusive(at) | :exclusive(at) and value == at)
+}
+
 pub spec fn has_no_repeats(listed: [Limit]) -> Bool {
   every j in 0..listed.size {
     every i in 0..j { listed[i].test_number != listed[j].test_number }

@@ -102,11 +102,13 @@ fn overturned_line(name: Str, reading: Overturned) -> Text {
 }
 
 // Prints the part of the report that compares the table with the station.
-fn print_audits(files: [FileResult]) {
+fn print_audits(files: [FileResult], listed: [Limit]) {
   Console.print("")
   for file in files {
     for reading in file.audit.overturned { Console.print(overturned_line(file.name, reading)) }
   }
+
+  for line in station.test_lines(files.map(file => file.audit), listed) { Console.print(line) }
 
   headings: List<Text> = Class.all.map(class => class.heading)
   rows = files.map(file => (file.name, Class.all.map(class => file.audit.count(class))))
@@ -118,6 +120,7 @@ fn print_report(
   files: [FileResult],
   probed: Findings,
   columns: Columns,
+  listed: [Limit],
   unknown: UnknownTests,
   timings: Str,
 ) -> u8 {
@@ -173,7 +176,7 @@ fn print_report(
   tallies.push(probed.tally("boundary probes"))
   Console.print(comparison.tally_table(tallies).trim_end())
   for line in unknown.lines() { Console.print(line) }
-  if columns.station is not none { print_audits(files) }
+  if columns.station is not none { print_audits(files, listed) }
 
   differences = files.sum(file => file.findings.differences) + probed.differences
   if differences == 0 and columns.station is not none {
@@ -236,7 +239,7 @@ fn run(
   (files, surveyed) = survey_files(options, span_size, limit_list, batch => check(table, batch))
   probed = probes.compare(listed, batch => limit_list.check(batch), batch => check(table, batch))
   timings = surveyed.stopwatch.report(listed, batch => table.check(batch))
-  print_report(files, probed, options.columns(), surveyed.unknown, timings)
+  print_report(files, probed, options.columns(), listed, surveyed.unknown, timings)
 }
 
 fn command(span_size: SpanSize, check: concurrent fn(Table, Batch) -> List<Verdict>) -> u8 {

@@ -645,3 +645,88 @@ test "a verdict or a column that can't be read stops the run" with scenarios {
       == refusal("b: line 1: the header has no column named result")
   })
 }
+
+test "escapes and overkills are listed, and then counted by test and by file" with scenarios {
+  with_tool(main, () => {
+    write_file(
+      "lot.csv",
+      """
+        test,value,result
+        100,5.25,P
+        200,0.5,P
+        300,nan,pass
+        100,5.2,F
+        200,0.7,Pass
+        100,4.7,FAIL
+        100,4.75,f
+
+        """,
+    )
+    expect run_command("--station result limits lot.csv") == CommandResult {
+      exit_code: 4,
+      stdout: """
+                         readings  pass  too_low  too_high  not_a_number  unknown  differ
+        lot.csv                 7     3        1         2             1        0       0
+        boundary probes        43    11        9         7             3       13       0
+
+        lot.csv:3: test 200, value 0.5: overkill, table says too_high
+        lot.csv:4: test 300, value NaN: overkill, table says not_a_number
+        lot.csv:5: test 100, value 5.2: escape, table says pass
+        lot.csv:6: test 200, value 0.7: overkill, table says too_high
+        lot.csv:8: test 100, value 4.75: escape, table says pass
+        Test 100: escapes 2, overkills 0, on a bound 1.
+        Test 200: escapes 0, overkills 2, on a bound 1.
+        Test 300: escapes 0, overkills 1, on a bound 0.
+                 matched  escapes  overkills  not_compared
+        lot.csv        2        2          3             0
+
+        CHANGED: the table overturns the station on 5 readings.
+
+        """,
+    }
+  })
+}
+
+test "--verdicts lists its readings apart from those that overturn the station" with scenarios {
+  with_tool(main, () => {
+    write_file(
+      "lot.csv",
+      """
+        test,value,result
+        400,1001,P
+        999,3.3,F
+        100,5,
+        300,90,
+        400,nan,
+        300,-40,P
+
+        """,
+    )
+    expect run_command("--verdicts --station result limits lot.csv") == CommandResult {
+      exit_code: 4,
+      stdout: """
+        lot.csv:2: test 400, value 1001: unknown
+        lot.csv:3: test 999, value 3.3: unknown
+        lot.csv:4: test 100, value 5: pass
+        lot.csv:5: test 300, value 90: too_high
+        lot.csv:6: test 400, value NaN: unknown
+        lot.csv:7: test 300, value -40: pass
+                         readings  pass  too_low  too_high  not_a_number  unknown  differ
+        lot.csv                 6     2        0         1             0        3       0
+        boundary probes        43    11        9         7             3       13       0
+        Test 400 has no limits: 2 readings unknown.
+        Test 999 has no limits: 1 reading unknown.
+
+        lot.csv:3: test 999, value 3.3: escape, table says unknown
+        lot.csv:5: test 300, value 90: overkill, table says too_high
+        Test 300: escapes 0, overkills 1, on a bound 0.
+        Test 999: escapes 1, overkills 0, on a bound 0.
+                 matched  escapes  overkills  not_compared
+        lot.csv        1        1          1             3
+
+        CHANGED: the table overturns the station on 2 readings.
+
+        """,
+    }
+  })
+}

@@ -1,6 +1,6 @@
 // Compares the table's verdicts with those that the station recorded.
 import ./comparison
-import ./limits { Batch, TestNumber, Verdict }
+import ./limits { Batch, Limit, TestNumber, Verdict }
 
 // The station's verdict on a reading.
 pub type Mark = accepted | rejected | blank
@@ -83,6 +83,28 @@ pub fn Audit.append(edit self, later: Audit, lines_before: Int) {
   }
 
   for i, count in later.by_class { @by_class[i] += count }
+}
+
+type TestCounts { escapes: Int = 0, overkills: Int = 0, on_bound: Int = 0 }
+
+// Returns a line for each test that has an escape or an overkill in any of the audits.
+pub fn test_lines(audits: [read Audit], listed: [Limit]) -> List<Text> {
+  limit_of = Map.of(listed, limit => (limit.test_number, limit))
+  var by_test = Map<TestNumber, TestCounts>()
+  for audit in audits {
+    for reading in audit.overturned {
+      edit counts = by_test.get_or_insert(reading.test_number, TestCounts {})
+      if reading.class == :escape { counts.escapes += 1 } else { counts.overkills += 1 }
+      if limit_of.get(reading.test_number) is some(limit) and limit.has_bound_at(reading.value) {
+        counts.on_bound += 1
+      }
+    }
+  }
+
+  by_test.into_list().sorted_by(entry => entry.0).map(((test_number, counts)) => {
+    "Test {test_number}: escapes {counts.escapes.with_commas()},"
+      + " overkills {counts.overkills.with_commas()}, on a bound {counts.on_bound.with_commas()}."
+  })
 }
 
 // The ending of a run that has this many escapes and overkills.

@@ -35,3 +35,22 @@ test "the audits of two parts add up to that of the whole" (first: List<Row>, se
   expect joined == audit_of(first + second)
   expect joined.readings() == first.size + second.size
 }
+
+test "a test's line adds up all the files, and counts the readings on either bound" {
+  listed = [
+    Limit { test_number: 20, low: :exclusive(0.0), high: :inclusive(F64.infinity()) },
+    Limit { test_number: 3, low: :missing, high: :inclusive(7.0) },
+  ]
+
+  var batch = Batch.new(), audit = Audit.new()
+  for value in [-0.0, F64.nan(), F64.infinity(), 5e-324, 7.0] { batch.add(20, value) }
+  batch.add(3, -F64.infinity())
+  marks = [Mark.accepted, :accepted, :rejected, :rejected, :rejected, :rejected]
+  audit.add(batch, [1, 2, 3, 4, 5, 6], marks, limits.check_naively(listed, batch))
+
+  audits = List.filled(1000, audit)
+  expect test_lines(audits.map(one => one), listed) == [
+    "Test 3: escapes 1,000, overkills 0, on a bound 0.",
+    "Test 20: escapes 3,000, overkills 2,000, on a bound 2,000.",
+  ]
+}
