@@ -9,6 +9,9 @@ import ./station { Mark }
 const byte_order_mark = "\u{feff}"
 const utf16_marks: [[u8; 2]; 2] = [[0xff, 0xfe], [0xfe, 0xff]]
 
+// Every escape begins with this byte. A real character that looks like one has to be escaped too.
+const escape_lead: u8 = 0xf4
+
 pub type Problem =
   | not_csv(csv.ErrorKind)
   | no_column(Text)
@@ -17,6 +20,7 @@ pub type Problem =
   | bad_high_bound
   | bad_value
   | bad_mark
+  | bad_unit
   | repeated_test(first_line: Int)
 
 pub data BadLine { line: Int, problem: Problem }
@@ -30,6 +34,7 @@ pub fn BadLine.message(self) -> Text {
     :bad_high_bound => "expected a high bound such as <=1.5 or <1.5, or a blank"
     :bad_value => "expected a value that fits a 64-bit float, or nan or inf"
     :bad_mark => "expected the station's verdict as P, PASS, F or FAIL, or a blank"
+    :bad_unit => "expected a unit that isn't blank, in UTF-8"
     :repeated_test(first_line) => "this test is already listed on line {first_line}"
   }
 
@@ -48,6 +53,11 @@ pub fn parse_mark(cell: [u8]) -> Mark? {
   if word.equals_no_case_ascii("p") or word.equals_no_case_ascii("pass") { return :accepted }
   if word.equals_no_case_ascii("f") or word.equals_no_case_ascii("fail") { return :rejected }
   if word.is_empty() { :blank } else { none }
+}
+
+pub fn parse_unit(cell: [u8]) -> Str? {
+  unit = try cell.trim().utf8()
+  if unit.is_empty() { none } else { unit }
 }
 
 // `sign` is ">" for a low bound, and "<" for a high one.
@@ -82,15 +92,16 @@ pub fn row_reader() -> csv.LineReader {
 }
 
 // Passes a line to the CSV reader, which would take a line of spaces for a row, and refuse a byte
-// that isn't UTF-8. Such a byte becomes U+FFFD, which no number and no used column's name can hold.
+// that isn't UTF-8. Such a byte is escaped as one in a file's name is. No number or verdict can
+// hold an escape, and `written_bytes` undoes it.
 pub fn add_line(edit rows: csv.LineReader, line: [u8]) -> csv.LineResult {
   is_blank =
     not rows.is_mid_row() and (line.strip_prefix(byte_order_mark) else line).trim().is_empty()
   if is_blank { return rows.add_line("\n") }
 
   is_header = rows.names.is_empty()
-  if line.utf8() is not none { return rows.add_line(line) }
-  added = rows.add_line(line.utf8_lossy())
+  if line.utf8() is not none and not line.has(escape_lead) { return rows.add_line(line) }
+  added = rows.add_line(system.decode_file_name(line))
 
   // A header with no test column is refused anyway. This gives the real reason for a UTF-16 file.
   is_utf16 = is_header
@@ -99,6 +110,9 @@ pub fn add_line(edit rows: csv.LineReader, line: [u8]) -> csv.LineResult {
     and not rows.names.any(name => name.trim() == "test")
   if is_utf16 { :invalid(:invalid_utf8) } else { added }
 }
+
+// Returns what the file had in a cell of a line that was passed to `add_line`.
+pub fn written_bytes(cell: Str) -> List<u8> { system.raw_name_bytes(cell) }
 
 // Calls `handle` with each row's line and cells, and with where the named columns are among those.
 pub fn each_row<E>(

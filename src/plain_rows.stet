@@ -9,8 +9,13 @@ import ./numerals { Decimals, Row, RowCount, WholeNumbers, lanes, max_rows }
 import ./station { Mark }
 
 // How many cells a row has, and which of them hold the reading.
-pub data Layout { width: Size, test_column: Size, value_column: Size, station_column: Size? = none }
-  where test_column < width, value_column < width
+pub data Layout {
+  width: Size,
+  test_column: Size,
+  value_column: Size,
+  station_column: Size? = none,
+  unit_column: Size? = none,
+} where test_column < width, value_column < width, unit_column is none or station_column is not none
 
 // One call takes no more than this, so that its scratch space stays in a core's nearest cache.
 const max_cells = 2048
@@ -159,18 +164,25 @@ inline fn Scanner.convert(edit self, text: [u8], layout: Layout, rows: RowCount)
   rows
 }
 
-// Adds each row's mark, if the layout has them. Returns the number of rows that come before any
-// whose mark can't be read.
+// Adds each row's mark and unit, if the layout has them. Returns the number of rows that come
+// before any in which one can't be read.
 fn Scanner.read_station_cells(
   self,
   text: [u8],
   layout: Layout,
   rows: RowCount,
   edit marks: List<Mark>,
+  edit units: List<Text>,
 ) -> RowCount {
   station_column = layout.station_column else return rows
   for row in 0..rows {
-    marks.push(formats.parse_mark(@cell(text, row * layout.width + station_column)) else return row)
+    first_cell = row * layout.width
+    mark = formats.parse_mark(@cell(text, first_cell + station_column)) else return row
+    if layout.unit_column is some(unit_column) {
+      units.push(formats.parse_unit(@cell(text, first_cell + unit_column)) else return row)
+    }
+
+    marks.push(mark)
   }
 
   rows
@@ -184,6 +196,7 @@ pub simd fn Scanner.read(
   layout: Layout,
   edit batch: Batch,
   edit marks: List<Mark>,
+  edit units: List<Text>,
 ) -> Size {
   claim batch.size() >= old batch.size()
 
@@ -196,7 +209,7 @@ pub simd fn Scanner.read(
   if lines * layout.width > cells or not @load_cells(text, layout, lines, has_cr) { return 0 }
 
   converted = @convert(text, layout, lines)
-  rows = @read_station_cells(text, layout, converted, edit marks)
+  rows = @read_station_cells(text, layout, converted, edit marks, edit units)
   batch.extend(@test_numbers.values[..rows], @values.values[..rows])
   @starts[rows * layout.width]
 }

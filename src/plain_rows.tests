@@ -2,9 +2,10 @@
 const layout = Layout { width: 3, test_column: 1, value_column: 2 }
 
 fn rows_scanned(text: [u8], used: Layout = layout) -> Size {
-  var scanner = Scanner.new(), batch = Batch.new(), marks = List<Mark>()
-  size = scanner.read(text, used, edit batch, edit marks)
+  var scanner = Scanner.new(), batch = Batch.new(), marks = List<Mark>(), units = List<Text>()
+  size = scanner.read(text, used, edit batch, edit marks, edit units)
   expect marks.size == if used.station_column is none { 0 } else { batch.size() }
+  expect units.size == if used.unit_column is none { 0 } else { batch.size() }
   expect text[..size].count(byte => byte == '\n') == batch.size()
   batch.size()
 }
@@ -29,4 +30,11 @@ test "rows with the station's verdict are scanned, up to one that can't be read"
   plain = "P,1000,1.5\n fail ,1000,1.5\n,1000,1.5\n".repeat(each(0..30))
   text = plain + "ok,1,1\n" + "P,1,1\n".repeat(20)
   expect rows_scanned(text, Layout { ..layout, station_column: 0 }) == plain.count("\n")
+}
+
+test "rows with a unit are scanned, up to one that can't be read" {
+  plain = "P,1000,1.5,A1\nF,1000,1.5, µ \n".repeat(each(0..30))
+  text = plain + each("P,1,1, \n", "ok,1,1,A1\n") + "P,1,1,A1\n".repeat(20)
+  used = Layout { ..layout, width: 4, station_column: 0, unit_column: 3 }
+  expect rows_scanned(text, used) == plain.count("\n")
 }

@@ -10,14 +10,15 @@ import ./station { Mark }
 const batch_size = 1024
 
 // The names of the columns that are only read if the user asks for them.
-pub data Columns { station: Text? = none }
+pub data Columns { station: Text? = none, unit: Text? = none }
 
-// A batch of recorded readings. `lines` has the line of the file that each came from, and `marks`
-// has the station's verdict on each, or is empty if that column isn't read.
+// A batch of recorded readings. `lines` has the line of the file that each came from. `marks`
+// and `units` have the station's verdict on each and its unit, or are empty if they aren't read.
 pub type Recording {
   pub readonly batch: Batch,
   pub readonly lines: List<Int>,
   pub readonly marks: List<Mark> = [],
+  pub readonly units: List<Text> = [],
 }
   // Each reading has its line.
   claim @lines.size == @batch.values.size
@@ -77,6 +78,11 @@ fn Parser.add_line(edit self, text: [u8]) {
         @pending.marks.push(mark)
       }
 
+      if layout.unit_column is some(column) {
+        cell = formats.written_bytes(@rows.row[column])
+        @pending.units.push(formats.parse_unit(cell) else fail BadLine { line, problem: :bad_unit })
+      }
+
       @pending.add(test_number, value, line)
     }
     :invalid(kind) => fail @not_csv(kind)
@@ -86,6 +92,7 @@ fn Parser.add_line(edit self, text: [u8]) {
         test_column: @find_column("test"),
         value_column: @find_column("value"),
         station_column: @columns.station.map(name => @find_column(name)),
+        unit_column: @columns.unit.map(name => @find_column(name)),
       }
     }
   }
@@ -94,7 +101,7 @@ fn Parser.add_line(edit self, text: [u8]) {
 // Returns the number of bytes that the scanner could read.
 fn Parser.scan(edit self, text: [u8]) -> Size {
   layout = @layout else panic("the header comes first")
-  size = @scanner.read(text, layout, edit @pending.batch, edit @pending.marks)
+  size = @scanner.read(text, layout, edit @pending.batch, edit @pending.marks, edit @pending.units)
   count = @pending.batch.size() - @pending.lines.size
   for line in @lines + 1..@lines + 1 + count { @pending.lines.push(line) }
   @lines += count
@@ -107,6 +114,7 @@ fn Parser.flush(edit self, handle: fn(Recording)) {
   @pending.batch.clear()
   @pending.lines.clear()
   @pending.marks.clear()
+  @pending.units.clear()
 }
 
 // Reads the whole lines at the start of the text, and returns the number of bytes in them. It stops
