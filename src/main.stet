@@ -16,6 +16,7 @@ import ./probes
 import ./recordings { Columns }
 import ./station { Audit, Class, Overturned }
 import ./survey { SpanSize, Survey }
+import ./units { Units }
 
 // Compares a compiled limit table with the naive lookup, on recorded readings.
 data Options {
@@ -23,15 +24,16 @@ data Options {
   readings: Files,   // CSV files with the columns test and value
   verdicts: Bool,    // list every reading's verdict, and not just those that differ
   station: Text?,    // compare the table with the station's verdicts, which are in this column
-}
+  unit: Text?,       // also compare whole units, which this column identifies
+} where unit is none or station is not none, "--unit needs --station"
 
 type Files = List<cli.File> where it.size > 0
 
 Options is cli.Cli {
-  limits as "LIMITS", readings as "READINGS", station as "--station COLUMN"
+  limits as "LIMITS", readings as "READINGS", station as "--station COLUMN", unit as "--unit COLUMN"
 }
 
-fn Options.columns(self) -> Columns { Columns { station: @station } }
+fn Options.columns(self) -> Columns { Columns { station: @station, unit: @unit } }
 
 type BadInput { message: Text }
 
@@ -47,7 +49,7 @@ fn load_limits(file: cli.File) -> List<Limit> {
 }
 
 // What came of one file of readings.
-type FileResult { name: Text, findings: Findings, audit: Audit }
+type FileResult { name: Text, findings: Findings, audit: Audit, units: Units }
 
 // Returns each file's findings, and the survey that has their unknown tests and timings.
 fn survey_files(
@@ -81,13 +83,15 @@ fn survey_files(
 
     findings = replace(edit surveyed.findings, Findings(options.verdicts))
     audit = replace(edit surveyed.audit, Audit.new())
+    file_units = replace(edit surveyed.units, Units.new())
 
     // The checkers would agree on an empty file, which says nothing about them.
     if findings.readings() == 0 {
       fail BadInput { message: "{file.text()}: it has no readings" }
     }
 
-    files.push(FileResult { name: printf.replace_control_chars(file.text()), findings, audit })
+    name = printf.replace_control_chars(file.text())
+    files.push(FileResult { name, findings, audit, units: file_units })
   }
 
   (files, surveyed)
@@ -101,8 +105,26 @@ fn overturned_line(name: Str, reading: Overturned) -> Text {
   "{name}:{reading.line}: {reading.describe()}"
 }
 
+fn audit_table(files: [FileResult], has_units: Bool) -> Text {
+  var headings: List<Text> = Class.all.map(class => class.heading)
+  if has_units { headings.extend(["units", "unit_escapes", "unit_overkills"]) }
+
+  rows = files.map(file => {
+    var counts = Class.all.map(class => file.audit.count(class))
+    if has_units {
+      classes = file.units.overturned().map(unit => unit.1)
+      counts.push(file.units.size())
+      for class in [Class.escape, :overkill] { counts.push(classes.count(other => other == class)) }
+    }
+
+    (file.name, counts)
+  })
+
+  comparison.count_table(headings, rows)
+}
+
 // Prints the part of the report that compares the table with the station.
-fn print_audits(files: [FileResult], listed: [Limit]) {
+fn print_audits(files: [FileResult], has_units: Bool, listed: [Limit]) {
   Console.print("")
   for file in files {
     for reading in file.audit.overturned { Console.print(overturned_line(file.name, reading)) }
@@ -110,9 +132,13 @@ fn print_audits(files: [FileResult], listed: [Limit]) {
 
   for line in station.test_lines(files.map(file => file.audit), listed) { Console.print(line) }
 
-  headings: List<Text> = Class.all.map(class => class.heading)
-  rows = files.map(file => (file.name, Class.all.map(class => file.audit.count(class))))
-  Console.print(comparison.count_table(headings, rows).trim_end())
+  for file in files {
+    for (unit, class) in file.units.overturned() {
+      Console.print("{file.name}: unit {printf.replace_control_chars(unit)}: {class.name}")
+    }
+  }
+
+  Console.print(audit_table(files, has_units).trim_end())
 }
 
 // Prints the report, and returns the exit code.
@@ -176,7 +202,7 @@ fn print_report(
   tallies.push(probed.tally("boundary probes"))
   Console.print(comparison.tally_table(tallies).trim_end())
   for line in unknown.lines() { Console.print(line) }
-  if columns.station is not none { print_audits(files, listed) }
+  if columns.station is not none { print_audits(files, columns.unit is not none, listed) }
 
   differences = files.sum(file => file.findings.differences) + probed.differences
   if differences == 0 and columns.station is not none {

@@ -730,3 +730,119 @@ test "--verdicts lists its readings apart from those that overturn the station" 
     }
   })
 }
+
+test "--unit lists the units that are escapes or overkills, and each file has its own"
+    with scenarios {
+  with_tool(main, () => {
+    write_file(
+      "a.csv",
+      """
+        serial,test,value,pf
+        B7,100,5,P
+        A1,100,5,P
+        C3,100,5.2,F
+        A1,200,0.5,P
+        B7,200,0.1,F
+        C3,200,0.5,P
+        D4,100,6,F
+        D4,100,5,P
+        E5,100,5,P
+
+        """,
+    )
+    write_file("b.csv", "pf,value,test,serial\nP,5,100,A1\nP,0,200,a1\nP,7,400,A1\n")
+    expect run_command("--station pf --unit serial limits a.csv b.csv") == CommandResult {
+      exit_code: 4,
+      stdout: """
+                         readings  pass  too_low  too_high  not_a_number  unknown  differ
+        a.csv                   9     6        0         3             0        0       0
+        b.csv                   3     1        1         0             0        1       0
+        boundary probes        43    11        9         7             3       13       0
+        Test 400 has no limits: 1 reading unknown.
+
+        a.csv:4: test 100, value 5.2: escape, table says pass
+        a.csv:5: test 200, value 0.5: overkill, table says too_high
+        a.csv:6: test 200, value 0.1: escape, table says pass
+        a.csv:7: test 200, value 0.5: overkill, table says too_high
+        b.csv:3: test 200, value 0: overkill, table says too_low
+        Test 100: escapes 1, overkills 0, on a bound 0.
+        Test 200: escapes 1, overkills 3, on a bound 3.
+        a.csv: unit B7: escape
+        a.csv: unit A1: overkill
+        b.csv: unit a1: overkill
+               matched  escapes  overkills  not_compared  units  unit_escapes  unit_overkills
+        a.csv        5        2          2             0      5             1               1
+        b.csv        1        0          1             1      2             0               1
+
+        CHANGED: the table overturns the station on 5 readings.
+
+        """,
+    }
+  })
+}
+
+test "a reading can overturn the station though its unit doesn't" with scenarios {
+  with_tool(main, () => {
+    write_file(
+      "lot.csv",
+      """
+        unit,test,value,result
+        "W1, 4",100,4,F
+        " W1, 4 ",200,0.5," p "
+
+        """,
+    )
+    expect run_command("--station result --unit unit limits lot.csv") == CommandResult {
+      exit_code: 4,
+      stdout: """
+                         readings  pass  too_low  too_high  not_a_number  unknown  differ
+        lot.csv                 2     0        1         1             0        0       0
+        boundary probes        43    11        9         7             3       13       0
+
+        lot.csv:3: test 200, value 0.5: overkill, table says too_high
+        Test 200: escapes 0, overkills 1, on a bound 1.
+                 matched  escapes  overkills  not_compared  units  unit_escapes  unit_overkills
+        lot.csv        1        0          1             0      1             0               0
+
+        CHANGED: the table overturns the station on 1 reading.
+
+        """,
+    }
+  })
+}
+
+test "units that both sides agree on leave the run IDENTICAL" with scenarios {
+  with_tool(main, () => {
+    write_file("a.csv", "unit,test,value,result\nA1,400,12,P\n")
+    write_file("b.csv", "unit,test,value,result\nA1,100,5,\nA1,300,nan,F\n")
+    ran = run_command("--station result --unit unit limits a.csv b.csv")
+    (audit, ending) = around_timings(ran)
+    expect ran.exit_code == 0 and ending.starts_with("IDENTICAL: ")
+    expect audit == """
+             matched  escapes  overkills  not_compared  units  unit_escapes  unit_overkills
+      a.csv        0        0          0             1      1             0               0
+      b.csv        1        0          0             1      1             0               0
+      """
+  })
+}
+
+test "a blank unit stops the run, and so does --unit without --station" with scenarios {
+  with_tool(main, () => {
+    write_file("lot.csv", "unit,test,value,result\nA1,100,5,P\n ,100,5,P\n")
+    expect run_command("--station result --unit unit limits lot.csv")
+      == refusal("lot.csv: line 3: expected a unit that isn't blank, in UTF-8")
+    expect run_command("--station result --unit serial limits lot.csv")
+      == refusal("lot.csv: line 1: the header has no column named serial")
+
+    ran = run_command("--unit unit limits lot.csv")
+    expect ran.exit_code == 2 and ran.stdout == "" and ran.stderr.contains("--unit needs --station")
+  })
+}
+
+test "a unit can't add a line to the report, or control the terminal" with scenarios {
+  with_tool(main, () => {
+    write_file("c", "unit,test,value,result\n\"A\n\u{1b}1\",100,5,F\n")
+    expect run_command("--station result --unit unit limits c").stdout
+      .contains("\nc: unit A\u{fffd}\u{fffd}1: escape\n")
+  })
+}

@@ -12,10 +12,10 @@ pub table Class | heading: Str {
   not_compared  | "not_compared"
 }
 
-fn is_rejection(verdict: Verdict) -> Bool { verdict is :too_low | :too_high | :not_a_number }
+pub fn is_rejection(verdict: Verdict) -> Bool { verdict is :too_low | :too_high | :not_a_number }
 
 // Returns none if both sides reject something, or neither does.
-table disagreement(station_rejects: Bool, table_rejects: Bool) -> Class? {
+pub table disagreement(station_rejects: Bool, table_rejects: Bool) -> Class? {
   true  | false => :escape
   false | true  => :overkill
   _     | _     => none

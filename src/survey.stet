@@ -16,6 +16,7 @@ import ./naive { LimitList }
 import ./plain_rows { Layout }
 import ./recordings { Columns, Parser, Recording }
 import ./station { Audit }
+import ./units { Units }
 
 pub type SpanSize = Size where it > 0
 
@@ -23,13 +24,21 @@ pub type SpanSize = Size where it > 0
 // start.
 pub const usual_span_size = 256 * 1024
 
-// What has come of the readings so far. `findings` and `audit` cover only the current file.
-pub data Survey { findings: Findings, audit: Audit, unknown: UnknownTests, stopwatch: Stopwatch }
+// What has come of the readings so far. `findings`, `audit` and `units` cover only the current
+// file.
+pub data Survey {
+  findings: Findings,
+  audit: Audit,
+  units: Units,
+  unknown: UnknownTests,
+  stopwatch: Stopwatch,
+}
 
 pub fn Survey.new(shows_all: Bool, take stopwatch: Stopwatch) -> Survey {
   Survey {
     findings: Findings(shows_all),
     audit: Audit.new(),
+    units: Units.new(),
     unknown: UnknownTests.new(),
     stopwatch,
   }
@@ -81,6 +90,8 @@ fn Survey.check(
   if not recording.marks.is_empty() {
     @audit.add(recording.batch, recording.lines, recording.marks, compiled)
   }
+
+  if not recording.units.is_empty() { @units.add(recording.units, recording.marks, compiled) }
 }
 
 // Reads the header, if the parser hasn't had it, and the rows that begin before the offset `until`.
@@ -173,6 +184,7 @@ fn Span.append(edit self, take next: Span) {
   if next.mistake is some(bad) { fail BadLine { ..bad, line: @lines + bad.line } }
   @survey.findings.append(next.survey.findings, @lines)
   @survey.audit.append(next.survey.audit, @lines)
+  @survey.units.append(next.survey.units)
   @survey.unknown.append(next.survey.unknown)
   @survey.stopwatch.append(next.survey.stopwatch)
   @lines += next.lines
