@@ -846,3 +846,165 @@ test "a unit can't add a line to the report, or control the terminal" with scena
       .contains("\nc: unit A\u{fffd}\u{fffd}1: escape\n")
   })
 }
+
+// The ways to write a unit, and the unit that each is.
+table UnitCell | cell: Str     | unit: Str {
+  plain        | "A1"          | "A1"
+  spaced       | " \" A1\" "   | "A1"
+  lower_case   | "a1"          | "a1"
+  with_comma   | "\"W1, 4\""   | "W1, 4"
+  with_quote   | "\"6\"\" é\"" | "6\" é"
+}
+
+table MarkCell | cell: Str {
+  p            | "P"
+  pass         | " pass"
+  f            | "\"f\""
+  failure      | "FAIL"
+  blank        | ""
+}
+
+data Judged { sample: Sample, unit: UnitCell, mark: MarkCell, form: Form }
+
+fn Judged.station_rejects(self) -> Bool { @mark is :f | :failure }
+
+fn Judged.table_rejects(self) -> Bool { @sample.verdict is :too_low | :too_high | :not_a_number }
+
+fn Judged.class(self) -> Text {
+  if @station_rejects() and not @table_rejects() { return "escape" }
+  if @table_rejects() and not @station_rejects() { return "overkill" }
+  if @mark is :blank or @sample.verdict is :unknown { "not_compared" } else { "matched" }
+}
+
+type JudgedRows = List<(Judged, Repeats)> where 1 <= it.size <= 8
+
+// Returns the file's text, and each of its readings with its line.
+fn written_with_station(rows: JudgedRows) -> (Text, List<(Int, Judged)>) {
+  var text = "unit,note,test,value,result\n", readings = List<(Int, Judged)>()
+  for (row, repeats) in rows {
+    for _ in 0..repeats {
+      text.add(row.form.before)
+      readings.push((text.count("\n") + 1, row))
+      text.add("{row.unit.cell},{row.form.note},{row.sample.test_number},{row.sample.value},")
+      text.add("{row.mark.cell}{row.form.ending}")
+    }
+  }
+
+  (text, readings)
+}
+
+// Returns each unit and its class, in the order of their first rows.
+fn model_units(rows: [Judged]) -> List<(Text, Text)> {
+  var names = List<Text>()
+  for row in rows { _ = names.push_unique(row.unit.unit) }
+  names.map(name => {
+    by_station = rows.any(row => row.unit.unit == name and row.station_rejects())
+    by_table = rows.any(row => row.unit.unit == name and row.table_rejects())
+    (
+      name,
+      if by_station == by_table { "alike" } else if by_station { "escape" } else { "overkill" },
+    )
+  })
+}
+
+// The part of the report that's about the station, with one space between words.
+fn model_audit(files: [(Str, List<(Int, Judged)>)], has_units: Bool) -> List<Text> {
+  var lines = List<Text>(), overturned = List<Judged>()
+  for (name, readings) in files {
+    for (line, row) in readings {
+      if row.class() != "escape" and row.class() != "overkill" { continue }
+      overturned.push(row)
+      lines.push(
+        "{name}:{line}: test {row.sample.test_number}, value {row.sample.value}:"
+          + " {row.class()}, table says {row.sample.verdict.name}"
+      )
+    }
+  }
+
+  for number in [100, 200, 300, 400, 999] {
+    rows = overturned.filter(row => row.sample.test_number == number)
+    if rows.is_empty() { continue }
+    escapes = rows.count(row => row.class() == "escape")
+    on_bound = rows.count(row => row.sample is :on_inclusive | :on_exclusive | :misjudged)
+    lines.push(
+      "Test {number}: escapes {escapes}, overkills {rows.size - escapes}, on a bound {on_bound}."
+    )
+  }
+
+  var counted: List<Text> = ["matched escapes overkills not_compared"]
+  if has_units { counted[0].add(" units unit_escapes unit_overkills") }
+  for (name, readings) in files {
+    var counts = ["matched", "escape", "overkill", "not_compared"].map(class => {
+      readings.count(reading => reading.1.class() == class)
+    })
+
+    if has_units {
+      all = model_units(readings.map(reading => reading.1))
+      for (unit, class) in all {
+        if class != "alike" { lines.push("{name}: unit {unit}: {class}") }
+      }
+
+      counts.push(all.size)
+      for class in ["escape", "overkill"] { counts.push(all.count(unit => unit.1 == class)) }
+    }
+
+    counted.push("{name} {counts.map(count => "{count}").join(" ")}")
+  }
+
+  lines + counted
+}
+
+test "the comparison with the station, on any files and in any spans, is a plain model's" (
+  first: JudgedRows,
+  second: JudgedRows,
+  span_size: SmallSpan,
+  has_units: Bool,
+) with scenarios {
+  set_time_limit(120s)
+
+  (first_text, first_readings) = written_with_station(first)
+  (second_text, second_readings) = written_with_station(second)
+  classes = (first_readings + second_readings).map(reading => reading.1.class())
+  overturned = classes.count(class => class == "escape" or class == "overkill")
+  with_tool(
+    () => command(span_size, (table, batch) => table.check(batch)),
+    () => {
+      write_file("c", first_text)
+      write_file("d", second_text.trim_end())
+      ran = run_command("--station result {if has_units { "--unit unit " } else { "" }}limits c d")
+      paragraphs = ran.stdout.split_text("\n\n").list()
+      expect paragraphs[0] == run_command("limits c d").stdout.cut_text("\n\n").0
+      expect paragraphs[1].lines().map(line => line.words().list().join(" "))
+        == model_audit([("c", first_readings), ("d", second_readings)], has_units)
+
+      if overturned > 0 {
+        count = overturned.with_noun("reading", "readings")
+        expect ran.exit_code == 4
+        expect paragraphs[2..] == ["CHANGED: the table overturns the station on {count}.\n"]
+      } else if classes.has("matched") {
+        expect ran.exit_code == 0 and around_timings(ran).1.starts_with("IDENTICAL: ")
+      } else {
+        expect ran.exit_code == 3
+        expect paragraphs[2..] == ["INCONCLUSIVE: no reading could be compared with the station.\n"]
+      }
+    },
+  )
+}
+
+test "units come out the same in whatever order the cores read their spans" with scenarios {
+  set_time_limit(120s)
+
+  between = "C,100,5,P\n".repeat(6)
+  with_tool(
+    () => command(30, (table, batch) => table.check(batch)),
+    () => {
+      write_file(
+        "c",
+        "u,test,value,r\nB,100,5,P\nA,100,5,F\n{between}D,100,4,P\nA,100,4,P\nB,100,5,F",
+      )
+      whole = run_command("--station r --unit u limits c")
+      expect whole.stdout.contains(".\nc: unit B: escape\nc: unit D: overkill\n ")
+      expect simulate(only: [], () => run_command("--station r --unit u limits c")) == whole
+    },
+  )
+}
