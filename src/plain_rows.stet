@@ -1,4 +1,5 @@
-// Reads the rows that most recordings consist of, many at a time: lines with no quotes.
+// Reads the rows that most recordings consist of, many at a time: lines with no quotes. If
+// the station's columns are read, a cell may also be wholly in quotes, as a unit with a comma is.
 // It stops before any other line, and before any mistake, and leaves those to the CSV reader.
 import masks
 import cpu/simd
@@ -51,26 +52,53 @@ inline fn note_positions(separators: u64, base: Size, edit starts: [u16]) {
   }
 }
 
+// Returns the bits from each opening quote up to, but not including, the one that closes it.
+inline fn quoted_bits(quotes: u64, starts_quoted: Bool) -> u64 {
+  var bits = quotes ^ u64(Int(starts_quoted))
+  for distance in [1, 2, 4, 8, 16, 32] { bits ^= bits <<% distance }
+  bits
+}
+
 // Fills in `starts` for the plain lines at the start of the text, and returns the number of those
 // lines and of the separators found. Every line has to end in CR LF if `has_cr`, and else in LF.
-inline fn find_cells(text: [u8], has_cr: Bool, edit starts: [u16]) -> (Size, Size) {
+inline fn find_cells(
+  text: [u8],
+  has_cr: Bool,
+  allows_quotes: Bool,
+  edit starts: [u16],
+) -> (Size, Size) {
   require starts.size == max_cells + 1
 
   var at: Size = 0, lines: Size = 0, cells: Size = 0
   var last_lfs = u64(1) << 63, last_crs = u64(0)
+  var last_commas = u64(0), last_quoted = u64(0), last_closings = u64(0)
   needs_cr = if has_cr { u64.max_value() } else { 0 }
 
   // A block can have 32 lines that aren't blank.
   last_block = min(text.size, u16.max_value()) - 64
   while at <= last_block and cells <= max_cells - 64 and lines <= max_rows - 32 {
     block = text[at..at + 64]
-    commas = masks.bitmask_x64(k => block[k] == ',')
+    var commas = masks.bitmask_x64(k => block[k] == ',')
     lfs = masks.bitmask_x64(k => block[k] == '\n')
     crs = masks.bitmask_x64(k => block[k] == '\r')
     quotes = masks.bitmask_x64(k => block[k] == '"')
     blank_lines = ((lfs <<% 1) | (last_lfs >> 63)) & (lfs | crs)
     wrong_endings = ((crs <<% 1) | (last_crs >> 63)) ^ (lfs & needs_cr)
-    stops = quotes | blank_lines | wrong_endings
+    var stray_quotes = quotes
+    if allows_quotes {
+      quoted = quoted_bits(quotes, last_quoted >> 63 != 0)
+      closings = quotes & ~quoted
+      commas &= ~quoted
+
+      // A quote has to open at the start of a cell, and close at its end, on the same line.
+      cell_starts = ((commas | lfs) <<% 1) | ((last_commas | last_lfs) >> 63)
+      after_closings = (closings <<% 1) | (last_closings >> 63)
+      stray_quotes =
+        (quotes & quoted & ~cell_starts) | (after_closings & ~(commas | crs | lfs)) | (lfs & quoted)
+      (last_commas, last_quoted, last_closings) = (commas, quoted, closings)
+    }
+
+    stops = stray_quotes | blank_lines | wrong_endings
 
     note_positions(commas | lfs, at + 1, edit starts[cells + 1..cells + 65])
     if stops != 0 {
@@ -123,8 +151,10 @@ inline fn Scanner.load_cells(
   true
 }
 
+// Returns a cell without any quotes around it. It may have spaces, or the line's CR.
 fn Scanner.cell(self, text: [u8], index: Size) -> [u8] {
-  text[@starts[index]..@starts[index + 1] - 1]
+  written = text[@starts[index]..@starts[index + 1] - 1]
+  if written.strip_prefix("\"") is some(rest) { rest.cut('"').0 } else { written }
 }
 
 // Parses the cells of a row that were declined. Returns false if one of them can't be read.
@@ -205,7 +235,7 @@ pub simd fn Scanner.read(
 
   first_lf = text.find('\n') else return 0
   has_cr = text[..first_lf].ends_with("\r")
-  (lines, cells) = find_cells(text, has_cr, edit @starts)
+  (lines, cells) = find_cells(text, has_cr, layout.station_column is not none, edit @starts)
   if lines * layout.width > cells or not @load_cells(text, layout, lines, has_cr) { return 0 }
 
   converted = @convert(text, layout, lines)

@@ -38,3 +38,16 @@ test "rows with a unit are scanned, up to one that can't be read" {
   used = Layout { ..layout, width: 4, station_column: 0, unit_column: 3 }
   expect rows_scanned(text, used) == plain.count("\n")
 }
+
+test "with the station's columns, cells that are wholly in quotes are scanned too" {
+  ending = each("\n", "\r\n")
+  used = Layout { ..layout, width: 4, station_column: 0, unit_column: 3 }
+  for count in 0..64 {
+    plain = "P,1000,1.5,\"W1, 4\"{ending}\"\",\"7\",\"1.5\",\"a\"{ending}".repeat(count / 2)
+      + "P,1,1,\"{",x".repeat(count + 1)}\"{ending}"
+    for odd in ["\"a\nb\"", "\"a\"\"b\"", "a\"b\"", "\"a\"b", " \"a\"", "\"a\" ", "\"a"] {
+      text = "{plain}P,1,1,{odd}{ending}" + "P,1,1,a{ending}".repeat(20)
+      expect rows_scanned(text, used) == plain.count("\n")
+    }
+  }
+}

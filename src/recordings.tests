@@ -1,4 +1,6 @@
 // These are about the columns that the user names. formats.tests covers the others.
+import random
+
 const with_station = Columns { station: "result" }
 
 fn marks_in(text: [u8], columns: Columns = with_station) -> List<Mark> {
@@ -99,4 +101,79 @@ test "a unit with a byte that isn't UTF-8 stops the file" {
       problem: :bad_unit,
     }
   }
+}
+
+// A row's line, test number, value as bits, mark and unit.
+type Row = (Int, TestNumber, u64, Mark, Text)
+
+// Returns the refusal, or the rows. The parser is given `piece_size` more bytes each time.
+fn rows_in(text: [u8], piece_size: Size) -> (BadLine?, List<Row>) {
+  var parser = Parser(Columns { ..with_station, unit: "unit" }), rows = List<Row>(), at: Size = 0
+  {
+    for end in piece_size..text.size + piece_size by piece_size {
+      at += parser.add(text[at..min(end, text.size)], text.size, part => part.add_to(edit rows))
+    }
+
+    parser.finish(text[at..], part => part.add_to(edit rows))
+  } catch bad {
+    return (bad, [])
+  }
+
+  (none, rows)
+}
+
+fn Recording.add_to(self, edit rows: List<Row>) {
+  expect @marks.size == @lines.size and @units.size == @lines.size
+  for i, line in @lines {
+    rows.push((line, @batch.test_numbers[i], @batch.values[i].bits(), @marks[i], @units[i]))
+  }
+}
+
+// The scanner needs 64 bytes. These lines are shorter, so in small pieces it reads none of them.
+fn expect_same_without_scanner(text: [u8]) { expect rows_in(text, 1 << 20) == rows_in(text, 1) }
+
+test "a byte that's changed among quoted cells has the same effect as for the CSV reader alone" {
+  ending = each("\n", "\r\n")
+  new_byte = each(u8(','), '\n', '\r', '"', ' ', 'e', 0, 0xc3)
+  header = "unit,test,value,result{ending}"
+  valid = header + "\"W1, 4\",100,\"1.25\",P{ending}u,\"7\",1e3,\"\"{ending}".repeat(7)
+  for at in header.size..header.size + 150 {
+    var text = copy valid.bytes
+    text[at] = new_byte
+    expect_same_without_scanner(text)
+  }
+}
+
+test "generated rows with quotes are read as the CSV reader alone reads them" (seed: u32) {
+  var rng = random.new(seed)
+  columns = [
+    ("unit", ["A1", "µ ", "W1, 4", ",", "a\"b", "a\nb"]),
+    ("test", ["1", "100", " 7", "12345678", "123456789", "0"]),
+    ("value", ["1.5", "-2e-3", "5", "nan", " 1", "1e5"]),
+    ("result", ["P", "fail", "", " ", "Pass ", "F"]),
+    ("note", ["", "x", ",,", "", "\"", "\r"]),
+  ]
+
+  var order = [0, 1, 2, 3, 4]
+  rng.shuffle(edit order)
+  ending = ["\n", "\r\n"][rng.below(2)]
+  var text = order.map(column => columns[column].0).join(",") + ending
+  for _ in 0..40 {
+    // Most rows have only the first four of each column's cells, which the scanner can read.
+    choices = if rng.below(8) == 0 { 6 } else { 4 }
+    cells: List<Text> = order.map(column => {
+      cell = columns[column].1[rng.below(choices)]
+      needs_quotes = cell.bytes.any(byte => byte is ',' | '"' | '\r' | '\n')
+      if needs_quotes or rng.below(3) == 0 { "\"{cell.replace("\"", "\"\"")}\"" } else { "{cell}" }
+    })
+
+    text.add(cells.join(",") + ending)
+  }
+
+  expect rows_in(text, 1 << 20).1.size == 40
+  expect_same_without_scanner(text)
+
+  var damaged = text.into_bytes()
+  damaged[rng.below(damaged.size)] = [u8('"'), ',', '\n', '\r', ' '][rng.below(5)]
+  expect_same_without_scanner(damaged)
 }
