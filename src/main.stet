@@ -69,6 +69,22 @@ fn survey_files(
     )
   }
 
+  // So it is with what's compared with the station, which is every reading in the tally.
+  claim before Survey.add_file(so_far) {
+    so_far.audit.overturned.is_empty() and so_far.units.size() == 0
+  }
+
+  claim if succeeds {
+    identical(
+      result.0.map(file => some((file.audit, file.units))),
+      Survey.add_file.calls.map(call => call.result.map(survey => (survey.audit, survey.units))),
+    )
+  }
+
+  claim if succeeds and options.station is not none {
+    every file in result.0 { file.audit.readings() == file.findings.readings() }
+  }
+
   var files = List<FileResult>(), surveyed = Survey(options.verdicts, Stopwatch.new())
   for file in options.readings {
     surveyed = surveyed.add_file(
@@ -88,6 +104,10 @@ fn survey_files(
     // The checkers would agree on an empty file, which says nothing about them.
     if findings.readings() == 0 {
       fail BadInput { message: "{file.text()}: it has no readings" }
+    }
+
+    if options.station is not none and audit.readings() != findings.readings() {
+      panic("every reading is compared with the station")
     }
 
     name = printf.replace_control_chars(file.text())
@@ -125,6 +145,12 @@ fn audit_table(files: [FileResult], has_units: Bool) -> Text {
 
 // Prints the part of the report that compares the table with the station.
 fn print_audits(files: [FileResult], has_units: Bool, listed: [Limit]) {
+  claim every file in files {
+    every reading in file.audit.overturned {
+      Console.print(overturned_line(file.name, reading)) called
+    }
+  }
+
   Console.print("")
   for file in files {
     for reading in file.audit.overturned { Console.print(overturned_line(file.name, reading)) }
@@ -185,6 +211,34 @@ fn print_report(
       3
     }
 
+  // With --station, every escape and overkill is printed, and counted in the last line.
+  claim if has_station {
+    every file in files {
+      every reading in file.audit.overturned {
+        Console.print(overturned_line(file.name, reading)) called
+      }
+    }
+  }
+
+  claim if is_changed {
+    last station.changed(count) returned text
+      and count == total_overturned
+      and last Console.print(line) returned _
+      and line == "\n{text}"
+  }
+
+  claim if is_not_compared {
+    last Console.print(line) returned _ and line == "\n{station.inconclusive}"
+  }
+
+  // The table is never cleared if it overturns the station, or nothing was compared with that.
+  claim if has_station and result == 0 {
+    (any file in files { file.audit.count(:matched) > 0 })
+      and (every file in files {
+        file.audit.count(:escape) == 0 and file.audit.count(:overkill) == 0
+      })
+  }
+
   // The table is never cleared by a run in which no recorded reading met a limit.
   claim if result == 0 {
     any file in files {
@@ -203,6 +257,9 @@ fn print_report(
   Console.print(comparison.tally_table(tallies).trim_end())
   for line in unknown.lines() { Console.print(line) }
   if columns.station is not none { print_audits(files, columns.unit is not none, listed) }
+  prove every file in files {
+    every outcome in file.findings.shown { Console.print(file_line(file.name, outcome)) called }
+  }
 
   differences = files.sum(file => file.findings.differences) + probed.differences
   if differences == 0 and columns.station is not none {
@@ -253,6 +310,10 @@ fn run(
   claim before print_report(files, probed) {
     (last survey_files returned surveyed and identical(files, surveyed.0))
       and (last probes.compare returned findings and identical(probed, findings))
+  }
+
+  claim before print_report(_, _, columns) {
+    columns.station == options.station and columns.unit == options.unit
   }
 
   claim if succeeds { last print_report returned code and result == code }

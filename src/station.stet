@@ -51,6 +51,10 @@ pub type Audit {
   pub readonly overturned: List<Overturned> = [],
   by_class: [Int; Class.all.size] = [0; Class.all.size],
 }
+  // The escapes and overkills that are counted are the ones that are listed.
+  claim every reading in @overturned { reading.class is :escape | :overkill }
+  claim @by_class[Int(Class.escape)] == @overturned.count(reading => reading.class == :escape)
+  claim @by_class[Int(Class.overkill)] == @overturned.count(reading => reading.class == :overkill)
 
 pub fn Audit.new() -> Audit { Audit {} }
 
@@ -58,10 +62,54 @@ pub fn Audit.count(self, class: Class) -> Int { @by_class[Int(class)] }
 
 pub fn Audit.readings(self) -> Int { @by_class.sum() }
 
+// True if it lists all that `earlier` does, in the same order and ahead of any others.
+pub spec fn Audit.begins_with(self, earlier: Audit) -> Bool {
+  earlier.overturned.size <= @overturned.size
+    and identical(@overturned[..earlier.overturned.size], earlier.overturned)
+}
+
+pub spec fn Audit.lists(self, reading: Overturned) -> Bool {
+  any listed in @overturned { identical(listed, reading) }
+}
+
+// How many of the first `end` readings are in this class.
+pub spec fn in_class(class: Class, marks: [Mark], verdicts: [Verdict], end: Int) -> Int {
+  range_list(0, end).count(at => {
+    marks.get(at) is some(mark)
+      and verdicts.get(at) is some(verdict)
+      and classify(mark, verdict) == class
+  })
+}
+
 pub fn Audit.add(edit self, batch: Batch, lines: [Int], marks: [Mark], verdicts: [Verdict]) {
   require lines.size == batch.size(), marks.size == batch.size(), verdicts.size == batch.size()
 
+  // Each reading is counted once, in its own class.
+  claim @by_class.sum() == (old @by_class).sum() + batch.size()
+  claim every class: Class {
+    @count(class) == (old self).count(class) + in_class(class, marks, verdicts, marks.size)
+  }
+
+  // Each reading that just one side rejects is listed after what was there, with its own line.
+  claim @begins_with(old self)
+  claim every at, mark in marks {
+    if (mark == :rejected) != (verdicts[at] is not :pass | :unknown) {
+      @lists(Overturned {
+        line: lines[at],
+        value: batch.values[at],
+        test_number: batch.test_numbers[at],
+        verdict: verdicts[at],
+        class: if mark == :rejected { :escape } else { :overkill },
+      })
+    }
+  }
+
   for at, mark in marks {
+    invariant @by_class.sum() == (old @by_class).sum() + at
+    invariant every class: Class {
+      @count(class) == (old self).count(class) + in_class(class, marks, verdicts, at)
+    }
+
     class = classify(mark, verdicts[at])
     @by_class[Int(class)] += 1
     if class is :escape | :overkill {
@@ -78,6 +126,18 @@ pub fn Audit.add(edit self, batch: Batch, lines: [Int], marks: [Mark], verdicts:
 
 // Adds the audit of a later part of the file, which has `lines_before` lines before it.
 pub fn Audit.append(edit self, later: Audit, lines_before: Int) {
+  claim every class: Class {
+    @count(class) == (old self).count(class) + later.count(class)
+  }
+
+  claim identical(
+    @overturned,
+    old @overturned + later.overturned.map(reading => Overturned {
+      ..reading,
+      line: lines_before + reading.line,
+    }),
+  )
+
   for reading in later.overturned {
     @overturned.push(Overturned { ..reading, line: lines_before + reading.line })
   }
@@ -109,6 +169,8 @@ pub fn test_lines(audits: [read Audit], listed: [Limit]) -> List<Text> {
 
 // The ending of a run that has this many escapes and overkills.
 pub fn changed(overturned: Int) -> Text {
+  claim result.starts_with("CHANGED:")
+
   "CHANGED: the table overturns the station on {overturned.with_noun("reading", "readings")}."
 }
 

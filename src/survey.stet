@@ -15,7 +15,7 @@ import ./limits { Batch, TestNumber, Verdict }
 import ./naive { LimitList }
 import ./plain_rows { Layout }
 import ./recordings { Columns, Parser, Recording }
-import ./station { Audit }
+import ./station { Audit, Class, Overturned }
 import ./units { Units }
 
 pub type SpanSize = Size where it > 0
@@ -47,6 +47,11 @@ pub fn Survey.new(shows_all: Bool, take stopwatch: Stopwatch) -> Survey {
 // For a function's claims, how many of the readings that it has checked so far got this verdict.
 spec fn verdicts_given(verdict: Verdict) -> Int {
   Stopwatch.time.calls.sum(call => call.result?.0.count_of(verdict) else 0)
+}
+
+// True if it has lost no escape, overkill, unit or rejection of a unit since `earlier`.
+spec fn Survey.keeps_station_results(self, earlier: Survey) -> Bool {
+  @audit.begins_with(earlier.audit) and @units.includes(earlier.units)
 }
 
 fn Survey.check(
@@ -84,6 +89,29 @@ fn Survey.check(
         + comparison.unknown_among(range_list(0, batch.size()), batch, by_lookup, test_number)
   }
 
+  // It's the table's verdicts that are compared with the station's.
+  claim @audit.begins_with(old @audit)
+  claim every class: Class {
+    @audit.count(class)
+      == (old @audit).count(class)
+        + station.in_class(class, recording.marks, by_table, recording.marks.size)
+  }
+
+  claim every at, mark in recording.marks {
+    class = station.classify(mark, by_table[at])
+    if class is :escape | :overkill {
+      @audit.lists(Overturned {
+        line: recording.lines[at],
+        value: batch.values[at],
+        test_number: batch.test_numbers[at],
+        verdict: by_table[at],
+        class,
+      })
+    }
+  }
+
+  claim @units.adds_rows(old @units, recording.units, recording.marks, by_table)
+
   (naive, compiled) = @stopwatch.time(recording.batch, lookup, check_compiled)
   @findings.add(recording.batch, naive, compiled, at => recording.lines[at])
   @unknown.add(recording.batch, naive)
@@ -110,6 +138,29 @@ fn read_rows(
 
   parser.finish(input.unread(), handle)
   input.skip(input.unread().size)
+}
+
+// Checks the rows that `read_rows` reads. The claims also hold for those before a bad one.
+fn Survey.add_rows(
+  edit self,
+  edit input: Input,
+  edit parser: Parser,
+  until: Size,
+  read_at: fn(Size, edit [u8]) -> Size fails io.Error,
+  lookup: LimitList,
+  check_compiled: fn(Batch) -> List<Verdict>,
+) {
+  claim @findings.differences == old @findings.differences + differences_found()
+  claim every verdict: Verdict {
+    @findings.count(verdict) == (old @findings).count(verdict) + verdicts_given(verdict)
+  }
+
+  claim every Survey.check(checked) returned _ { @findings.begins_with(checked.findings) }
+  claim every Survey.check(checked) returned _ { @keeps_station_results(checked) }
+
+  read_rows(edit input, edit parser, until, read_at, recording => {
+    @check(recording, lookup, check_compiled)
+  })
 }
 
 // Skips past the next LF, but gives up once it has reached the offset `until`.
@@ -181,6 +232,26 @@ fn Span.append(edit self, take next: Span) {
     }
   }
 
+  claim if succeeds {
+    identical(
+      @survey.audit.overturned,
+      old @survey.audit.overturned + (old next).survey.audit.overturned.map(reading => {
+        Overturned { ..reading, line: old @lines + reading.line }
+      }),
+    )
+  }
+
+  claim if succeeds {
+    every class: Class {
+      @survey.audit.count(class)
+        == (old @survey.audit).count(class) + (old next).survey.audit.count(class)
+    }
+  }
+
+  claim if succeeds {
+    @survey.units.joins(old @survey.units, (old next).survey.units)
+  }
+
   if next.mistake is some(bad) { fail BadLine { ..bad, line: @lines + bad.line } }
   @survey.findings.append(next.survey.findings, @lines)
   @survey.audit.append(next.survey.audit, @lines)
@@ -213,18 +284,23 @@ fn LargeFile.read_span(
     every Survey.check(checked) returned _ { result.survey.findings.begins_with(checked.findings) }
   }
 
+  claim if succeeds {
+    every Survey.check(checked) returned _ { result.survey.keeps_station_results(checked) }
+  }
+
   var input = Input.at(from - 1)
   skip_line(edit input, until, (at, edit into) => read_file(@file, @size, at, edit into))
   start = input.position
 
   var survey = Survey(@shows_all, Stopwatch.new())
   var parser = Parser.after_header(@layout), mistake: BadLine? = none
-  read_rows(
+  survey.add_rows(
     edit input,
     edit parser,
     until,
     (at, edit into) => read_file(@file, @size, at, edit into),
-    recording => { survey.check(recording, lookup, check_compiled) },
+    lookup,
+    check_compiled,
   ) catch BadLine(bad) {
     mistake = bad
   }
@@ -301,6 +377,9 @@ fn Survey.add_in_spans(
     },
   )
 
+  prove Span.append never called
+    or (any Span.append(joined, _) returned _ { identical(joined, whole) })
+
   if whole.end != size { panic("the spans cover the file") }
   take whole.survey
 }
@@ -326,13 +405,18 @@ fn Survey.add_in_order(
     every Survey.check(checked) returned _ { result.findings.begins_with(checked.findings) }
   }
 
+  claim if succeeds {
+    every Survey.check(checked) returned _ { result.keeps_station_results(checked) }
+  }
+
   var survey = self, input = Input.at(0), parser = Parser(columns)
-  read_rows(
+  survey.add_rows(
     edit input,
     edit parser,
     system.no_limit,
     (_, edit into) => read_stream(edit reader, edit into),
-    recording => { survey.check(recording, lookup, check_compiled) },
+    lookup,
+    check_compiled,
   )
 
   survey
