@@ -1,9 +1,9 @@
-unit,test,value
-A1,100,5.25
-A1,200,0.5
-A1,300,-40
-A1,400,1001
-A2,100,4.7
-A2,200,0.12
-A2,300,nan
-A2,999,3.3
+unit,test,value,result
+A1,100,5.25,P
+A1,200,0.5,P
+A1,300,-40,P
+A1,400,1001,
+A2,100,4.7,F
+A2,200,0.12,P
+A2,300,nan,P
+A2,999,3.3,P
