@@ -1,5 +1,11 @@
 # Notes
 
+## Open question
+Is `#12,100,5` under the header `serial,test,value` a reading, or one that was commented out? By the
+ticket on notes it's a note, but rules 7 and 9 forbid losing a reading over what its serial is. They
+were kept, so it's a reading, and `#,test,value` is still a header. If such lines should be notes,
+those rules need an exception, and a station whose serials begin with `#` has to quote them.
+
 ## Rules that must always hold
 1. The compiled table and the naive lookup give the same verdict for every reading.
 2. A not-a-number reading never passes.
@@ -11,12 +17,15 @@
 7. No reading or limit is skipped or guessed at: a line that can't be read stops the run.
 8. The exit code is 0 only if some recorded reading had limits and the checkers differed nowhere.
 9. What an unused column holds, so long as it's well-formed CSV, never changes a verdict, a count or
-   a line number. Lines are numbered as in an editor, so a line break in a quoted cell counts.
+   a line number.
 10. With `--station`, the exit code is 0 only if some reading matched and none is an escape or an
     overkill.
 11. With `--station`, every recorded reading is counted as exactly one of matched, an escape, an
     overkill or not compared, and every escape and overkill is listed, however large the file is.
 12. A unit's outcome never depends on the order of its rows, or on how far apart they lie in the file.
+13. A note never changes a verdict or a count, however large the file is.
+14. Every line number that's printed is the one that an editor shows, so a note counts, and so does a
+    line break in a quoted cell.
 
 ## Other rules
 - Numbers are rounded to the nearest 64-bit float before they're compared, so a reading that differs
@@ -29,6 +38,14 @@
 - Bounds that cross are accepted and pass nothing. A reading that breaks both is `too_low`.
 - A limits file that lists a test twice is refused. So is a reading file with no readings.
 - Lines that are empty or all spaces are ignored, and so are spaces around a cell, quoted or not.
+- A line that begins with `#` is a row, and not a note, if a row begins there that's as wide as the
+  header and has a test number and a value, or a test number and both bounds, that can be read. A
+  row that's damaged in one of those ways can't be told from a note. If `--station`'s column is the
+  first, such a line is always a note.
+- A line that begins with `#` and names `test` and `value`, or `test`, `low` and `high`, is the
+  header, unless a later line names them too before any row.
+- A note runs to the next LF, so a lone CR is part of it. It may follow a byte order mark on any
+  line, but not a space.
 - A header that repeats a column that's used is refused. Other columns may share a name.
 - All the files are read before anything is printed, so bad input never gives part of a report.
 - If several lines or files are bad, the first is the one reported.
