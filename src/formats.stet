@@ -71,6 +71,18 @@ fn parse_bound(cell: Str, sign: Str) -> Bound? {
   }
 }
 
+// True if the cell is one that the column of this name may hold.
+pub fn can_read(name: Str, cell: [u8]) -> Bool {
+  text = cell.utf8() else return false
+  match name {
+    "test" => parse_test_number(text) is not none
+    "value" => parse_number(text) is not none
+    "low" => parse_bound(text, ">") is not none
+    "high" => parse_bound(text, "<") is not none
+    else => panic("a file has no other columns of its own")
+  }
+}
+
 pub fn find_columns(header: [Text], names: [Str], line: Int) -> List<Int> {
   names.map(name => {
     if header.count(cell => cell.trim() == name) > 1 {
@@ -91,13 +103,15 @@ pub fn row_reader() -> csv.LineReader {
   })
 }
 
+pub fn without_byte_order_mark(text: [u8]) -> [u8] { text.strip_prefix(byte_order_mark) else text }
+
+pub fn is_blank(line: [u8]) -> Bool { without_byte_order_mark(line).trim().is_empty() }
+
 // Passes a line to the CSV reader, which would take a line of spaces for a row, and refuse a byte
 // that isn't UTF-8. Such a byte is escaped as one in a file's name is. No number or verdict can
 // hold an escape, and `written_bytes` undoes it.
 pub fn add_line(edit rows: csv.LineReader, line: [u8]) -> csv.LineResult {
-  is_blank =
-    not rows.is_mid_row() and (line.strip_prefix(byte_order_mark) else line).trim().is_empty()
-  if is_blank { return rows.add_line("\n") }
+  if not rows.is_mid_row() and is_blank(line) { return rows.add_line("\n") }
 
   is_header = rows.names.is_empty()
   if line.utf8() is not none and not line.has(escape_lead) { return rows.add_line(line) }
