@@ -28,7 +28,9 @@ fn recording_in(text: [u8], piece_size: Size = 5) -> Recording {
     at += parser.add(text[at..min(end, text.size)], text.size, part => all.extend(part))
   }
 
-  parser.finish(text[at..], part => all.extend(part))
+  at += parser.add(text[at..], text.size, part => all.extend(part), is_last: true)
+  expect at == text.size
+  parser.finish(part => all.extend(part))
   all
 }
 

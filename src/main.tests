@@ -1008,3 +1008,114 @@ test "units come out the same in whatever order the cores read their spans" with
     },
   )
 }
+
+test "notes are ignored with units, CR LF and a byte order mark, and count as lines"
+    with scenarios {
+  with_tool(main, () => {
+    write_file(
+      "a.csv",
+      "\u{feff}# Lot 4711\r\ntest,value,result,unit\r\n100,5.2,F,A1\r\n#\r\n\r\n100,5,P,B2\r\n"
+        + "# lid open, 40 s\r\n200,0.5,P,A1\r\n300,90,P,B2\r\n# no line ending",
+    )
+    write_file("b.csv", "test,value,result,unit\n# first row follows\n300,85,P,A1\n")
+    expect run_command("--station result --unit unit limits a.csv b.csv") == CommandResult {
+      exit_code: 4,
+      stdout: """
+                         readings  pass  too_low  too_high  not_a_number  unknown  differ
+        a.csv                   4     2        0         2             0        0       0
+        b.csv                   1     1        0         0             0        0       0
+        boundary probes        43    11        9         7             3       13       0
+
+        a.csv:3: test 100, value 5.2: escape, table says pass
+        a.csv:8: test 200, value 0.5: overkill, table says too_high
+        a.csv:9: test 300, value 90: overkill, table says too_high
+        Test 100: escapes 1, overkills 0, on a bound 0.
+        Test 200: escapes 0, overkills 1, on a bound 1.
+        Test 300: escapes 0, overkills 1, on a bound 0.
+        a.csv: unit B2: overkill
+               matched  escapes  overkills  not_compared  units  unit_escapes  unit_overkills
+        a.csv        1        1          2             0      2             0               1
+        b.csv        1        0          0             0      1             0               0
+
+        CHANGED: the table overturns the station on 3 readings.
+
+        """,
+    }
+  })
+}
+
+test "quotes in notes don't hide the rows between them" with scenarios {
+  with_tool(main, () => {
+    write_file(
+      "lot.csv",
+      """
+        # 8" wafers
+        test,value,result
+        # probe card,"A
+        100,4.7,F
+        300,nan,P
+        # card A" changed
+        200,0.25,P
+
+        """,
+    )
+    expect run_command("--verdicts --station result limits lot.csv") == CommandResult {
+      exit_code: 4,
+      stdout: """
+        lot.csv:4: test 100, value 4.7: too_low
+        lot.csv:5: test 300, value NaN: not_a_number
+        lot.csv:7: test 200, value 0.25: pass
+                         readings  pass  too_low  too_high  not_a_number  unknown  differ
+        lot.csv                 3     1        1         0             1        0       0
+        boundary probes        43    11        9         7             3       13       0
+
+        lot.csv:5: test 300, value NaN: overkill, table says not_a_number
+        Test 300: escapes 0, overkills 1, on a bound 0.
+                 matched  escapes  overkills  not_compared
+        lot.csv        2        0          1             0
+
+        CHANGED: the table overturns the station on 1 reading.
+
+        """,
+    }
+  })
+}
+
+test "a reading file with notes is refused for the same reasons, at an editor's line"
+    with scenarios {
+  (text, message) = each(
+    ("# Lot 4711\ntest,value\n# aborted\n", "it has no readings"),
+    (
+      "# Lot 4711\ntest,value\n100,5\n#paused\n100,5 # retest\n",
+      "line 5: expected a value that fits a 64-bit float, or nan or inf",
+    ),
+    (
+      "# Lot 4711\n# Fixture 2\ntest,volts\n100,5\n",
+      "line 3: the header has no column named value",
+    ),
+    ("# Lot 4711\ntest,value\n#\n100,\"5\n# paused\n", "line 4: a quote isn't closed"),
+    ("# Lot 4711\n# aborted\n", "line 1: the header has no column named test"),
+  )
+  expect run_in_spans(each(7, 1 << 20), text, "limits c") == refusal("c: {message}")
+}
+
+// Its notes look like a header, like rows and like the start of a quoted cell. Its header and some
+// of its rows look like notes.
+const noted_file = "# columns: id,test,value\n# card,\"A\n#,\"a\n#b\",test,value\n# card,\"B\n"
+  + "#1,x,100,5\n#2,\"\n# inside\n\",200,0.5\n# 8\" wafers,x,100,4\n\"\n#3\",x,100,4\n#4,x\n100,4"
+  + ",300,nan\n# card,\"C\n5,x,999,1\n#6,x,400,2\n#end"
+
+test "notes are told from rows that begin with #, wherever a file is cut into spans"
+    with scenarios {
+  set_time_limit(120s)
+
+  ran = run_in_spans(each(1, 2, 3, 5, 8, 13, 30, 100, 1 << 20), noted_file, "--verdicts limits c")
+  expect ran.stdout.lines().filter(line => line.starts_with("c:")) == [
+    "c:6: test 100, value 5: pass",
+    "c:7: test 200, value 0.5: DIFFERS, naive says too_high, compiled says pass",
+    "c:11: test 100, value 4: too_low",
+    "c:14: test 300, value NaN: not_a_number",
+    "c:16: test 999, value 1: unknown",
+    "c:17: test 400, value 2: unknown",
+  ]
+}

@@ -27,7 +27,7 @@ pub fn Lines.line(self, at: Size) -> [u8] {
   @text[at..].first_items(@text[at..].find_or_end('\n') + 1)
 }
 
-fn has_hash(text: [u8]) -> Bool { formats.without_byte_order_mark(text).starts_with("#") }
+pub fn has_hash(text: [u8]) -> Bool { formats.without_byte_order_mark(text).starts_with("#") }
 
 // Returns the offset of the quote that closes a cell, or the text's size if there's none.
 fn Lines.closing_quote(self, from: Size) -> Size {

@@ -3,11 +3,14 @@
 import csv
 import ./formats { BadLine }
 import ./limits { Batch, TestNumber }
+import ./notes { CutOff, Lines, Shape }
 import ./plain_rows { Layout, Scanner }
 import ./station { Mark }
 
 // A batch of about this many readings stays in a core's cache, and takes long enough to time.
 const batch_size = 1024
+
+const own_columns: [Str; 2] = ["test", "value"]
 
 // The names of the columns that are only read if the user asks for them.
 pub data Columns { station: Text? = none, unit: Text? = none }
@@ -30,7 +33,7 @@ pub fn Recording.add(edit self, test_number: TestNumber, value: F64, line: Int) 
   @lines.push(line)
 }
 
-// `scanner` reads the lines that it can, and `rows` reads the header and the rest.
+// `scanner` reads the lines that it can, and `rows` reads the header and the other rows.
 // - `layout` is none until the header has been read.
 // - `lines` counts the lines so far, and `line_offset` is how many more that is than `rows` counts.
 pub type Parser {
@@ -117,14 +120,40 @@ fn Parser.flush(edit self, handle: fn(Recording)) {
   @pending.units.clear()
 }
 
-// Reads the whole lines at the start of the text, and returns the number of bytes in them. It stops
-// before any row that doesn't begin in the first `enough` bytes.
-pub fn Parser.add(edit self, text: [u8], enough: Size, handle: fn(Recording)) -> Size {
+fn Parser.is_note(self, lines: Lines, at: Size) -> Bool {
+  if @rows.is_mid_row() { return false }
+  layout = @layout else return lines.is_note(at, own_columns, none)
+
+  // No verdict begins with #, so no row does if the station's column is its first.
+  if layout.station_column == 0 { return notes.has_hash(lines.text[at..]) }
+  columns = [layout.test_column, layout.value_column]
+  lines.is_note(at, own_columns, Shape { width: layout.width, columns })
+}
+
+// Reads lines from the start of the text, and returns the number of bytes in them. It stops before
+// any row or note that doesn't begin in the first `enough` bytes. Unless the file ends with this
+// text, it also stops before a line that isn't whole, or that may or may not be a note.
+pub fn Parser.add(
+  edit self,
+  text: [u8],
+  enough: Size,
+  handle: fn(Recording),
+  is_last: Bool = false,
+) -> Size {
+  lines = Lines(text, is_last)
   var at: Size = 0
-  while at < enough or not @is_between_rows() {
+  while at < lines.text.size and (at < enough or not @is_between_rows()) {
+    is_note = @is_note(lines, at) catch CutOff(_) { return at }
+    if is_note {
+      @lines += 1
+      @line_offset += 1
+      at += lines.line(at).size
+      continue
+    }
+
     var size = if @is_between_rows() { @scan(text[at..].first_items(enough - at)) } else { 0 }
     if size == 0 {
-      size = 1 + (text[at..].find('\n') else return at)
+      size = lines.line(at).size
       @add_line(text[at..at + size])
     }
 
@@ -135,9 +164,8 @@ pub fn Parser.add(edit self, text: [u8], enough: Size, handle: fn(Recording)) ->
   at
 }
 
-// Ends the input. `rest` is what comes after its last LF.
-pub fn Parser.finish(edit self, rest: [u8], handle: fn(Recording)) {
-  if not rest.is_empty() { @add_line(rest) }
+// Ends the input.
+pub fn Parser.finish(edit self, handle: fn(Recording)) {
   if @rows.end() is :invalid(kind) { fail @not_csv(kind) }
   if @layout is none { fail BadLine { line: 1, problem: :no_column("test") } }
   if not @pending.lines.is_empty() { @flush(handle) }
