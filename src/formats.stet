@@ -1,9 +1,9 @@
 // Reads CSV a row at a time: the limits, and the cells that recordings have too. A `source` returns
 // the next piece of a file, or none at its end. Whatever can't be read stops the whole file.
 import csv
-import streams
 import system
 import ./limits { Bound, Limit, TestNumber, Threshold }
+import ./notes { CutOff, Lines, Shape }
 import ./station { Mark }
 
 const byte_order_mark = "\u{feff}"
@@ -128,26 +128,62 @@ pub fn add_line(edit rows: csv.LineReader, line: [u8]) -> csv.LineResult {
 // Returns what the file had in a cell of a line that was passed to `add_line`.
 pub fn written_bytes(cell: Str) -> List<u8> { system.raw_name_bytes(cell) }
 
+// Reads until the text has more than doubled, so that a long line isn't searched many times.
+// Returns false if the file ends first.
+fn read_more<E>(edit text: List<u8>, source: fn() -> List<u8>? fails E) -> Bool fails E {
+  had = text.size
+  while text.size <= 2 * had { text.extend(source() else return false) }
+  true
+}
+
 // Calls `handle` with each row's line and cells, and with where the named columns are among those.
 pub fn each_row<E>(
   source: fn() -> List<u8>? fails E,
   names: [Str],
   handle: fn(Int, [Text], [Int]) fails BadLine,
 ) fails E | BadLine {
-  var lines = streams.LineReader.new(system.no_limit), rows = row_reader(), columns = List<Int>()
+  var text = List<u8>(), is_last = false, rows = row_reader(), columns = List<Int>()
 
-  while lines.next(() => source()) catch streams.LineTooLong(_) { panic("lines have no limit") } {
-    match add_line(edit rows, lines.line_with_ending()) {
-      :row => handle(rows.line, rows.row, columns)
-      :invalid(kind) => fail BadLine { line: rows.error_line(), problem: :not_csv(kind) }
-      :need_input => if columns.is_empty() and not rows.names.is_empty() {
-        columns = find_columns(rows.names, names, lines.number)
+  // `rows` never sees the notes, so it doesn't count them.
+  var line_number = 0, note_count = 0
+  while not is_last {
+    is_last = not read_more(edit text, () => source())
+    lines = Lines(text, is_last)
+    var at: Size = 0
+    while at < lines.text.size {
+      shape = if columns.is_empty() {
+        none
+      } else {
+        some(Shape { width: rows.names.size, columns })
+      }
+
+      is_note =
+        not rows.is_mid_row() and (lines.is_note(at, names, shape) catch CutOff(_) { break })
+      line = lines.line(at)
+      at += line.size
+      line_number += 1
+      if is_note {
+        note_count += 1
+        continue
+      }
+
+      match add_line(edit rows, line) {
+        :row => handle(note_count + rows.line, rows.row, columns)
+        :invalid(kind) => fail BadLine {
+          line: note_count + rows.error_line(),
+          problem: :not_csv(kind),
+        }
+        :need_input => if columns.is_empty() and not rows.names.is_empty() {
+          columns = find_columns(rows.names, names, line_number)
+        }
       }
     }
+
+    text.remove_range(0, at)
   }
 
   if rows.end() is :invalid(kind) {
-    fail BadLine { line: rows.error_line(), problem: :not_csv(kind) }
+    fail BadLine { line: note_count + rows.error_line(), problem: :not_csv(kind) }
   }
 
   if columns.is_empty() { fail BadLine { line: 1, problem: :no_column(names[0]) } }

@@ -386,3 +386,40 @@ test "spaces, quotes and blank lines change nothing but the line numbers" (
 
   expect_sample(text + last_line.text, lines[1..])
 }
+
+test "a # at the start of an unused first column changes nothing" {
+  first = each("#", "#12", "# a b", "\"#\"", "\"\n#\"")
+  second = each("", "\"a,b\"", "\"\n#\n\"")
+  rows = sample_rows.map(row => "{first},{second},{row.join(",")}\n")
+  height = rows[0].count("\n")
+  expect_sample(rows.join(""), [1 + height, 1 + 2 * height])
+}
+
+table NoteStart | text: Str {
+  bare          | "#"
+  after_mark    | "\u{feff}#"
+  stray_quote   | "# 8\" wafers,"
+  opening_quote | "# card,\""
+  like_a_row    | "#9,,,1"
+  like_a_header | "#,test,low,high,value"
+}
+
+test "no bytes in notes change anything but the line numbers" (
+  written: [List<(NoteStart, List<u8>)>; 4],
+  has_cr: Bool,
+  has_last_ending: Bool,
+) {
+  ending = if has_cr { "\r\n" } else { "\n" }
+  var text = List<u8>(), lines = List<Int>()
+  for i, together in written {
+    for (start, bytes) in together {
+      text.extend(concat([start.text, bytes.filter(byte => byte != '\n'), ending]))
+    }
+
+    lines.push(text.count(byte => byte == '\n') + 1)
+    if sample_rows.get(i) is some(row) { text.extend(row.join(",") + ending) }
+  }
+
+  if not has_last_ending { text.truncate(text.size - ending.size) }
+  expect_sample(text, lines[1..3])
+}

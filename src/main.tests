@@ -1,4 +1,5 @@
 // These tests run the whole command on a simulated machine.
+import csv
 import sim
 import server/scenarios { CommandResult, run_command, write_file }
 
@@ -1118,4 +1119,67 @@ test "notes are told from rows that begin with #, wherever a file is cut into sp
     "c:16: test 999, value 1: unknown",
     "c:17: test 400, value 2: unknown",
   ]
+}
+
+const noted_limits = """
+  # Limits for board 7
+  test,low,high
+  100,>=4.75,<=5.25
+  # Leakage: never zero
+  200,>0,<0.5
+  300,,<=85
+  400,,
+  #end
+  """
+
+test "notes are ignored in the limits and the readings together" with scenarios {
+  with_tool(main, () => {
+    write_file("limits.csv", noted_limits)
+    write_file(
+      "lot.csv",
+      "# Lot 4711\n# Fixture 2\ntest,value,result\n100,5.25,P\n#paused\n200,0.5,P\n100,5.2,F\n# done\n",
+    )
+    expect run_command("--station result limits.csv lot.csv") == CommandResult {
+      exit_code: 4,
+      stdout: """
+                         readings  pass  too_low  too_high  not_a_number  unknown  differ
+        lot.csv                 3     2        0         1             0        0       0
+        boundary probes        43    11        9         7             3       13       0
+
+        lot.csv:6: test 200, value 0.5: overkill, table says too_high
+        lot.csv:7: test 100, value 5.2: escape, table says pass
+        Test 100: escapes 1, overkills 0, on a bound 0.
+        Test 200: escapes 0, overkills 1, on a bound 1.
+                 matched  escapes  overkills  not_compared
+        lot.csv        1        1          1             0
+
+        CHANGED: the table overturns the station on 2 readings.
+
+        """,
+    }
+
+    write_file(
+      "lot.csv",
+      "# Lot 4711, fixture 2, 8\" wafers\ntest,value\n100,5.1\n#paused\n100,5.2\n",
+    )
+    with_notes = run_without_timings("limits.csv lot.csv")
+    write_file("lot.csv", "test,value\n100,5.1\n100,5.2\n")
+    expect with_notes.exit_code == 0 and with_notes == run_without_timings("limits lot.csv")
+  })
+}
+
+test "a limits file with notes is refused at an editor's line" with scenarios {
+  (text, message) = each(
+    (
+      "test,low,high\n100,>=4.75,<=5.25\n# tightened\n100,>=4.8,<=5.2\n",
+      "line 5: this test is already listed on line 3",
+    ),
+    ("#\ntest,low\n", "line 3: the header has no column named high"),
+    ("test,low,high\n#\n100,,\"\n#\n", "line 4: a quote isn't closed"),
+    ("test,low,high\n#\n100,,\"\" # wide\n", "line 4: {csv.ErrorKind.text_after_quote.message()}"),
+  )
+  with_tool(main, () => {
+    write_file("limits.csv", "# Board 7\n{text}")
+    expect run_command("limits.csv b") == refusal("limits.csv: {message}")
+  })
 }
