@@ -1,6 +1,7 @@
 // Reads the rows that most recordings consist of, many at a time: lines with no quotes. If
 // the station's columns are read, a cell may also be wholly in quotes, as a unit with a comma is.
 // It stops before any other line, and before any mistake, and leaves those to the CSV reader.
+// A line that it can read isn't a note, so it only looks for notes to save work.
 import masks
 import cpu/simd
 import cpu/simd512
@@ -74,6 +75,9 @@ inline fn find_cells(
   var last_commas = u64(0), last_quoted = u64(0), last_closings = u64(0)
   needs_cr = if has_cr { u64.max_value() } else { 0 }
 
+  // A line that begins with # is probably a note, unless the first row begins that way too.
+  expects_notes = if text.starts_with("#") { 0 } else { u64.max_value() }
+
   // A block can have 32 lines that aren't blank.
   last_block = min(text.size, u16.max_value()) - 64
   while at <= last_block and cells <= max_cells - 64 and lines <= max_rows - 32 {
@@ -82,7 +86,8 @@ inline fn find_cells(
     lfs = masks.bitmask_x64(k => block[k] == '\n')
     crs = masks.bitmask_x64(k => block[k] == '\r')
     quotes = masks.bitmask_x64(k => block[k] == '"')
-    blank_lines = ((lfs <<% 1) | (last_lfs >> 63)) & (lfs | crs)
+    hashes = masks.bitmask_x64(k => block[k] == '#') & expects_notes
+    blanks_and_notes = ((lfs <<% 1) | (last_lfs >> 63)) & (lfs | crs | hashes)
     wrong_endings = ((crs <<% 1) | (last_crs >> 63)) ^ (lfs & needs_cr)
     var stray_quotes = quotes
     if allows_quotes {
@@ -98,7 +103,7 @@ inline fn find_cells(
       (last_commas, last_quoted, last_closings) = (commas, quoted, closings)
     }
 
-    stops = stray_quotes | blank_lines | wrong_endings
+    stops = stray_quotes | blanks_and_notes | wrong_endings
 
     note_positions(commas | lfs, at + 1, edit starts[cells + 1..cells + 65])
     if stops != 0 {
@@ -149,6 +154,18 @@ inline fn Scanner.load_cells(
   }
 
   true
+}
+
+// Counts the rows that come before any with the wrong number of cells.
+fn Scanner.rows_of_width(self, text: [u8], width: Size, lines: RowCount) -> RowCount {
+  for row in 0..lines {
+    for column in 1..=width {
+      ends_line = text[Int(@starts[row * width + column]) - 1] == '\n'
+      if ends_line != (column == width) { return row }
+    }
+  }
+
+  lines
 }
 
 // Returns a cell without any quotes around it. It may have spaces, or the line's CR.
@@ -235,8 +252,13 @@ pub simd fn Scanner.read(
 
   first_lf = text.find('\n') else return 0
   has_cr = text[..first_lf].ends_with("\r")
-  (lines, cells) = find_cells(text, has_cr, layout.station_column is not none, edit @starts)
-  if lines * layout.width > cells or not @load_cells(text, layout, lines, has_cr) { return 0 }
+  (found, cells) = find_cells(text, has_cr, layout.station_column is not none, edit @starts)
+
+  // If a row is the wrong width, this goes round once, and keeps the rows that come before it.
+  var lines = RowCount(found)
+  while lines * layout.width > cells or not @load_cells(text, layout, lines, has_cr) {
+    lines = @rows_of_width(text, layout.width, lines)
+  }
 
   converted = @convert(text, layout, lines)
   rows = @read_station_cells(text, layout, converted, edit marks, edit units)
