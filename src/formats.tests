@@ -423,3 +423,60 @@ test "no bytes in notes change anything but the line numbers" (
   if not has_last_ending { text.truncate(text.size - ending.size) }
   expect_sample(text, lines[1..3])
 }
+
+// True if the CSV reader makes a reading of the row that the text begins with.
+fn begins_with_reading(text: [u8]) -> Bool {
+  var rows = row_reader()
+  _ = add_line(edit rows, "serial,name,test,value\n")
+  for line in text.split('\n') {
+    match add_line(edit rows, concat([line, "\n"])) {
+      :row =>
+        return parse_test_number(rows.row[2]) is not none and parse_number(rows.row[3]) is not none
+      :invalid(_) => return false
+      :need_input => {}
+    }
+  }
+
+  false
+}
+
+test "a line that begins with # is a note just when the CSV reader makes no reading of it" {
+  row = each("#1,a,7,2.5\n", "#,\"a,\"\"\n\", \"7\" ,\"\n2\"\n")
+  shape = Shape { width: 4, columns: [2, 3] }
+  edits = ["", ",", "\"", "\"\"", " ", "\t", "\n", "\r\n", "#", "1", "x"]
+  for at in 1..row.size {
+    for added in edits {
+      for removed in 0..2 {
+        text = "{row[..at]}{added}{row[at + removed..]}"
+        expect Lines(text, true).is_note(0, ["test", "value"], shape) != begins_with_reading(text)
+      }
+    }
+  }
+}
+
+test "notes among any rows only move their line numbers" (rows: u8, seed: u16) {
+  var rng = random.new(seed)
+  clean = any_recording(edit rng, rows, [50, 10_000][rng.below(2)])
+  rarity = [2, 30][rng.below(2)]
+
+  // `moved` has each of the clean file's lines in the one with notes.
+  var text = List<u8>(), moved = List<Int>(), line_count = 0, quotes = 0
+  for line in clean.split('\n') {
+    while quotes % 2 == 0 and rng.below(rarity) == 0 {
+      note =
+        pick(edit rng, ["#", "# 8\" wafers", "# card,\"A", "#,", "# a,b,c", "#,,,", "\u{feff}#"])
+      text.extend(note + pick(edit rng, ["\n", "\r\n"]))
+      line_count += 1
+    }
+
+    text.extend(concat([line, "\n"]))
+    line_count += 1
+    moved.push(line_count)
+    quotes += line.count(byte => byte == '"')
+  }
+
+  (_, test_numbers, values, lines) = outcome_of(() => recording_in(clean))
+  piece_size = [70, 1000, 1 << 20][rng.below(3)]
+  expect outcome_of(() => recording_in(text, piece_size))
+    == (none, test_numbers, values, lines.map(line => moved[line - 1]))
+}

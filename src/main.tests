@@ -452,12 +452,17 @@ table Sample   | test_number: Int | value: Str | verdict: Verdict {
 }
 
 // The ways to write a row.
-table Form       | before: Str | note: Str           | ending: Str {
-  plain          | ""          | "x"                 | "\n"
-  with_cr        | ""          | "x"                 | "\r\n"
-  after_blank    | "\n"        | "x"                 | "\n"
-  not_ascii      | ""          | "é"                 | "\n"
-  with_false_row | ""          | "\"\nx,200,0.5\n\"" | "\n"
+table Form        | before: Str      | note: Str           | ending: Str {
+  plain           | ""               | "x"                 | "\n"
+  with_cr         | ""               | "x"                 | "\r\n"
+  after_blank     | "\n"             | "x"                 | "\n"
+  not_ascii       | ""               | "é"                 | "\n"
+  with_false_row  | ""               | "\"\nx,200,0.5\n\"" | "\n"
+  after_note      | "# 8\" wafers\n" | "x"                 | "\n"
+  after_quote     | "# card,\"A\r\n" | "x"                 | "\n"
+  before_note     | ""               | "x"                 | "\n#,,\n"
+  with_hash       | ""               | "#12"               | "\n"
+  with_false_note | ""               | "\"\n# paused\n\""  | "\n"
 }
 
 type Repeats = Int where 1 <= it <= 8
@@ -855,6 +860,7 @@ table UnitCell | cell: Str     | unit: Str {
   lower_case   | "a1"          | "a1"
   with_comma   | "\"W1, 4\""   | "W1, 4"
   with_quote   | "\"6\"\" é\"" | "6\" é"
+  with_hash    | "#12"         | "#12"
 }
 
 table MarkCell | cell: Str {
