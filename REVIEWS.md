@@ -92,3 +92,78 @@ README.md or NOTES.md names each of the first four gaps. Each was tried, and can
    is counted as not compared, and the exit code is 0 if another reading matched.
 5. **How many limits should it handle?** With just one reading, 300,000 limits took 15 s, and a
    million took 4 min 45 s. It isn't listed as a bug, since 100,000 took only a few seconds.
+
+## 2027-01-07, at 13c5620
+Two more bugs: one in the timings, and one in the run's speed. No new way was found to get a wrong
+verdict, count, line number or exit code from a well-formed file. The code hasn't changed since the
+review above, so its bugs and questions stand.
+
+**Tried** on the built tool, where that review didn't look:
+- The timings, on the same readings laid out in different ways, and the run's time and memory on
+  about thirty shapes of large file.
+- 840 generated runs (4 million readings) against a Python model, with and without `--station` and
+  `--unit`, on one to four cores. They had up to 2,049 columns, mixed line endings, sizes at the
+  edges of buffers and spans, and test numbers and bounds at their extremes. Forty ran under
+  valgrind, which has no AVX-512. None disagreed.
+- A file of 4.75 GB and 250 million rows, in spans and through a pipe.
+- Odd command lines and file names, about sixty spellings of values and bounds, NULs, UTF-16, and
+  files that were joined by `cat`.
+
+### Bugs
+**5. The table's reported time can be eight times too long, depending on how the readings are
+divided into files.** Here are 20 units of 1,030 tests, in one file and in a file each:
+
+    (echo test,low,high; seq -f '%g,>=4.75,<=5.25' 1030) > limits.csv
+    for u in $(seq 20); do (echo test,value; seq -f '%g,5.0123' 1030) > u$u.csv; done
+    (echo test,value; tail -qn +2 u*.csv) > all.csv
+    STET_CORES=1 limitbench limits.csv all.csv
+    STET_CORES=1 limitbench limits.csv u*.csv
+
+- Right: about the same figures twice. They're the same 20,600 readings in the same order, the
+  report calls its figure the "Time to check all the recorded readings", and README.md says that
+  reading the files isn't timed. Twenty files of 1,000 tests do give the figures of one file.
+- Got, as medians of 15 runs:
+
+  | Files | Naive | Table | The table's spread | Speed-up |
+  |-|-|-|-|-|
+  | all.csv | 8.3 ms | 64 us | 6% | about 120x |
+  | u*.csv | 13.9 ms | 595 us | 184% | 48x to 98x |
+
+- It isn't noise: the table took 50 to 96 us in every run of the first, and 492 to 647 us in every
+  run of the second. The spread is the only hint. It happens on four cores too.
+- 48 such files are timed as wrongly (1.12 ms), and 100 rightly (0.30 ms). So twice the readings
+  are said to take a quarter of the time. Units of 1,100 tests show it too.
+- With 10 limits and 20 files of 1,030 readings, "3.40x faster" often becomes "not clear".
+- One file is enough if its rows are about 250 bytes long. With an unused column of 238 letters
+  added to all.csv, the table took 723 us.
+
+**6. A note before each unit makes a run ten times slower, if the serials begin with `#`** (minor,
+since it's still seconds). With the limits above:
+
+    awk 'BEGIN { print "unit,test,value,result"
+      for (u = 0; u < 1e6; u++) { print "# next unit, lot 4711, fixture 2, site 1"
+        for (t = 1; t <= 10; t++) print "#" u "," t ",5.0123,P" } }' > big.csv
+
+- Right: about 0.18 s on four cores, as with `U` for the serials' `#`. Without the notes, both take
+  0.13 s. README.md allows such serials, says that a note before every ten readings "adds up to a
+  third", and names just one exception, which has a quote. The ticket asks that a note before each
+  unit shouldn't make a large run noticeably slower.
+- Got: 1.3 to 1.6 s, with the right counts. With the note `# next unit` it's four times slower.
+- Notes that each follow a byte order mark make it three times slower, with ordinary serials.
+
+### For the owner to decide
+6. **Should a file for each unit change what the timings say?** With 10 limits and files of 10
+   readings, 819 files give about "3x faster", and 820 give "1.1x faster" or "not clear". The 8,200
+   readings in one file give 3x again. README.md says that the method changes after 8,192 readings,
+   but not that small files then hide the gain. It isn't listed as a bug, since a station may check
+   one unit at a time too.
+7. **Should a limits file that's cut short be noticed?** This is question 4 for the other file. If
+   its last line is cut to `100,>=4.75,` the high bound is missing, so a reading of 9 passes, and the
+   exit code is 0.
+8. **Should a second header that begins with `#` be refused?** Any other second header is. Joining
+   two logs can give `#,test,value`, `1,100,5`, `#,value,test` and `1,5,100`. The third line is
+   taken for a note, so the last is read as test 5 with the value 100, and the exit code is 0.
+9. **Should a character that can't be seen make a different unit?** NOTES.md says that units go by
+   their exact text. If a retest's row begins with a byte order mark, or its unit ends in a no-break
+   space, the report seems to list unit A twice, as an overkill and as an escape, though both sides
+   reject it. The exit code isn't affected.
