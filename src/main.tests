@@ -1189,3 +1189,157 @@ test "a limits file with notes is refused at an editor's line" with scenarios {
     expect run_command("limits.csv b") == refusal("limits.csv: {message}")
   })
 }
+
+// Runs the tool on lot.csv and limits.csv, which hold these texts.
+fn run_on(options: Str, lot: Str, limits_text: Str = one_limit) -> CommandResult {
+  var ran = CommandResult {}
+  with_tool(main, () => {
+    write_file("limits.csv", limits_text)
+    write_file("lot.csv", lot)
+    ran = run_command("{options} limits.csv lot.csv")
+  })
+
+  ran
+}
+
+test "a damaged row stops the run, though it begins with #" with scenarios {
+  bad_value = "expected a value that fits a 64-bit float, or nan or inf"
+  wrong_width = "a row has a different number of cells than the header"
+  (lot, message) = each(
+    ("unit,test,value,result\n#1,100,5,P\n#2,100,,F\n", "line 3: {bad_value}"),
+    ("unit,test,value,result\n#1,100,5,P\n#4,100,9", "line 3: {wrong_width}"),
+    ("unit,test,value,result\n#1,100,5,P\n#paused,40s\n", "line 3: {wrong_width}"),
+    ("value,test,result\n5,100,P\n#paused\n#N/A,100,F\n", "line 4: {bad_value}"),
+  )
+  expect run_on("--station result", lot) == refusal("lot.csv: {message}")
+}
+
+test "a damaged limit stops the run, though it begins with #" with scenarios {
+  limits_text = "name,test,low,high\n#1 rail,100,6,\nleakage,200,>0,\n"
+  expect run_on("", "test,value\n100,5\n200,1\n", limits_text)
+    == refusal("limits.csv: line 2: expected a low bound such as >=1.5 or >1.5, or a blank")
+}
+
+test "a row that's commented out can't open a quote that hides the next" with scenarios {
+  lot = """
+    unit,test,value,result,comment
+    # redo U0,100,5,P,"bad probe
+    U1,100,9,P,
+    U2,100,5,F,
+    # wafers are 8"
+    U3,100,5,P,
+
+    """
+  expect run_on("--station result", lot) == CommandResult {
+    exit_code: 4,
+    stdout: """
+                       readings  pass  too_low  too_high  not_a_number  unknown  differ
+      lot.csv                 3     2        0         1             0        0       0
+      boundary probes        13     4        4         2             1        2       0
+
+      lot.csv:3: test 100, value 9: overkill, table says too_high
+      lot.csv:4: test 100, value 5: escape, table says pass
+      Test 100: escapes 1, overkills 1, on a bound 0.
+               matched  escapes  overkills  not_compared
+      lot.csv        1        1          1             0
+
+      CHANGED: the table overturns the station on 2 readings.
+
+      """,
+  }
+}
+
+test "a note that names the columns doesn't replace a header that begins with #" with scenarios {
+  expect run_on("--verdicts", "#,test,value\n# old layout: n,value,test\n1,100,9\n").stdout
+    .starts_with("lot.csv:3: test 100, value 9: too_high\n")
+
+  lot = """
+    #Lot,4711
+    # Columns: index, test, value, verdict
+    #,test,value,result
+    # old layout: n,value,test,result
+    1,100,9,P
+    2,100,5,P
+
+    """
+  expect run_on("--verdicts --station result", lot) == CommandResult {
+    exit_code: 4,
+    stdout: """
+      lot.csv:5: test 100, value 9: too_high
+      lot.csv:6: test 100, value 5: pass
+                       readings  pass  too_low  too_high  not_a_number  unknown  differ
+      lot.csv                 2     1        0         1             0        0       0
+      boundary probes        13     4        4         2             1        2       0
+
+      lot.csv:5: test 100, value 9: overkill, table says too_high
+      Test 100: escapes 0, overkills 1, on a bound 0.
+               matched  escapes  overkills  not_compared
+      lot.csv        1        0          1             0
+
+      CHANGED: the table overturns the station on 1 reading.
+
+      """,
+  }
+}
+
+test "a space or a tab after its # comments a reading out, unless it's quoted" with scenarios {
+  lot = "unit,test,value,result\n# Lot 4711, 2, 8, ok\n#12,100,9,P\n#paused\n#\tA1,100,9,P\n"
+    + "\"# 13\",100,5,F\nB2,200,1,P\n"
+  limits_text = "{one_limit}#200,>0,<0.5\n"
+  expect run_on("--verdicts --station result --unit unit", lot, limits_text) == CommandResult {
+    exit_code: 4,
+    stdout: """
+      lot.csv:3: test 100, value 9: too_high
+      lot.csv:6: test 100, value 5: pass
+      lot.csv:7: test 200, value 1: unknown
+                       readings  pass  too_low  too_high  not_a_number  unknown  differ
+      lot.csv                 3     1        0         1             0        1       0
+      boundary probes        13     4        4         2             1        2       0
+      Test 200 has no limits: 1 reading unknown.
+
+      lot.csv:3: test 100, value 9: overkill, table says too_high
+      lot.csv:6: test 100, value 5: escape, table says pass
+      Test 100: escapes 1, overkills 1, on a bound 0.
+      lot.csv: unit #12: overkill
+      lot.csv: unit # 13: escape
+               matched  escapes  overkills  not_compared  units  unit_escapes  unit_overkills
+      lot.csv        0        1          1             1      3             1               1
+
+      CHANGED: the table overturns the station on 2 readings.
+
+      """,
+  }
+}
+
+test "a limit or a whole table of them can be commented out" with scenarios {
+  limits_text = """
+    # name,test,low,high
+    # vdd,100,>=4.5,<=5.5
+    name,test,low,high
+    vdd,100,>=4.75,<=5.25
+    # leakage,200,>0,<0.5
+    #3 heat,300,,<=85
+
+    """
+  lot = "test,value,result\n100,5.4,P\n200,0.25,P\n300,85,P\n"
+  expect run_on("--verdicts --station result", lot, limits_text) == CommandResult {
+    exit_code: 4,
+    stdout: """
+      lot.csv:2: test 100, value 5.4: too_high
+      lot.csv:3: test 200, value 0.25: unknown
+      lot.csv:4: test 300, value 85: pass
+                       readings  pass  too_low  too_high  not_a_number  unknown  differ
+      lot.csv                 3     1        0         1             0        1       0
+      boundary probes        23     9        4         4             2        4       0
+      Test 200 has no limits: 1 reading unknown.
+
+      lot.csv:2: test 100, value 5.4: overkill, table says too_high
+      Test 100: escapes 0, overkills 1, on a bound 0.
+               matched  escapes  overkills  not_compared
+      lot.csv        1        0          1             1
+
+      CHANGED: the table overturns the station on 1 reading.
+
+      """,
+  }
+}
