@@ -480,3 +480,76 @@ test "notes among any rows only move their line numbers" (rows: u8, seed: u16) {
   expect outcome_of(() => recording_in(text, piece_size))
     == (none, test_numbers, values, lines.map(line => moved[line - 1]))
 }
+
+// Each has room for the same rows, which hold both a limit and a reading.
+table Header  | text: Str {
+  unit_first  | "unit,test,low,high,value,remark"
+  hash_first  | "#,test,low,high,value,remark"
+  value_first | "value,test,low,high,unit,remark"
+  test_first  | "test,unit,low,high,value,remark"
+}
+
+// What may follow a row's first two cells.
+const good_cells: [Str; 3] = [",>1,,5,x", ",,<=2,nan,\"a,b\"", ",>1,,5,\"\n# a\n#b\n\""]
+const bad_cells: [Str; 5] = [",>1,,,x", ",6,,5,x", ",>1,,5", ",>1,,5,x,", ",>1,,5,8\""]
+
+// What a note may say. None of these has test, low, high or value as a whole cell.
+const remarks: [Str; 6] = ["", "9,9,>1,,5,x", "9,9,>1,,5,\"bad", "8\"", "a,\"b", "test,40s"]
+
+// Returns a line that the rule makes a note, at this place in a file.
+fn any_note(edit rng: random.Rng, takes_any_remark: Bool) -> Text {
+  remark = pick(edit rng, remarks)
+  old_header = Header.all[rng.below(Header.all.size)].text
+  pick(edit rng, ["#", "#", "\u{feff}#"]) + match rng.below(4) {
+    0 => remark.replace(",", ";")
+    1 => pick(edit rng, [" ", "\t"]) + old_header
+    2 if takes_any_remark => remark
+    else => pick(edit rng, [" ", "\t"]) + remark
+  }
+}
+
+fn limits_outcome(text: [u8]) -> (BadLine?, List<Limit>) {
+  (none, limits_in(text) catch bad { return (bad, []) })
+}
+
+// The twin has a blank line for each note, and a letter for the # that begins any other line. So
+// what's right doesn't depend on any code that knows about notes.
+test "a file is read or refused just as its twin with no notes and no leading # is" (
+  header: Header,
+  has_cr: Bool,
+  seed: u32,
+) {
+  var rng = random.new(seed), text = List<Text>(), twin = List<Text>()
+  for _ in 0..rng.below(4) {
+    text.push(any_note(edit rng, takes_any_remark: true))
+    twin.push("")
+  }
+
+  text.push(header.text)
+  twin.push(header.text.replace("#", "U"))
+
+  rarity = [2, 12][rng.below(2)]
+  hash_rarity = if header is :unit_first | :hash_first { [1, 3, 50][rng.below(3)] } else { 50 }
+  for number in 0..40 {
+    while rng.below(rarity) == 0 {
+      text.push(any_note(edit rng, takes_any_remark: header is :test_first))
+      twin.push("")
+    }
+
+    // Most rows are plain, so that the scanner meets the notes.
+    cells = match rng.below(60) {
+      0 => pick(edit rng, bad_cells)
+      1..=6 => pick(edit rng, good_cells)
+      else => "{good_cells[0]}"
+    }
+
+    has_hash = header is not :test_first and rng.below(hash_rarity) == 0
+    text.push("{if has_hash { "#" } else { "" }}{number},{number}{cells}")
+    twin.push("{if has_hash { "U" } else { "" }}{number},{number}{cells}")
+  }
+
+  ending = if has_cr { "\r\n" } else { "\n" }
+  expect limits_outcome(text.join(ending)) == limits_outcome(twin.join(ending))
+  expect outcome_of(() => recording_in(text.join(ending), [70, 1 << 20][rng.below(2)]))
+    == outcome_of(() => recording_in(twin.join(ending)))
+}
