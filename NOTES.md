@@ -1,11 +1,5 @@
 # Notes
 
-## Open question
-Is `#12,100,5` under the header `serial,test,value` a reading, or one that was commented out? By the
-ticket on notes it's a note, but rules 7 and 9 forbid losing a reading over what its serial is. They
-were kept, so it's a reading, and `#,test,value` is still a header. If such lines should be notes,
-those rules need an exception, and a station whose serials begin with `#` has to quote them.
-
 ## Rules that must always hold
 1. The compiled table and the naive lookup give the same verdict for every reading.
 2. A not-a-number reading never passes.
@@ -14,16 +8,18 @@ those rules need an exception, and a station whose serials begin with `#` has to
 5. A reading for a test with no limits is reported as unknown, never as a pass.
 6. Every reading where the verdicts differ is reported, and then the run doesn't succeed. Every row
    that was read is in the tally. Both hold however large the file is.
-7. No reading or limit is skipped or guessed at: a line that can't be read stops the run.
+7. No reading or limit is skipped or guessed at: every line that isn't blank, or a note by README.md's
+   rule, is read or stops the run.
 8. The exit code is 0 only if some recorded reading had limits and the checkers differed nowhere.
 9. What an unused column holds, so long as it's well-formed CSV, never changes a verdict, a count or
-   a line number.
+   a line number. The one exception is a first cell that makes its line a note.
 10. With `--station`, the exit code is 0 only if some reading matched and none is an escape or an
     overkill.
 11. With `--station`, every recorded reading is counted as exactly one of matched, an escape, an
     overkill or not compared, and every escape and overkill is listed, however large the file is.
 12. A unit's outcome never depends on the order of its rows, or on how far apart they lie in the file.
-13. A note never changes a verdict or a count, however large the file is.
+13. A note never changes a verdict, a count or which line is the header, however large the file is.
+    Later lines never change what a line is.
 14. Every line number that's printed is the one that an editor shows, so a note counts, and so does a
     line break in a quoted cell.
 
@@ -38,12 +34,8 @@ those rules need an exception, and a station whose serials begin with `#` has to
 - Bounds that cross are accepted and pass nothing. A reading that breaks both is `too_low`.
 - A limits file that lists a test twice is refused. So is a reading file with no readings.
 - Lines that are empty or all spaces are ignored, and so are spaces around a cell, quoted or not.
-- A line that begins with `#` is a row, and not a note, if a row begins there that's as wide as the
-  header and has a test number and a value, or a test number and both bounds, that can be read. A
-  row that's damaged in one of those ways can't be told from a note. If `--station`'s column is the
-  first, such a line is always a note.
-- A line that begins with `#` and names `test` and `value`, or `test`, `low` and `high`, is the
-  header, unless a later line names them too before any row.
+- A line names a column if one of its cells is that name, quoted or not. So `#test,value` is a note
+  above the header, and `#8" wafers,test,value` is a header, which is refused for its quote.
 - A note runs to the next LF, so a lone CR is part of it. It may follow a byte order mark on any
   line, but not a space.
 - A header that repeats a column that's used is refused. Other columns may share a name.

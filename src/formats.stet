@@ -1,9 +1,10 @@
 // Reads CSV a row at a time: the limits, and the cells that recordings have too. A `source` returns
 // the next piece of a file, or none at its end. Whatever can't be read stops the whole file.
 import csv
+import streams
 import system
 import ./limits { Bound, Limit, TestNumber, Threshold }
-import ./notes { CutOff, Lines, Shape }
+import ./notes
 import ./station { Mark }
 
 const byte_order_mark = "\u{feff}"
@@ -71,18 +72,6 @@ fn parse_bound(cell: Str, sign: Str) -> Bound? {
   }
 }
 
-// True if the cell is one that the column of this name may hold.
-pub fn can_read(name: Str, cell: [u8]) -> Bool {
-  text = cell.utf8() else return false
-  match name {
-    "test" => parse_test_number(text) is not none
-    "value" => parse_number(text) is not none
-    "low" => parse_bound(text, ">") is not none
-    "high" => parse_bound(text, "<") is not none
-    else => panic("a file has no other columns of its own")
-  }
-}
-
 pub fn find_columns(header: [Text], names: [Str], line: Int) -> List<Int> {
   names.map(name => {
     if header.count(cell => cell.trim() == name) > 1 {
@@ -105,7 +94,7 @@ pub fn row_reader() -> csv.LineReader {
 
 pub fn without_byte_order_mark(text: [u8]) -> [u8] { text.strip_prefix(byte_order_mark) else text }
 
-pub fn is_blank(line: [u8]) -> Bool { without_byte_order_mark(line).trim().is_empty() }
+fn is_blank(line: [u8]) -> Bool { without_byte_order_mark(line).trim().is_empty() }
 
 // Passes a line to the CSV reader, which would take a line of spaces for a row, and refuse a byte
 // that isn't UTF-8. Such a byte is escaped as one in a file's name is. No number or verdict can
@@ -128,58 +117,34 @@ pub fn add_line(edit rows: csv.LineReader, line: [u8]) -> csv.LineResult {
 // Returns what the file had in a cell of a line that was passed to `add_line`.
 pub fn written_bytes(cell: Str) -> List<u8> { system.raw_name_bytes(cell) }
 
-// Reads until the text has more than doubled, so that a long line isn't searched many times.
-// Returns false if the file ends first.
-fn read_more<E>(edit text: List<u8>, source: fn() -> List<u8>? fails E) -> Bool fails E {
-  had = text.size
-  while text.size <= 2 * had { text.extend(source() else return false) }
-  true
-}
-
 // Calls `handle` with each row's line and cells, and with where the named columns are among those.
+// The first of the names is test.
 pub fn each_row<E>(
   source: fn() -> List<u8>? fails E,
   names: [Str],
   handle: fn(Int, [Text], [Int]) fails BadLine,
 ) fails E | BadLine {
-  var text = List<u8>(), is_last = false, rows = row_reader(), columns = List<Int>()
+  var lines = streams.LineReader.new(system.no_limit), rows = row_reader(), columns = List<Int>()
 
   // `rows` never sees the notes, so it doesn't count them.
-  var line_number = 0, note_count = 0
-  while not is_last {
-    is_last = not read_more(edit text, () => source())
-    lines = Lines(text, is_last)
-    var at: Size = 0
-    while at < lines.text.size {
-      shape = if columns.is_empty() {
-        none
-      } else {
-        some(Shape { width: rows.names.size, columns })
-      }
-
-      is_note =
-        not rows.is_mid_row() and (lines.is_note(at, names, shape) catch CutOff(_) { break })
-      line = lines.line(at)
-      at += line.size
-      line_number += 1
-      if is_note {
-        note_count += 1
-        continue
-      }
-
-      match add_line(edit rows, line) {
-        :row => handle(note_count + rows.line, rows.row, columns)
-        :invalid(kind) => fail BadLine {
-          line: note_count + rows.error_line(),
-          problem: :not_csv(kind),
-        }
-        :need_input => if columns.is_empty() and not rows.names.is_empty() {
-          columns = find_columns(rows.names, names, line_number)
-        }
-      }
+  var note_count = 0
+  while lines.next(() => source()) catch streams.LineTooLong(_) { panic("lines have no limit") } {
+    line = lines.line_with_ending()
+    if not rows.is_mid_row() and notes.is_note(line, names, columns.first()) {
+      note_count += 1
+      continue
     }
 
-    text.remove_range(0, at)
+    match add_line(edit rows, line) {
+      :row => handle(note_count + rows.line, rows.row, columns)
+      :invalid(kind) => fail BadLine {
+        line: note_count + rows.error_line(),
+        problem: :not_csv(kind),
+      }
+      :need_input => if columns.is_empty() and not rows.names.is_empty() {
+        columns = find_columns(rows.names, names, lines.number)
+      }
+    }
   }
 
   if rows.end() is :invalid(kind) {

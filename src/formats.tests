@@ -28,9 +28,7 @@ fn recording_in(text: [u8], piece_size: Size = 5) -> Recording {
     at += parser.add(text[at..min(end, text.size)], text.size, part => all.extend(part))
   }
 
-  at += parser.add(text[at..], text.size, part => all.extend(part), is_last: true)
-  expect at == text.size
-  parser.finish(part => all.extend(part))
+  parser.finish(text[at..], part => all.extend(part))
   all
 }
 
@@ -319,6 +317,15 @@ test "no bytes in other columns or their names change what's read" (
     for i, cell in cells { rows[i].insert(at, well_formed(cell)) }
   }
 
+  // README.md asks for quotes around a first cell that would make its line a note.
+  for i, edit row in rows {
+    rest = without_byte_order_mark(row[0]).strip_prefix("#") else continue
+    is_tall_header = i == 0 and row.any(cell => cell.has('\n'))
+    if rest.starts_with(" ") or rest.starts_with("\t") or is_tall_header {
+      row[0] = well_formed((true, row[0]))
+    }
+  }
+
   var text = List<u8>(), lines = List<Int>()
   for row in rows {
     lines.push(text.count(byte => byte == '\n') + 1)
@@ -388,10 +395,13 @@ test "spaces, quotes and blank lines change nothing but the line numbers" (
 }
 
 test "a # at the start of an unused first column changes nothing" {
-  first = each("#", "#12", "# a b", "\"#\"", "\"\n#\"")
+  first = each("#", "#12", "#a b", "\"# a b\"", "\"#\"", "\"\n#\"")
   second = each("", "\"a,b\"", "\"\n#\n\"")
-  rows = sample_rows.map(row => "{first},{second},{row.join(",")}\n")
+  var rows = sample_rows.map(row => "{first},{second},{row.join(",")}\n")
   height = rows[0].count("\n")
+
+  // A header that doesn't name the columns on its first line can't begin with #.
+  if height > 1 { rows[0] = rows[0].trim_prefix("#") }
   expect_sample(rows.join(""), [1 + height, 1 + 2 * height])
 }
 
@@ -413,7 +423,11 @@ test "no bytes in notes change anything but the line numbers" (
   var text = List<u8>(), lines = List<Int>()
   for i, together in written {
     for (start, bytes) in together {
-      text.extend(concat([start.text, bytes.filter(byte => byte != '\n'), ending]))
+      var note = concat([start.text, bytes.filter(byte => byte != '\n'), ending])
+
+      // Above the header, a note that names the columns needs a space after its #.
+      if i == 0 and note.contains("test") { note = note.replace("#", "# ") }
+      text.extend(note)
     }
 
     lines.push(text.count(byte => byte == '\n') + 1)
@@ -422,36 +436,6 @@ test "no bytes in notes change anything but the line numbers" (
 
   if not has_last_ending { text.truncate(text.size - ending.size) }
   expect_sample(text, lines[1..3])
-}
-
-// True if the CSV reader makes a reading of the row that the text begins with.
-fn begins_with_reading(text: [u8]) -> Bool {
-  var rows = row_reader()
-  _ = add_line(edit rows, "serial,name,test,value\n")
-  for line in text.split('\n') {
-    match add_line(edit rows, concat([line, "\n"])) {
-      :row =>
-        return parse_test_number(rows.row[2]) is not none and parse_number(rows.row[3]) is not none
-      :invalid(_) => return false
-      :need_input => {}
-    }
-  }
-
-  false
-}
-
-test "a line that begins with # is a note just when the CSV reader makes no reading of it" {
-  row = each("#1,a,7,2.5\n", "#,\"a,\"\"\n\", \"7\" ,\"\n2\"\n")
-  shape = Shape { width: 4, columns: [2, 3] }
-  edits = ["", ",", "\"", "\"\"", " ", "\t", "\n", "\r\n", "#", "1", "x"]
-  for at in 1..row.size {
-    for added in edits {
-      for removed in 0..2 {
-        text = "{row[..at]}{added}{row[at + removed..]}"
-        expect Lines(text, true).is_note(0, ["test", "value"], shape) != begins_with_reading(text)
-      }
-    }
-  }
 }
 
 test "notes among any rows only move their line numbers" (rows: u8, seed: u16) {
@@ -464,7 +448,7 @@ test "notes among any rows only move their line numbers" (rows: u8, seed: u16) {
   for line in clean.split('\n') {
     while quotes % 2 == 0 and rng.below(rarity) == 0 {
       note =
-        pick(edit rng, ["#", "# 8\" wafers", "# card,\"A", "#,", "# a,b,c", "#,,,", "\u{feff}#"])
+        pick(edit rng, ["#", "# 8\" wafers", "# card,\"A", "# ,", "# a,b,c", "#\t,,,", "\u{feff}#"])
       text.extend(note + pick(edit rng, ["\n", "\r\n"]))
       line_count += 1
     }

@@ -460,7 +460,7 @@ table Form        | before: Str      | note: Str           | ending: Str {
   with_false_row  | ""               | "\"\nx,200,0.5\n\"" | "\n"
   after_note      | "# 8\" wafers\n" | "x"                 | "\n"
   after_quote     | "# card,\"A\r\n" | "x"                 | "\n"
-  before_note     | ""               | "x"                 | "\n#,,\n"
+  before_note     | ""               | "x"                 | "\n# ,1,1\n"
   with_hash       | ""               | "#12"               | "\n"
   with_false_note | ""               | "\"\n# paused\n\""  | "\n"
 }
@@ -1108,8 +1108,8 @@ test "a reading file with notes is refused for the same reasons, at an editor's 
 
 // Its notes look like a header, like rows and like the start of a quoted cell. Its header and some
 // of its rows look like notes.
-const noted_file = "# columns: id,test,value\n# card,\"A\n#,\"a\n#b\",test,value\n# card,\"B\n"
-  + "#1,x,100,5\n#2,\"\n# inside\n\",200,0.5\n# 8\" wafers,x,100,4\n\"\n#3\",x,100,4\n#4,x\n100,4"
+const noted_file = "# columns: id,test,value\n# card,\"A\n#,\"a,b\",test,value\n#b\"\n# card,\"B\n"
+  + "#1,x,100,5\n#2,\"\n# inside\n\",200,0.5\n# 8\" wafers,x,100,4\n\"\n#3\",x,100,4\n# 4,x\n100,4"
   + ",300,nan\n# card,\"C\n5,x,999,1\n#6,x,400,2\n#end"
 
 test "notes are told from rows that begin with #, wherever a file is cut into spans"

@@ -1,7 +1,8 @@
 // Reads the rows that most recordings consist of, many at a time: lines with no quotes. If
 // the station's columns are read, a cell may also be wholly in quotes, as a unit with a comma is.
 // It stops before any other line, and before any mistake, and leaves those to the CSV reader.
-// A line that it can read isn't a note, so it only looks for notes to save work.
+// It has to stop at a note whose # has a space or a tab after it, since that may be a whole row. No
+// other note has both a row's width and a test number.
 import masks
 import cpu/simd
 import cpu/simd512
@@ -21,6 +22,9 @@ pub data Layout {
 
 // One call takes no more than this, so that its scratch space stays in a core's nearest cache.
 const max_cells = 2048
+
+// A note may follow a byte order mark, which ends with this byte.
+const byte_order_mark_end: u8 = 0xbf
 
 // Scratch space. `starts` has the position at which each cell begins, and one more after the last.
 pub type Scanner {
@@ -73,9 +77,10 @@ inline fn find_cells(
   var at: Size = 0, lines: Size = 0, cells: Size = 0
   var last_lfs = u64(1) << 63, last_crs = u64(0)
   var last_commas = u64(0), last_quoted = u64(0), last_closings = u64(0)
+  var last_marks = u64(0), last_hashes = u64(0)
   needs_cr = if has_cr { u64.max_value() } else { 0 }
 
-  // A line that begins with # is probably a note, unless the first row begins that way too.
+  // Any line that begins with # is probably a note, unless the first row begins that way too.
   expects_notes = if text.starts_with("#") { 0 } else { u64.max_value() }
 
   // A block can have 32 lines that aren't blank.
@@ -86,8 +91,13 @@ inline fn find_cells(
     lfs = masks.bitmask_x64(k => block[k] == '\n')
     crs = masks.bitmask_x64(k => block[k] == '\r')
     quotes = masks.bitmask_x64(k => block[k] == '"')
-    hashes = masks.bitmask_x64(k => block[k] == '#') & expects_notes
-    blanks_and_notes = ((lfs <<% 1) | (last_lfs >> 63)) & (lfs | crs | hashes)
+    gaps = masks.bitmask_x64(k => (block[k] == ' ') | (block[k] == '\t'))
+    marks = masks.bitmask_x64(k => block[k] == byte_order_mark_end)
+    line_starts = (lfs <<% 1) | (last_lfs >> 63)
+    hashes =
+      masks.bitmask_x64(k => block[k] == '#') & (line_starts | (marks <<% 1) | (last_marks >> 63))
+    notes = (hashes & expects_notes) | (((hashes <<% 1) | (last_hashes >> 63)) & gaps)
+    blanks = line_starts & (lfs | crs)
     wrong_endings = ((crs <<% 1) | (last_crs >> 63)) ^ (lfs & needs_cr)
     var stray_quotes = quotes
     if allows_quotes {
@@ -103,7 +113,7 @@ inline fn find_cells(
       (last_commas, last_quoted, last_closings) = (commas, quoted, closings)
     }
 
-    stops = stray_quotes | blanks_and_notes | wrong_endings
+    stops = stray_quotes | blanks | notes | wrong_endings
 
     note_positions(commas | lfs, at + 1, edit starts[cells + 1..cells + 65])
     if stops != 0 {
@@ -113,7 +123,7 @@ inline fn find_cells(
 
     lines += lfs.count_ones()
     cells += (commas | lfs).count_ones()
-    (last_lfs, last_crs) = (lfs, crs)
+    (last_lfs, last_crs, last_marks, last_hashes) = (lfs, crs, marks, hashes)
     at += 64
   }
 

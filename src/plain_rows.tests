@@ -54,16 +54,27 @@ test "with the station's columns, cells that are wholly in quotes are scanned to
 
 test "the rows before a note are scanned, even if they begin with # too" {
   row = each("u,1000,1.5\n", "#12,1000,1.5\n")
-  note = each("#\n", "# a,b,c\n", "# 8\" wafers\n", "#,,,,\n", "\u{feff}#\n", "#\n1,1\n")
+  note = each(
+    "#\n",
+    "# a,b,c\n",
+    "# 8\" wafers\n",
+    "#,,,,\n",
+    "\u{feff}#\n",
+    "#\n1,1\n",
+    "# 9,1,1\n",
+    "#\t,1,1\n",
+    "\u{feff}# 9,1,1\n",
+  )
   for count in 0..70 {
     expect rows_scanned(row.repeat(count) + note + row.repeat(20)) == count
   }
 }
 
 test "scanning stops at a likely note without looking further" {
+  (row, note) = each(("u# ,1000,1.5\n", "#\n"), ("#12,1000,1.5\n", "# a\n"))
   for count in 1..70 {
     var starts: [u16; max_cells + 1] = [0; max_cells + 1]
-    text = "u#,1000,1.5\n".repeat(count) + "#\n" + "u,1,1\n".repeat(20)
+    text = row.repeat(count) + note + "u,1,1\n".repeat(20)
     expect find_cells(text, false, false, edit starts) == (count, 3 * count)
   }
 }

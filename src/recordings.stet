@@ -3,7 +3,7 @@
 import csv
 import ./formats { BadLine }
 import ./limits { Batch, TestNumber }
-import ./notes { CutOff, Lines, Shape }
+import ./notes
 import ./plain_rows { Layout, Scanner }
 import ./station { Mark }
 
@@ -66,8 +66,17 @@ fn Parser.find_column(self, name: Str) -> Size {
   formats.find_columns(@rows.names, [name], @lines)[0]
 }
 
+fn Parser.is_note(self, line: [u8]) -> Bool {
+  not @rows.is_mid_row() and notes.is_note(line, own_columns, @layout?.test_column)
+}
+
 fn Parser.add_line(edit self, text: [u8]) {
   @lines += 1
+  if @is_note(text) {
+    @line_offset += 1
+    return
+  }
+
   match formats.add_line(edit @rows, text) {
     :row => {
       layout = @layout else panic("the header comes first")
@@ -120,41 +129,17 @@ fn Parser.flush(edit self, handle: fn(Recording)) {
   @pending.units.clear()
 }
 
-fn Parser.is_note(self, lines: Lines, at: Size) -> Bool {
-  if @rows.is_mid_row() { return false }
-  layout = @layout else return lines.is_note(at, own_columns, none)
-
-  // No verdict begins with #, so no row does if the station's column is its first.
-  if layout.station_column == 0 { return notes.has_hash(lines.text[at..]) }
-  columns = [layout.test_column, layout.value_column]
-  lines.is_note(at, own_columns, Shape { width: layout.width, columns })
-}
-
-// Reads lines from the start of the text, and returns the number of bytes in them. It stops before
-// any row or note that doesn't begin in the first `enough` bytes. Unless the file ends with this
-// text, it also stops before a line that isn't whole, or that may or may not be a note.
-pub fn Parser.add(
-  edit self,
-  text: [u8],
-  enough: Size,
-  handle: fn(Recording),
-  is_last: Bool = false,
-) -> Size {
-  lines = Lines(text, is_last)
+// Reads the whole lines at the start of the text, and returns the number of bytes in them. It stops
+// before any row or note that doesn't begin in the first `enough` bytes.
+pub fn Parser.add(edit self, text: [u8], enough: Size, handle: fn(Recording)) -> Size {
   var at: Size = 0
-  while at < lines.text.size and (at < enough or not @is_between_rows()) {
-    is_note = @is_note(lines, at) catch CutOff(_) { return at }
-    if is_note {
-      @lines += 1
-      @line_offset += 1
-      at += lines.line(at).size
-      continue
-    }
-
-    var size = if @is_between_rows() { @scan(text[at..].first_items(enough - at)) } else { 0 }
+  while at < enough or not @is_between_rows() {
+    line = text[at..].first_items(1 + (text[at..].find('\n') else return at))
+    is_row = @is_between_rows() and not @is_note(line)
+    var size = if is_row { @scan(text[at..].first_items(enough - at)) } else { 0 }
     if size == 0 {
-      size = lines.line(at).size
-      @add_line(text[at..at + size])
+      size = line.size
+      @add_line(line)
     }
 
     at += size
@@ -164,8 +149,9 @@ pub fn Parser.add(
   at
 }
 
-// Ends the input.
-pub fn Parser.finish(edit self, handle: fn(Recording)) {
+// Ends the input. `rest` is what comes after its last LF.
+pub fn Parser.finish(edit self, rest: [u8], handle: fn(Recording)) {
+  if not rest.is_empty() { @add_line(rest) }
   if @rows.end() is :invalid(kind) { fail @not_csv(kind) }
   if @layout is none { fail BadLine { line: 1, problem: :no_column("test") } }
   if not @pending.lines.is_empty() { @flush(handle) }

@@ -5,9 +5,8 @@ const with_station = Columns { station: "result" }
 
 fn marks_in(text: [u8], columns: Columns = with_station) -> List<Mark> {
   var parser = Parser(columns), marks = List<Mark>()
-  size = parser.add(text, text.size, part => marks.extend(part.marks), is_last: true)
-  expect size == text.size
-  parser.finish(part => marks.extend(part.marks))
+  size = parser.add(text, text.size, part => marks.extend(part.marks))
+  parser.finish(text[size..], part => marks.extend(part.marks))
   marks
 }
 
@@ -54,9 +53,13 @@ test "a named column has to be in the header just once" {
   }
 }
 
-test "a line that begins with # is a note if the station's column is first" {
+test "a row that begins with # is refused if the station's column is first" {
   rows = "P,100,1.5\n".repeat(10)
-  expect marks_in("result,test,value\n{rows}#F,100,1.5\n{rows}") == List.filled(20, Mark.accepted)
+  expect marks_in("result,test,value\n{rows}# F,100,1.5\n{rows}") == List.filled(20, Mark.accepted)
+  expect marks_in("result,test,value\n{rows}#F,100,1.5\n{rows}") fails BadLine {
+    line: 12,
+    problem: :bad_mark,
+  }
 }
 
 test "a bad verdict stops the file, though its row begins with #" {
@@ -82,9 +85,8 @@ fn unit_read(cell: [u8], note: [u8] = "", ending: Str = "\n") -> Text {
   ])
 
   var parser = Parser(Columns { ..with_station, unit: "unit" }), units = List<Text>()
-  size = parser.add(text, text.size, part => units.extend(part.units), is_last: true)
-  expect size == text.size
-  parser.finish(part => units.extend(part.units))
+  size = parser.add(text, text.size, part => units.extend(part.units))
+  parser.finish(text[size..], part => units.extend(part.units))
   expect units.size == 21 and (units[..10] + units[11..]).all(unit => unit == "A1")
   units[10]
 }
@@ -128,9 +130,7 @@ fn rows_in(text: [u8], piece_size: Size) -> (BadLine?, List<Row>) {
       at += parser.add(text[at..min(end, text.size)], text.size, part => part.add_to(edit rows))
     }
 
-    at += parser.add(text[at..], text.size, part => part.add_to(edit rows), is_last: true)
-    expect at == text.size
-    parser.finish(part => part.add_to(edit rows))
+    parser.finish(text[at..], part => part.add_to(edit rows))
   } catch bad {
     return (bad, [])
   }

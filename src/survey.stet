@@ -130,14 +130,14 @@ fn read_rows(
   read_at: fn(Size, edit [u8]) -> Size fails io.Error,
   handle: fn(Recording),
 ) {
-  var is_last = false
   loop {
-    input.skip(parser.add(input.unread(), max(until - input.position, 0), handle, is_last))
-    if is_last or (input.position >= until and parser.is_between_rows()) { break }
-    is_last = not input.read_more(until, read_at)
+    input.skip(parser.add(input.unread(), max(until - input.position, 0), handle))
+    if input.position >= until and parser.is_between_rows() { return parser.finish([], handle) }
+    if not input.read_more(until, read_at) { break }
   }
 
-  parser.finish(handle)
+  parser.finish(input.unread(), handle)
+  input.skip(input.unread().size)
 }
 
 // Checks the rows that `read_rows` reads. The claims also hold for those before a bad one.
