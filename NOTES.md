@@ -36,6 +36,7 @@
 - Lines that are empty or all spaces are ignored, and so are spaces around a cell, quoted or not.
 - A line names a column if one of its cells is that name, quoted or not. So `#test,value` is a note
   above the header, and `#8" wafers,test,value` is a header, which is refused for its quote.
+- A refused header that begins with `#` gets the reminder about notes, as a row does.
 - A note runs to the next LF, so a lone CR is part of it. It may follow a byte order mark on any
   line, but not a space.
 - A header that repeats a column that's used is refused. Other columns may share a name.

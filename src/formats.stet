@@ -23,11 +23,12 @@ pub type Problem =
   | bad_mark
   | bad_unit
   | repeated_test(first_line: Int)
+  | after_hash(Problem)  // The row begins with #, and may have been meant as a note.
 
 pub data BadLine { line: Int, problem: Problem }
 
-pub fn BadLine.message(self) -> Text {
-  reason: Text = match @problem {
+fn Problem.message(self) -> Text {
+  match self {
     :not_csv(kind) => "{kind.message()}"
     :no_column(name) => "the header has no column named {name}"
     :bad_test_number => "expected a test number from 0 to {u32.max_value()}"
@@ -37,9 +38,15 @@ pub fn BadLine.message(self) -> Text {
     :bad_mark => "expected the station's verdict as P, PASS, F or FAIL, or a blank"
     :bad_unit => "expected a unit that isn't blank, in UTF-8"
     :repeated_test(first_line) => "this test is already listed on line {first_line}"
+    :after_hash(problem) => "{problem.message()} (a note needs a space after its #)"
   }
+}
 
-  "line {@line}: {reason}"
+pub fn BadLine.message(self) -> Text { "line {@line}: {@problem.message()}" }
+
+// `has_hash` is true if the row that's refused begins with #.
+pub fn BadLine.with_hint(self, has_hash: Bool) -> BadLine {
+  if has_hash { BadLine { line: @line, problem: :after_hash(@problem) } } else { self }
 }
 
 pub fn parse_test_number(cell: Str) -> TestNumber? { u32.of(try cell.trim().parse_digits(10)) }
@@ -127,28 +134,36 @@ pub fn each_row<E>(
   var lines = streams.LineReader.new(system.no_limit), rows = row_reader(), columns = List<Int>()
 
   // `rows` never sees the notes, so it doesn't count them.
-  var note_count = 0
-  while lines.next(() => source()) catch streams.LineTooLong(_) { panic("lines have no limit") } {
-    line = lines.line_with_ending()
-    if not rows.is_mid_row() and notes.is_note(line, names, columns.first()) {
-      note_count += 1
-      continue
+  var note_count = 0, has_hash = false
+  {
+    while lines.next(() => source()) catch streams.LineTooLong(_) { panic("lines have no limit") } {
+      line = lines.line_with_ending()
+      if not rows.is_mid_row() {
+        if notes.is_note(line, names, columns.first()) {
+          note_count += 1
+          continue
+        }
+
+        has_hash = notes.has_hash(line)
+      }
+
+      match add_line(edit rows, line) {
+        :row => handle(note_count + rows.line, rows.row, columns)
+        :invalid(kind) => fail BadLine {
+          line: note_count + rows.error_line(),
+          problem: :not_csv(kind),
+        }
+        :need_input => if columns.is_empty() and not rows.names.is_empty() {
+          columns = find_columns(rows.names, names, lines.number)
+        }
+      }
     }
 
-    match add_line(edit rows, line) {
-      :row => handle(note_count + rows.line, rows.row, columns)
-      :invalid(kind) => fail BadLine {
-        line: note_count + rows.error_line(),
-        problem: :not_csv(kind),
-      }
-      :need_input => if columns.is_empty() and not rows.names.is_empty() {
-        columns = find_columns(rows.names, names, lines.number)
-      }
+    if rows.end() is :invalid(kind) {
+      fail BadLine { line: note_count + rows.error_line(), problem: :not_csv(kind) }
     }
-  }
-
-  if rows.end() is :invalid(kind) {
-    fail BadLine { line: note_count + rows.error_line(), problem: :not_csv(kind) }
+  } catch BadLine(bad) {
+    fail bad.with_hint(has_hash)
   }
 
   if columns.is_empty() { fail BadLine { line: 1, problem: :no_column(names[0]) } }

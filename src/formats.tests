@@ -496,6 +496,11 @@ fn limits_outcome(text: [u8]) -> (BadLine?, List<Limit>) {
   (none, limits_in(text) catch bad { return (bad, []) })
 }
 
+fn as_refused(bad: BadLine, text: Str) -> BadLine {
+  if not text.lines()[bad.line - 1].starts_with("#") { return bad }
+  BadLine { ..bad, problem: :after_hash(bad.problem) }
+}
+
 // The twin has a blank line for each note, and a letter for the # that begins any other line. So
 // what's right doesn't depend on any code that knows about notes.
 test "a file is read or refused just as its twin with no notes and no leading # is" (
@@ -533,7 +538,13 @@ test "a file is read or refused just as its twin with no notes and no leading # 
   }
 
   ending = if has_cr { "\r\n" } else { "\n" }
-  expect limits_outcome(text.join(ending)) == limits_outcome(twin.join(ending))
-  expect outcome_of(() => recording_in(text.join(ending), [70, 1 << 20][rng.below(2)]))
-    == outcome_of(() => recording_in(twin.join(ending)))
+  (noted, clean) = (text.join(ending), twin.join(ending))
+
+  // A refusal also says whether its row begins with #.
+  (bad_limit, listed) = limits_outcome(clean)
+  expect limits_outcome(noted) == (bad_limit.map(bad => as_refused(bad, noted)), listed)
+
+  (bad_reading, test_numbers, values, lines) = outcome_of(() => recording_in(clean))
+  expect outcome_of(() => recording_in(noted, [70, 1 << 20][rng.below(2)]))
+    == (bad_reading.map(bad => as_refused(bad, noted)), test_numbers, values, lines)
 }

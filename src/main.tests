@@ -1202,6 +1202,8 @@ fn run_on(options: Str, lot: Str, limits_text: Str = one_limit) -> CommandResult
   ran
 }
 
+const hint = "(a note needs a space after its #)"
+
 test "a damaged row stops the run, though it begins with #" with scenarios {
   bad_value = "expected a value that fits a 64-bit float, or nan or inf"
   wrong_width = "a row has a different number of cells than the header"
@@ -1211,13 +1213,29 @@ test "a damaged row stops the run, though it begins with #" with scenarios {
     ("unit,test,value,result\n#1,100,5,P\n#paused,40s\n", "line 3: {wrong_width}"),
     ("value,test,result\n5,100,P\n#paused\n#N/A,100,F\n", "line 4: {bad_value}"),
   )
-  expect run_on("--station result", lot) == refusal("lot.csv: {message}")
+  expect run_on("--station result", lot) == refusal("lot.csv: {message} {hint}")
 }
 
 test "a damaged limit stops the run, though it begins with #" with scenarios {
   limits_text = "name,test,low,high\n#1 rail,100,6,\nleakage,200,>0,\n"
   expect run_on("", "test,value\n100,5\n200,1\n", limits_text)
-    == refusal("limits.csv: line 2: expected a low bound such as >=1.5 or >1.5, or a blank")
+    == refusal("limits.csv: line 2: expected a low bound such as >=1.5 or >1.5, or a blank {hint}")
+}
+
+test "the hint about notes goes by the line on which the refused row begins" with scenarios {
+  header = "u,test,low,high,value"
+  bad_test = "expected a test number from 0 to 4294967295"
+  (text, message) = each(
+    ("{header}\n\u{feff}#1,x,,,5", "line 2: {bad_test} {hint}"),
+    ("{header}\n#1,\"\nx\",,,5\n", "line 2: {bad_test} {hint}"),
+    ("{header}\n#1,\"1\n2,2,,,5\n", "line 2: a quote isn't closed {hint}"),
+    ("#{header},test\n", "line 1: {csv.ErrorKind.duplicate_column.message()} {hint}"),
+    ("{header}\n\"\n#1\",x,,,5\n", "line 2: {bad_test}"),
+    ("{header}\n\"#1\",x,,,5\n", "line 2: {bad_test}"),
+    ("#{header}\n#1,\"1\",,,5\n2,x,,,5\n", "line 3: {bad_test}"),
+  )
+  expect run_in_spans(each(7, 1 << 20), text, "limits c") == refusal("c: {message}")
+  expect run_on("", second_file, text) == refusal("limits.csv: {message}")
 }
 
 test "a row that's commented out can't open a quote that hides the next" with scenarios {

@@ -6,6 +6,8 @@ import ./formats
 // Returns what follows the # that a line begins with.
 fn after_hash(line: [u8]) -> [u8]? { formats.without_byte_order_mark(line).strip_prefix("#") }
 
+pub fn has_hash(line: [u8]) -> Bool { after_hash(line) is not none }
+
 // True if one of the line's cells is this name. The line needn't be well-formed CSV.
 fn names_column(line: [u8], name: Str) -> Bool {
   var is_quoted = false

@@ -36,6 +36,7 @@ pub fn Recording.add(edit self, test_number: TestNumber, value: F64, line: Int) 
 // `scanner` reads the lines that it can, and `rows` reads the header and the other rows.
 // - `layout` is none until the header has been read.
 // - `lines` counts the lines so far, and `line_offset` is how many more that is than `rows` counts.
+// - `has_hash` is true if the last row that `rows` was given begins with #.
 pub type Parser {
   rows: csv.LineReader,
   columns: Columns = Columns {},
@@ -43,6 +44,7 @@ pub type Parser {
   pub readonly layout: Layout? = none,
   pub readonly lines: Int = 0,
   line_offset: Int = 0,
+  has_hash: Bool = false,
   pending: Recording = Recording.new(),
 }
 
@@ -66,17 +68,7 @@ fn Parser.find_column(self, name: Str) -> Size {
   formats.find_columns(@rows.names, [name], @lines)[0]
 }
 
-fn Parser.is_note(self, line: [u8]) -> Bool {
-  not @rows.is_mid_row() and notes.is_note(line, own_columns, @layout?.test_column)
-}
-
-fn Parser.add_line(edit self, text: [u8]) {
-  @lines += 1
-  if @is_note(text) {
-    @line_offset += 1
-    return
-  }
-
+fn Parser.add_to_row(edit self, text: [u8]) {
   match formats.add_line(edit @rows, text) {
     :row => {
       layout = @layout else panic("the header comes first")
@@ -108,6 +100,21 @@ fn Parser.add_line(edit self, text: [u8]) {
       }
     }
   }
+}
+
+fn Parser.is_note(self, line: [u8]) -> Bool {
+  not @rows.is_mid_row() and notes.is_note(line, own_columns, @layout?.test_column)
+}
+
+fn Parser.add_line(edit self, text: [u8]) {
+  @lines += 1
+  if @is_note(text) {
+    @line_offset += 1
+    return
+  }
+
+  if not @rows.is_mid_row() { @has_hash = notes.has_hash(text) }
+  @add_to_row(text) catch bad { fail bad.with_hint(@has_hash) }
 }
 
 // Returns the number of bytes that the scanner could read.
@@ -152,7 +159,7 @@ pub fn Parser.add(edit self, text: [u8], enough: Size, handle: fn(Recording)) ->
 // Ends the input. `rest` is what comes after its last LF.
 pub fn Parser.finish(edit self, rest: [u8], handle: fn(Recording)) {
   if not rest.is_empty() { @add_line(rest) }
-  if @rows.end() is :invalid(kind) { fail @not_csv(kind) }
+  if @rows.end() is :invalid(kind) { fail @not_csv(kind).with_hint(@has_hash) }
   if @layout is none { fail BadLine { line: 1, problem: :no_column("test") } }
   if not @pending.lines.is_empty() { @flush(handle) }
 }
