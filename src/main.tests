@@ -1361,3 +1361,8 @@ test "a limit or a whole table of them can be commented out" with scenarios {
       """,
   }
 }
+
+test "a note that ends in a lone CR is refused, and doesn't take the next row" with scenarios {
+  expect run_on("--station result", "test,value,result\n100,5,P\n# paused\r100,9,P\n")
+    == refusal("lot.csv: line 3: a CR isn't followed by an LF")
+}
