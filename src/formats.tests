@@ -548,3 +548,27 @@ test "a file is read or refused just as its twin with no notes and no leading # 
   expect outcome_of(() => recording_in(noted, [70, 1 << 20][rng.below(2)]))
     == (bad_reading.map(bad => as_refused(bad, noted)), test_numbers, values, lines)
 }
+
+test "a file in which any one line ends in a lone CR is refused at that line" (
+  header: Header,
+  has_cr: Bool,
+  seed: u32,
+) {
+  var rng = random.new(seed), lines = List<Text>()
+  for number in 0..8 {
+    while rng.below(2) == 0 {
+      lines.push(any_note(edit rng, takes_any_remark: number == 0 or header is :test_first))
+    }
+
+    lines.push(if number == 0 { "{header.text}" } else { "{number},{number}{good_cells[0]}" })
+  }
+
+  lines.push(any_note(edit rng, takes_any_remark: false))
+
+  ending = if has_cr { "\r\n" } else { "\n" }
+  for line in 1..=lines.size {
+    text = "{lines[..line].join(ending)}\r{lines[line..].join(ending)}"
+    expect limits_outcome(text).0?.line == line
+    expect outcome_of(() => recording_in(text, 1 << 20)).0?.line == line
+  }
+}
