@@ -37,8 +37,7 @@
 - A line names a column if one of its cells is that name, quoted or not. So `#test,value` is a note
   above the header, and `#8" wafers,test,value` is a header, which is refused for its quote.
 - A refused header that begins with `#` gets the reminder about notes, as a row does.
-- A note runs to the next LF, so a lone CR is part of it. It may follow a byte order mark on any
-  line, but not a space.
+- A note may follow a byte order mark on any line, but not a space.
 - A header that repeats a column that's used is refused. Other columns may share a name.
 - All the files are read before anything is printed, so bad input never gives part of a report.
 - If several lines or files are bad, the first is the one reported.

@@ -139,12 +139,13 @@ pub fn each_row<E>(
     while lines.next(() => source()) catch streams.LineTooLong(_) { panic("lines have no limit") } {
       line = lines.line_with_ending()
       if not rows.is_mid_row() {
-        if notes.is_note(line, names, columns.first()) {
+        is_note = notes.is_note(line, names, columns.first())
+        has_hash = not is_note and notes.has_hash(line)
+        if is_note {
+          notes.refuse_lone_cr(line, lines.number)
           note_count += 1
           continue
         }
-
-        has_hash = notes.has_hash(line)
       }
 
       match add_line(edit rows, line) {

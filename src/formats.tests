@@ -423,7 +423,7 @@ test "no bytes in notes change anything but the line numbers" (
   var text = List<u8>(), lines = List<Int>()
   for i, together in written {
     for (start, bytes) in together {
-      var note = concat([start.text, bytes.filter(byte => byte != '\n'), ending])
+      var note = concat([start.text, bytes.filter(byte => byte is not '\r' | '\n'), ending])
 
       // Above the header, a note that names the columns needs a space after its #.
       if i == 0 and note.contains("test") { note = note.replace("#", "# ") }

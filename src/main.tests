@@ -1366,3 +1366,10 @@ test "a note that ends in a lone CR is refused, and doesn't take the next row" w
   expect run_on("--station result", "test,value,result\n100,5,P\n# paused\r100,9,P\n")
     == refusal("lot.csv: line 3: a CR isn't followed by an LF")
 }
+
+test "a note with a lone CR anywhere in it is refused, with no hint about notes" with scenarios {
+  text = "u,test,low,high,value\n#1,\"1\",,,5\n" + each("#a\rb\r\n", "# a\r\r\n", "#\r")
+  message = "line 3: a CR isn't followed by an LF"
+  expect run_in_spans(each(7, 1 << 20), text, "limits c") == refusal("c: {message}")
+  expect run_on("", second_file, text) == refusal("limits.csv: {message}")
+}
