@@ -12,6 +12,22 @@ test "a round's figure is scaled up to all the readings, and a stall doesn't mov
   expect naive.samples_ns.size == if batches == 10_000 { share_count } else { min_rounds }
 }
 
+// The naive lookup finds a unit's last tests last, and they're in a smaller batch than its first.
+test "a batch counts for as many readings as it has, though large and small ones take turns" {
+  var deck = Deck {}
+  (large, small) = (each(1, 2, 5), each(256, 300, 500))
+  for _ in 0..48 {
+    for _ in 0..large {
+      deck.deal(Share { readings: 1024, sampled: 1024, naive_ns: 1024 })
+    }
+
+    deck.deal(Share { readings: small, sampled: small, naive_ns: 3 * small })
+  }
+
+  whole = F64(48 * (large * 1024 + 3 * small))
+  expect (deck.single_pass_report().cases[0].median() / whole - 1.0).abs() < 0.05
+}
+
 test "readings are kept only while they're few" {
   var stopwatch = Stopwatch.new(), batch = Batch.new()
   for _ in 0..max_kept_readings / 2 { batch.add(1, 0.0) }

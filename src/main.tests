@@ -1373,3 +1373,61 @@ test "a note with a lone CR anywhere in it is refused, with no hint about notes"
   expect run_in_spans(each(7, 1 << 20), text, "limits c") == refusal("c: {message}")
   expect run_on("", second_file, text) == refusal("limits.csv: {message}")
 }
+
+// On this clock, any call that's timed takes 10 ms, however little it does. So it shows
+// only what timing a call adds, which is too much if the call has few readings.
+shared type TickingClock { now: Int = 0 }
+
+TickingClock is FineClock {
+  fn nanos(edit self) -> Int {
+    @now += 10_000_000
+    @now
+  }
+}
+
+// Returns the naive lookup's and the table's time in ms, for 9,000 readings in files of these
+// sizes.
+fn timings_of(file_sizes: [Int], unused_width: Size, span_size: SpanSize) -> (F64, F64) {
+  row = "100,5,{"x".repeat(unused_width)}\n"
+  var timings = ""
+  with_tool(
+    () => with FineClock = TickingClock {} {
+      command(span_size, (table, batch) => table.check(batch))
+    },
+    () => {
+      var names = List<Text>(), left = 9000
+      while left > 0 {
+        size = min(file_sizes[names.size % file_sizes.size], left)
+        write_file("f{names.size}", "test,value,unused\n{row.repeat(size)}")
+        names.push("f{names.size}")
+        left -= size
+      }
+
+      timings = run_command("limits {names.join(" ")}").stdout.split_text("\n\n").list()[1]
+    },
+  )
+
+  times = timings.lines()[2..4].map(line => {
+    [_, number, "ms", ..] = line.words().list() else panic("expected a time in ms")
+    number.to_float() else panic("expected a number")
+  })
+
+  (times[0], times[1])
+}
+
+type FileSize = Int where 100 <= it <= 3000
+type FileSizes = List<FileSize> where 1 <= it.size <= 4
+type LargeSpan = Int where 10_000 <= it <= 300_000
+
+test "no files, width of rows or spans make the timings stand on short calls" (
+  file_sizes: FileSizes,
+  unused_width: u8,
+  span_size: LargeSpan,
+) with scenarios {
+  set_time_limit(120s)
+
+  // Both figures are as if no call had fewer than 256 readings, and the table's as if none had
+  // more.
+  (naive_ms, table_ms) = timings_of(file_sizes, unused_width, span_size)
+  expect table_ms == (10.0 * 9000.0 / 256.0).round() and naive_ms <= table_ms
+}
