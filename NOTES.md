@@ -22,6 +22,8 @@
     Later lines never change what a line is.
 14. Every line number that's printed is the one that an editor shows, so a note counts, and so does a
     line break in a quoted cell.
+15. Neither the width of the rows nor a division into files of hundreds of readings or more changes
+    the reported times beyond noise.
 
 ## Other rules
 - Numbers are rounded to the nearest 64-bit float before they're compared, so a reading that differs

@@ -3,6 +3,9 @@
 //
 // The naive time is that of `limits.look_up`, which searches as the old checker did. That's too
 // slow to run on every reading, so it's timed on a sample of each batch.
+//
+// The figures mustn't depend on how the readings lie in files. So the short batches that end a file
+// or a span are timed together, and the table is always timed on as many readings, in a warm cache.
 import random
 import extra/timing
 import ./compiled
@@ -15,6 +18,10 @@ const repeated = timing.Options { time_per_case: 1ms, rounds: 10 }
 // One pass over this few readings would mostly time the clock and a cold cache, so they're kept and
 // checked repeatedly.
 const max_kept_readings = 8192
+
+// The table is timed on this many of a batch's readings, which is a whole number of its blocks. On
+// fewer, either checker's time would be too much that of making a call and reading the clock.
+const min_timed = 256
 
 // Batches are dealt out in turn, so each share is a sample of the whole run. The number is prime so
 // that it doesn't fall in step with the order of a unit's tests.
@@ -31,12 +38,19 @@ const limits_per_step = 32
 // However many limits there are, at least one reading in this many is sampled.
 const max_step = 64
 
-// `naive_ns` is the time for the `sampled` readings, and `compiled_ns` for all of them.
-type Share { readings: Int = 0, sampled: Int = 0, naive_ns: Int = 0, compiled_ns: Int = 0 }
+// `naive_ns` is the time for `sampled` of the readings, and `compiled_ns` for `checked` of them.
+type Share {
+  readings: Int = 0,
+  sampled: Int = 0,
+  checked: Int = 0,
+  naive_ns: Int = 0,
+  compiled_ns: Int = 0,
+}
 
 fn Share.add(edit self, other: Share) {
   @readings += other.readings
   @sampled += other.sampled
+  @checked += other.checked
   @naive_ns += other.naive_ns
   @compiled_ns += other.compiled_ns
 }
@@ -53,15 +67,22 @@ fn Deck.deal(edit self, share: Share) {
   @dealt += 1
 }
 
+// `waiting` has the readings that are too few to time yet, and `scanned` the vector scan's verdicts
+// on them.
+type Times { deck: Deck = Deck {}, waiting: Batch = Batch.new(), scanned: List<Verdict> = [] }
+  claim @waiting.values.size < min_timed
+
+spec fn Times.readings(self) -> Int { @deck.readings() + @waiting.values.size }
+
 // `kept` has all the readings so far, or is none if there are too many.
-pub type Stopwatch { deck: Deck, kept: Batch? }
+pub type Stopwatch { times: Times, kept: Batch? }
   // Whether readings are timed repeatedly depends only on how many there are.
   claim match @kept {
-    some(kept) => kept.values.size == @deck.readings() <= max_kept_readings
-    none => @deck.readings() > max_kept_readings
+    some(kept) => kept.values.size == @times.readings() <= max_kept_readings
+    none => @times.readings() > max_kept_readings
   }
 
-pub fn Stopwatch.new() -> Stopwatch { Stopwatch { deck: Deck {}, kept: Batch.new() } }
+pub fn Stopwatch.new() -> Stopwatch { Stopwatch { times: Times {}, kept: Batch.new() } }
 
 fn keep_if_few(edit kept: Batch?, batch: Batch) {
   if edit kept is some(all) and all.size() + batch.size() <= max_kept_readings {
@@ -69,11 +90,6 @@ fn keep_if_few(edit kept: Batch?, batch: Batch) {
   } else {
     kept = none
   }
-}
-
-pub fn Stopwatch.append(edit self, other: Stopwatch) {
-  for share in other.deck.shares { @deck.deal(share) }
-  if other.kept is some(batch) { keep_if_few(edit @kept, batch) } else { @kept = none }
 }
 
 // Cuts a batch's positions into even stretches, and picks one from each. It picks at random, since
@@ -84,6 +100,91 @@ fn sample_positions(size: Size, limit_count: Size, seed: Int) -> List<Int> {
   List.filled_by(count, i => rng.between(i * size / count, (i + 1) * size / count - 1))
 }
 
+// `scanned` has the vector scan's verdicts on the batch.
+fn time_batch(
+  batch: Batch,
+  scanned: [Verdict],
+  listed: [Limit],
+  compiled: fn(Batch) -> List<Verdict>,
+) -> Share {
+  claim result.readings == batch.size()
+
+  // The naive time is that of the plain lookup, on all the limits, and never the vector scan's.
+  // The clock is read twice for the table, and a third time to start the naive time.
+  claim limits.check_naively.calls.size == 1
+  claim before limits.check_naively(searched) { identical(searched, listed) }
+  claim before limits.check_naively { FineClock.nanos.calls.size == 3 }
+  claim never uses LimitList.check
+
+  var first = Batch.new()
+  first.extend(batch.test_numbers.first_items(min_timed), batch.values.first_items(min_timed))
+
+  // Reading a file pushes the table out of the cache, and wider rows push more of it out.
+  untimed_verdicts = compiled(first)
+
+  compiled_start = FineClock.nanos()
+  compiled_verdicts = compiled(first)
+  compiled_ns = FineClock.nanos() - compiled_start
+
+  positions = sample_positions(batch.size(), listed.size, seed: compiled_start)
+  var sample = Batch.new()
+  for at in positions { sample.add(batch.test_numbers[at], batch.values[at]) }
+
+  naive_start = FineClock.nanos()
+  plain_verdicts = limits.check_naively(listed, sample)
+  naive_ns = FineClock.nanos() - naive_start
+
+  // Using these verdicts also stops the compiler from leaving out the work that's timed.
+  if compiled_verdicts != untimed_verdicts { panic("the table gives the same verdicts twice") }
+  for i, at in positions {
+    if plain_verdicts[i] != scanned[at] { panic("the vector scan agrees with the plain lookup") }
+  }
+
+  Share {
+    readings: batch.size(),
+    sampled: sample.size(),
+    checked: first.size(),
+    naive_ns,
+    compiled_ns,
+  }
+}
+
+// Times a batch, or if it's short, adds it to those that are waiting and times them once it can.
+fn Times.add(
+  edit self,
+  batch: Batch,
+  scanned: [Verdict],
+  listed: [Limit],
+  compiled: fn(Batch) -> List<Verdict>,
+) {
+  claim @readings() == (old self).readings() + batch.size()
+  claim before time_batch(timed, _, searched) {
+    timed.size() >= min_timed and identical(searched, listed)
+  }
+
+  if batch.size() >= min_timed {
+    return @deck.deal(time_batch(batch, scanned, listed, compiled))
+  }
+
+  @waiting.extend(batch.test_numbers, batch.values)
+  @scanned.extend(scanned)
+  if @waiting.size() >= min_timed {
+    @deck.deal(time_batch(@waiting, @scanned, listed, compiled))
+    @waiting.clear()
+    @scanned.clear()
+  }
+}
+
+// Returns the times of all the readings. Any that are still waiting are too few to sway a round.
+fn Times.finished(self, listed: [Limit], compiled: fn(Batch) -> List<Verdict>) -> Deck {
+  claim result.readings() == @readings()
+  claim before time_batch(_, _, searched) { identical(searched, listed) }
+
+  var deck = @deck
+  if @waiting.size() > 0 { deck.deal(time_batch(@waiting, @scanned, listed, compiled)) }
+  deck
+}
+
 // Returns each checker's verdicts on the whole batch.
 pub fn Stopwatch.time(
   edit self,
@@ -92,38 +193,27 @@ pub fn Stopwatch.time(
   compiled: fn(Batch) -> List<Verdict>,
 ) -> (List<Verdict>, List<Verdict>) {
   claim result.0 == lookup.check(batch) and result.1 == compiled(batch)
+  claim @times.readings() == (old @times).readings() + batch.size()
+  claim before time_batch(_, _, searched) { identical(searched, lookup.listed) }
 
-  // The naive time is that of the plain lookup, on all the limits, and never the vector scan's.
-  // The clock is read twice for the table, and a third time to start the naive time.
-  claim limits.check_naively.calls.size == 1
-  claim before limits.check_naively(searched) { identical(searched, lookup.listed) }
-  claim before limits.check_naively { FineClock.nanos.calls.size == 3 }
-  claim before LimitList.check { FineClock.nanos never called }
-
-  naive_verdicts = lookup.check(batch)
-
-  compiled_start = FineClock.nanos()
-  compiled_verdicts = compiled(batch)
-  compiled_ns = FineClock.nanos() - compiled_start
-
-  positions = sample_positions(batch.size(), lookup.listed.size, seed: compiled_start)
-  var sample = Batch.new()
-  for at in positions { sample.add(batch.test_numbers[at], batch.values[at]) }
-
-  naive_start = FineClock.nanos()
-  plain_verdicts = limits.check_naively(lookup.listed, sample)
-  naive_ns = FineClock.nanos() - naive_start
-
-  // Using these verdicts also stops the compiler from leaving out the work that's timed.
-  for i, at in positions {
-    if plain_verdicts[i] != naive_verdicts[at] {
-      panic("the vector scan agrees with the plain lookup")
-    }
-  }
-
-  @deck.deal(Share { readings: batch.size(), sampled: sample.size(), naive_ns, compiled_ns })
+  verdicts = (lookup.check(batch), compiled(batch))
+  @times.add(batch, verdicts.0, lookup.listed, compiled)
   keep_if_few(edit @kept, batch)
-  (naive_verdicts, compiled_verdicts)
+  verdicts
+}
+
+pub fn Stopwatch.append(
+  edit self,
+  other: Stopwatch,
+  lookup: LimitList,
+  compiled: fn(Batch) -> List<Verdict>,
+) {
+  claim @times.readings() == (old @times).readings() + other.times.readings()
+  claim before time_batch(_, _, searched) { identical(searched, lookup.listed) }
+
+  for share in other.times.deck.shares { @times.deck.deal(share) }
+  @times.add(other.times.waiting, other.times.scanned, lookup.listed, compiled)
+  if other.kept is some(batch) { keep_if_few(edit @kept, batch) } else { @kept = none }
 }
 
 // Each round's figure is the time that all the readings would take at that round's rate.
@@ -131,7 +221,12 @@ fn Deck.single_pass_report(self) -> timing.Report {
   readings = @shares.sum(share => share.readings)
   count = min(max(readings / readings_per_round, min_rounds), @shares.size)
   var rounds = List.filled(count, Share {})
-  for i, share in @shares { rounds[i % count].add(share) }
+
+  // The median counts every round alike, so they're kept about the same size.
+  for share in @shares {
+    smallest = rounds.find_min_by(round => round.readings) else panic("there's a round")
+    rounds[smallest].add(share)
+  }
 
   total = F64(readings)
   naive = timing.Case {
@@ -141,14 +236,14 @@ fn Deck.single_pass_report(self) -> timing.Report {
     unit: " readings",
   }
 
-  samples_ns = rounds.map(round => F64(round.compiled_ns) * total / F64(round.readings))
+  samples_ns = rounds.map(round => F64(round.compiled_ns) * total / F64(round.checked))
   timing.Report { cases: [naive, timing.Case { ..naive, name: "compiled", samples_ns }] }
 }
 
 // Says how the naive lookup searches, and which readings it was timed on.
-fn Stopwatch.naive_note(self) -> Text {
-  readings = @deck.shares.sum(share => share.readings)
-  timed = if @kept is none { @deck.shares.sum(share => share.sampled) } else { readings }
+fn Stopwatch.naive_note(self, deck: Deck) -> Text {
+  readings = deck.shares.sum(share => share.readings)
+  timed = if @kept is none { deck.shares.sum(share => share.sampled) } else { readings }
   extent: Text = if timed == readings {
     "every reading"
   } else {
@@ -165,6 +260,7 @@ pub fn Stopwatch.report(self, listed: [Limit], check_compiled: fn(Batch) -> List
   // The vector scan isn't what a station runs, so it's never timed.
   claim never uses LimitList.check
 
+  deck = @times.finished(listed, check_compiled)
   checking = if @kept is some(kept) {
     all_readings = timing.inputs_with_size([kept], " readings", batch => batch.size())
     timing.run(repeated, (edit bench) => {
@@ -172,7 +268,7 @@ pub fn Stopwatch.report(self, listed: [Limit], check_compiled: fn(Batch) -> List
       bench.time("compiled", all_readings, batch => check_compiled(batch))
     })
   } else {
-    @deck.single_pass_report()
+    deck.single_pass_report()
   }
 
   // A station compiles its limits once, so that's timed apart from the checking.
@@ -182,6 +278,6 @@ pub fn Stopwatch.report(self, listed: [Limit], check_compiled: fn(Batch) -> List
   })
 
   "Time to check all the recorded readings:\n{checking.comparison_text("naive").trim_end()}\n"
-    + "{@naive_note()}\n\n"
+    + "{@naive_note(deck)}\n\n"
     + "Time to compile the limits, which is done once:\n{compiling.text().trim_end()}"
 }

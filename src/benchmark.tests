@@ -3,7 +3,13 @@ test "a round's figure is scaled up to all the readings, and a stall doesn't mov
   batches = each(9, 300, 10_000)
   for i in 0..batches {
     stall = if i == 3 { 1_000_000_000 } else { 0 }
-    deck.deal(Share { readings: 1000, sampled: 20, naive_ns: 400, compiled_ns: 2000 + stall })
+    deck.deal(Share {
+      readings: 1000,
+      sampled: 20,
+      checked: 250,
+      naive_ns: 400,
+      compiled_ns: 500 + stall,
+    })
   }
 
   [naive, table] = deck.single_pass_report().cases else panic("expected two cases")
@@ -43,7 +49,7 @@ test "the readings of joined spans are kept in order" {
     var span = Stopwatch.new(), batch = Batch.new()
     batch.add(test_number, 0.0)
     _ = span.time(batch, LimitList([]), _ => [])
-    whole.append(span)
+    whole.append(span, LimitList([]), _ => [])
   }
 
   expect whole.kept?.test_numbers == [1, 2]
@@ -80,7 +86,7 @@ fn note_after(batches: Int, limit_count: Size) -> Text {
   var stopwatch = Stopwatch.new(), batch = Batch.new()
   for i in 0..1024 { batch.add(u32(i % 100), 1.0) }
   for _ in 0..batches { _ = stopwatch.time(batch, lookup, _ => []) }
-  stopwatch.naive_note()
+  stopwatch.naive_note(stopwatch.times.deck)
 }
 
 test "the report says how the naive lookup searches, and how many readings were timed" {

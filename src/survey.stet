@@ -196,7 +196,12 @@ fn read_stream(edit reader: io.Reader, edit into: [u8]) -> Size {
 // `mistake` is what stopped it early, which may only be the result of a wrong guess.
 type Span { start: Int, end: Int, lines: Int, survey: Survey, mistake: BadLine? = none }
 
-fn Span.append(edit self, take next: Span) {
+fn Span.append(
+  edit self,
+  take next: Span,
+  lookup: LimitList,
+  check_compiled: fn(Batch) -> List<Verdict>,
+) {
   require next.start == @end
 
   spec earlier = old @survey.findings
@@ -253,11 +258,11 @@ fn Span.append(edit self, take next: Span) {
   }
 
   if next.mistake is some(bad) { fail BadLine { ..bad, line: @lines + bad.line } }
+  @survey.stopwatch.append(next.survey.stopwatch, lookup, check_compiled)
   @survey.findings.append(next.survey.findings, @lines)
   @survey.audit.append(next.survey.audit, @lines)
   @survey.units.append(next.survey.units)
   @survey.unknown.append(next.survey.unknown)
-  @survey.stopwatch.append(next.survey.stopwatch)
   @lines += next.lines
   @end = next.end
 }
@@ -370,9 +375,13 @@ fn Survey.add_in_spans(
 
       (until, span) = take guess
       if span.start == done.end {
-        done.append(span)
+        done.append(span, lookup, check_compiled)
       } else if done.end < min(until, size) {
-        done.append(large.read_span(done.end, until, lookup, check_compiled))
+        done.append(
+          large.read_span(done.end, until, lookup, check_compiled),
+          lookup,
+          check_compiled,
+        )
       }
     },
   )

@@ -9,6 +9,8 @@ awk 'BEGIN {
   for (t = 1; t <= 1030; t++) print t ",>=4.75,<=5.25" > "limits.csv"
 
   for (i = 0; i < 238; i++) letters = letters "x"
+  for (i = 0; i < 20; i++) page = page letters
+  print "test,value,unused" > "huge.csv"
   print "test,value" > "one.csv"
   print "test,value,unused" > "wide.csv"
   for (u = 10; u < 30; u++) {
@@ -17,11 +19,14 @@ awk 'BEGIN {
       print t ",5.0123" > "one.csv"
       print t ",5.0123" > ("unit" u ".csv")
       print t ",5.0123," letters > "wide.csv"
+      print t ",5.0123," page > "huge.csv"
     }
   }
 }'
 
-layouts="one unit wide"
+tail -n +2 one.csv | split -l 127 --filter '(echo test,value; cat) > $FILE.csv' - small
+
+layouts="one unit wide huge small"
 
 # The layouts take turns, so that a busy moment affects them alike.
 for _ in $(seq 20); do
