@@ -1,3 +1,5 @@
+import ./clocks { TickingClock }
+
 test "a round's figure is scaled up to all the readings, and a stall doesn't move the median" {
   var deck = Deck {}
   batches = each(9, 300, 10_000)
@@ -95,4 +97,31 @@ test "the report says how the naive lookup searches, and how many readings were 
   expect note_after(9, 4) == "{how}It was timed on every reading."
   expect note_after(9, 128)
     == "{how}It was timed on 2,304 of the 9,216 readings, spread over the run, and scaled to all."
+}
+
+type BatchSizes = List<BatchSize> where it.size <= 4
+type Spans = List<BatchSizes> where it.size <= 4
+
+test "no batches, in any spans, make the timings stand on short calls" (spans: Spans)
+    with FineClock = TickingClock {} {
+  lookup = LimitList([])
+  var whole = Stopwatch.new()
+
+  // The first span has enough readings for a figure, whatever the others have.
+  for sizes in [List.filled(min_rounds, 256)] + spans.map(span => span.map(size => Int(size))) {
+    var span = Stopwatch.new()
+    for size in sizes {
+      var batch = Batch.new()
+      batch.extend(List.filled(size, u32(1)), List.filled(size, 0.0))
+      _ = span.time(batch, lookup, _ => [])
+    }
+
+    whole.append(span, lookup, _ => [])
+  }
+
+  deck = whole.times.finished([], _ => [])
+  [naive, table] = deck.single_pass_report().cases else panic("expected two cases")
+  readings = F64(min_rounds * 256 + spans.sum(span => span.sum()))
+  expect table.mean_input_size == readings
+  expect table.median() == 1e7 * readings / 256.0 and naive.median() <= table.median()
 }

@@ -2,6 +2,7 @@
 import csv
 import sim
 import server/scenarios { CommandResult, run_command, write_file }
+import ./clocks { TickingClock }
 
 const limits_file = "test,low,high\n100,>=4.75,<=5.25\n200,>0,<0.5\n300,,<=85\n400,,\n"
 const first_file = "test,value\n100,5.25\n200,0.5\n\n200,0\n300,-inf\n300,nan\n999,1\n400,1\n"
@@ -1374,17 +1375,6 @@ test "a note with a lone CR anywhere in it is refused, with no hint about notes"
   expect run_on("", second_file, text) == refusal("limits.csv: {message}")
 }
 
-// On this clock, any call that's timed takes 10 ms, however little it does. So it shows
-// only what timing a call adds, which is too much if the call has few readings.
-shared type TickingClock { now: Int = 0 }
-
-TickingClock is FineClock {
-  fn nanos(edit self) -> Int {
-    @now += 10_000_000
-    @now
-  }
-}
-
 // Returns the naive lookup's and the table's time in ms, for 9,000 readings in files of these
 // sizes.
 fn timings_of(file_sizes: [Int], unused_width: Size, span_size: SpanSize) -> (F64, F64) {
@@ -1415,16 +1405,12 @@ fn timings_of(file_sizes: [Int], unused_width: Size, span_size: SpanSize) -> (F6
   (times[0], times[1])
 }
 
-type FileSize = Int where 100 <= it <= 3000
-type FileSizes = List<FileSize> where 1 <= it.size <= 4
-type LargeSpan = Int where 10_000 <= it <= 300_000
-
-test "no files, width of rows or spans make the timings stand on short calls" (
-  file_sizes: FileSizes,
-  unused_width: u8,
-  span_size: LargeSpan,
-) with scenarios {
+// benchmark.tests tries this on any batches, which is much quicker than reading them from files.
+test "neither many files nor wide rows make the timings stand on short calls" with scenarios {
   set_time_limit(120s)
+
+  (file_sizes, unused_width, span_size): (List<Int>, Size, SpanSize) =
+    each(([1030, 100], 0, 1 << 20), ([9000], 20, 3000))
 
   // Both figures are as if no call had fewer than 256 readings, and the table's as if none had
   // more.
