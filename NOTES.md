@@ -8,8 +8,8 @@
 5. A reading for a test with no limits is reported as unknown, never as a pass.
 6. Every reading where the verdicts differ is reported, and then the run doesn't succeed. Every row
    that was read is in the tally. Both hold however large the file is.
-7. No reading or limit is skipped or guessed at: every line that isn't blank, or a note by README.md's
-   rule, is read or stops the run.
+7. No reading or limit is skipped or guessed at: every line that isn't blank, or a note by
+   README.md's rule, is read or stops the run.
 8. The exit code is 0 only if some recorded reading had limits and the checkers differed nowhere.
 9. What an unused column holds, so long as it's well-formed CSV, never changes a verdict, a count or
    a line number. The one exception is a first cell that makes its line a note.
