@@ -6,23 +6,20 @@
 3. A missing bound never rejects a reading.
 4. A reading equal to an exclusive bound always fails.
 5. A reading for a test with no limits is reported as unknown, never as a pass.
-6. Every reading where the verdicts differ is reported, and then the run doesn't succeed. Every row
-   that was read is in the tally. Both hold however large the file is.
-7. No reading or limit is skipped or guessed at: every line that isn't blank, or a note by
-   README.md's rule, is read or stops the run.
-8. The exit code is 0 only if some recorded reading had limits and the checkers differed nowhere.
-9. What an unused column holds, so long as it's well-formed CSV, never changes a verdict, a count or
-   a line number. The one exception is a first cell that makes its line a note.
-10. With `--station`, the exit code is 0 only if some reading matched and none is an escape or an
-    overkill.
-11. With `--station`, every recorded reading is counted as exactly one of matched, an escape, an
-    overkill or not compared, and every escape and overkill is listed, however large the file is.
-12. A unit's outcome never depends on the order of its rows, or on how far apart they lie in the file.
-13. A note never changes a verdict, a count or which line is the header, however large the file is.
-    Later lines never change what a line is.
-14. Every line number that's printed is the one that an editor shows, so a note counts, and so does a
+6. No reading or limit is skipped or guessed at: every line that isn't blank, or a note by
+   README.md's rule, is read or stops the run. Later lines never change what a line is.
+7. However large a file is, every reading is in the tally and every difference is listed. With
+   `--station`, every recorded reading is also counted as exactly one of matched, an escape, an
+   overkill or not compared, and every escape and overkill is listed.
+8. The exit code is 0 only if the checkers differed nowhere and some recorded reading had limits.
+   With `--station`, some reading also has to match, and none may be an escape or an overkill.
+9. A unit's outcome never depends on the order of its rows, or on how far apart they lie in the file.
+10. However large a file is, neither a note nor what an unused column holds ever changes a verdict, a
+    count or which line is the header. That's so long as the column is well-formed CSV, and isn't a
+    first cell that makes its line a note.
+11. Every line number that's printed is the one that an editor shows, so a note counts, and so does a
     line break in a quoted cell.
-15. Neither the width of the rows nor a division into files of hundreds of readings or more changes
+12. Neither the width of the rows nor a division into files of hundreds of readings or more changes
     the reported times beyond noise.
 
 ## Other rules
@@ -40,18 +37,15 @@
   above the header, and `#8" wafers,test,value` is a header, which is refused for its quote.
 - A refused header that begins with `#` gets the reminder about notes, as a row does.
 - A note may follow a byte order mark on any line, but not a space.
-- A header that repeats a column that's used is refused. Other columns may share a name.
-- All the files are read before anything is printed, so bad input never gives part of a report.
+- A header has to name each column that's used just once, including those that `--station` and
+  `--unit` name, and a byte that isn't UTF-8 in one of their cells stops the run. Other columns may
+  share a name.
 - If several lines or files are bad, the first is the one reported.
 - What's added to a file after it has been opened is left out. A file that shrinks while it's being
   read stops the run. Both hold for the limits too, and at any size.
-- The tally counts the naive lookup's verdicts. A difference on a boundary probe fails the run just
-  as one on a recorded reading does, but probes aren't timed.
-- Timings never affect the exit code.
+- A difference on a boundary probe fails the run just as one on a recorded reading does, but probes
+  are neither timed nor compared with the station.
 - The station is compared with the compiled table's verdicts, even where the naive lookup's differ.
-  Boundary probes aren't compared with it.
-- The columns that `--station` and `--unit` name are used columns. So every reading file has to have
-  each just once, and a byte that isn't UTF-8 in one of their cells stops the run.
 - Units are told apart by their exact text, less the spaces around it, so `A1` isn't `a1` and `7`
   isn't `07`. A control character in a unit is printed as U+FFFD, as one in a file's name is.
 - A reading is "on a bound" if it equals either bound of its test, whether inclusive or exclusive.
