@@ -1417,3 +1417,106 @@ test "neither many files nor wide rows make the timings stand on short calls" wi
   (naive_ms, table_ms) = timings_of(file_sizes, unused_width, span_size)
   expect table_ms == (10.0 * 9000.0 / 256.0).round() and naive_ms <= table_ms
 }
+
+test "zeros, infinities and bounds that cross are judged as numbers" with scenarios {
+  limits_text = "test,low,high\n1,>0,\n2,>=0,<inf\n3,>=2,<=1\n"
+  lot = "test,value,result\n1,-0,P\n1,inf,P\n2,-0.0,P\n2,inf,P\n3,1.5,F\n3,3,F\n"
+  expect run_on("--verdicts --station result", lot, limits_text) == CommandResult {
+    exit_code: 4,
+    stdout: """
+      lot.csv:2: test 1, value -0: too_low
+      lot.csv:3: test 1, value Infinity: pass
+      lot.csv:4: test 2, value -0: pass
+      lot.csv:5: test 2, value Infinity: too_high
+      lot.csv:6: test 3, value 1.5: too_low
+      lot.csv:7: test 3, value 3: too_high
+                       readings  pass  too_low  too_high  not_a_number  unknown  differ
+      lot.csv                 6     2        2         2             0        0       0
+      boundary probes        36     9       16         6             3        2       0
+
+      lot.csv:2: test 1, value -0: overkill, table says too_low
+      lot.csv:5: test 2, value Infinity: overkill, table says too_high
+      Test 1: escapes 0, overkills 1, on a bound 1.
+      Test 2: escapes 0, overkills 1, on a bound 1.
+               matched  escapes  overkills  not_compared
+      lot.csv        4        0          2             0
+
+      CHANGED: the table overturns the station on 2 readings.
+
+      """,
+  }
+}
+
+test "the highest test number is read, and a value is rounded before it's judged" with scenarios {
+  limits_text = "test,low,high\n4294967295,,<0.5\n0,>=-1.5e-3,\n"
+  lot = "test,value,result\n4294967295,0.49999999999999999999,P\n"
+    + "4294967295,0.49999999999999994,P\n000,-0.0015,P\n4294967294,1,P\n"
+  expect run_on("--verdicts --station result", lot, limits_text) == CommandResult {
+    exit_code: 4,
+    stdout: """
+      lot.csv:2: test 4294967295, value 0.5: too_high
+      lot.csv:3: test 4294967295, value 0.49999999999999994: pass
+      lot.csv:4: test 0, value -0.0015: pass
+      lot.csv:5: test 4294967294, value 1: unknown
+                       readings  pass  too_low  too_high  not_a_number  unknown  differ
+      lot.csv                 4     2        0         1             0        1       0
+      boundary probes        18     9        2         3             2        2       0
+      Test 4294967294 has no limits: 1 reading unknown.
+
+      lot.csv:2: test 4294967295, value 0.5: overkill, table says too_high
+      Test 4294967295: escapes 0, overkills 1, on a bound 1.
+               matched  escapes  overkills  not_compared
+      lot.csv        2        0          1             1
+
+      CHANGED: the table overturns the station on 1 reading.
+
+      """,
+  }
+}
+
+test "a quoted cell may hide a note and a row, and units go by their exact text" with scenarios {
+  limits_text = "test,low,high\n100,>=4.75,<=5.25\n"
+  lot =
+    "unit,x,test,value,result,x\n7,\"lid open\n# 40 s\n7,,100,9,P,\",100,5,F,\n  \n07,,100,9,P,\n"
+  expect run_on("--verdicts --station result --unit unit", lot, limits_text) == CommandResult {
+    exit_code: 4,
+    stdout: """
+      lot.csv:2: test 100, value 5: pass
+      lot.csv:6: test 100, value 9: too_high
+                       readings  pass  too_low  too_high  not_a_number  unknown  differ
+      lot.csv                 2     1        0         1             0        0       0
+      boundary probes        13     4        4         2             1        2       0
+
+      lot.csv:2: test 100, value 5: escape, table says pass
+      lot.csv:6: test 100, value 9: overkill, table says too_high
+      Test 100: escapes 1, overkills 1, on a bound 0.
+      lot.csv: unit 7: escape
+      lot.csv: unit 07: overkill
+               matched  escapes  overkills  not_compared  units  unit_escapes  unit_overkills
+      lot.csv        0        1          1             0      2             1               1
+
+      CHANGED: the table overturns the station on 2 readings.
+
+      """,
+  }
+}
+
+test "a number or a header that's in doubt is refused at its line" with scenarios {
+  expect run_on("", "test,value\n100,5\n", "{one_limit}200,>nan,\n")
+    == refusal("limits.csv: line 3: expected a low bound such as >=1.5 or >1.5, or a blank")
+  expect run_on("", "test,value\n100,5\n100,1e999\n100,five\n")
+    == refusal("lot.csv: line 3: expected a value that fits a 64-bit float, or nan or inf")
+  expect run_on("", "test,value,value\n100,5,9\n")
+    == refusal("lot.csv: line 1: {csv.ErrorKind.duplicate_column.message()}")
+}
+
+test "a note with a comma and no space is refused among serials that begin with #" with scenarios {
+  expect run_on("", "serial,test,value\n#12,100,5\n#paused,40s\n")
+    == refusal("lot.csv: line 3: a row has a different number of cells than the header {hint}")
+}
+
+test "--unit is refused without --station, though no file has the station's verdicts"
+    with scenarios {
+  ran = run_on("--unit unit", "unit,test,value\nA1,100,5\n")
+  expect ran.exit_code == 2 and ran.stdout == "" and ran.stderr.contains("--unit needs --station")
+}
