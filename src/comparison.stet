@@ -316,24 +316,3 @@ pub fn UnknownTests.lines(self) -> List<Text> {
     "Test {entry.key} has no limits: {entry.value.with_noun("reading", "readings")} unknown."
   })
 }
-
-// `has_limits` is true if any recorded reading has. Agreeing on the others doesn't clear the table.
-pub fn conclusion(differences: Int, has_limits: Bool) -> Text {
-  claim result.starts_with(
-    if differences != 0 {
-      "DIFFERENT:"
-    } else if has_limits {
-      "IDENTICAL:"
-    } else {
-      "INCONCLUSIVE:"
-    }
-  )
-
-  if differences == 0 {
-    if not has_limits { return "INCONCLUSIVE: no recorded reading has limits." }
-    return "IDENTICAL: the two checkers gave the same verdict on every reading."
-  }
-
-  "DIFFERENT: the checkers disagree on {differences.with_noun("reading", "readings")}."
-    + " Keep the compiled table off the line."
-}

@@ -9,13 +9,14 @@ import system
 import ./benchmark { Stopwatch }
 import ./comparison { Findings, Outcome, UnknownTests }
 import ./compiled { Table }
+import ./endings
 import ./formats { BadLine }
 import ./limits { Batch, Limit, Verdict }
 import ./naive { LimitList }
 import ./probes
 import ./recordings { Columns }
 import ./station { Audit, Class, Overturned }
-import ./survey { SpanSize, Survey }
+import ./survey { FileResult, SpanSize, Survey }
 import ./units { Units }
 
 // Compares a compiled limit table with the naive lookup, on recorded readings.
@@ -47,9 +48,6 @@ fn load_limits(file: cli.File) -> List<Limit> {
     fail BadInput { message: "{file.text()}: {bad.message()}" }
   }
 }
-
-// What came of one file of readings.
-type FileResult { name: Text, findings: Findings, audit: Audit, units: Units }
 
 // Returns each file's findings, and the survey that has their unknown tests and timings.
 fn survey_files(
@@ -125,6 +123,22 @@ fn overturned_line(name: Str, reading: Overturned) -> Text {
   "{name}:{reading.line}: {reading.describe()}"
 }
 
+// For a function's claims, whether it has printed each reading that the findings list.
+spec fn prints_findings(files: [FileResult], probed: Findings) -> Bool {
+  (every file in files {
+    every outcome in file.findings.shown { Console.print(file_line(file.name, outcome)) called }
+  }) and (every outcome in probed.shown { Console.print(probe_line(outcome)) called })
+}
+
+// For a function's claims, whether it has printed each escape and overkill.
+spec fn prints_overturned(files: [FileResult]) -> Bool {
+  every file in files {
+    every reading in file.audit.overturned {
+      Console.print(overturned_line(file.name, reading)) called
+    }
+  }
+}
+
 fn audit_table(files: [FileResult], has_units: Bool) -> Text {
   var headings: List<Text> = Class.all.map(class => class.heading)
   if has_units { headings.extend(["units", "unit_escapes", "unit_overkills"]) }
@@ -145,11 +159,7 @@ fn audit_table(files: [FileResult], has_units: Bool) -> Text {
 
 // Prints the part of the report that compares the table with the station.
 fn print_audits(files: [FileResult], has_units: Bool, listed: [Limit]) {
-  claim every file in files {
-    every reading in file.audit.overturned {
-      Console.print(overturned_line(file.name, reading)) called
-    }
-  }
+  claim prints_overturned(files)
 
   Console.print("")
   for file in files {
@@ -167,84 +177,9 @@ fn print_audits(files: [FileResult], has_units: Bool, listed: [Limit]) {
   Console.print(audit_table(files, has_units).trim_end())
 }
 
-// Prints the report, and returns the exit code.
-fn print_report(
-  files: [FileResult],
-  probed: Findings,
-  columns: Columns,
-  listed: [Limit],
-  unknown: UnknownTests,
-  timings: Str,
-) -> u8 {
-  spec total = files.sum(file => file.findings.differences) + probed.differences
-  spec some_has_limits = files.any(file => file.findings.has_reading_with_limits())
-  spec has_station = columns.station is not none
-  spec total_overturned = files.sum(file => file.audit.overturned.size)
-  spec is_changed = total == 0 and has_station and total_overturned != 0
-  spec is_not_compared = total == 0
-    and has_station
-    and total_overturned == 0
-    and not files.any(file => file.audit.count(:matched) > 0)
-
-  // Every difference is printed, counted in the last line, and makes the exit code 1.
-  claim every file in files {
-    every outcome in file.findings.shown { Console.print(file_line(file.name, outcome)) called }
-  }
-
-  claim every outcome in probed.shown { Console.print(probe_line(outcome)) called }
-  claim if not is_changed and not is_not_compared {
-    last comparison.conclusion(count, with_limits) returned text
-      and count == total
-      and with_limits == some_has_limits
-      and last Console.print(line) returned _
-      and line == "\n{text}"
-  }
-
-  claim result
-    == if total != 0 {
-      1
-    } else if is_changed {
-      4
-    } else if some_has_limits and not is_not_compared {
-      0
-    } else {
-      3
-    }
-
-  // With --station, every escape and overkill is printed, and counted in the last line.
-  claim if has_station {
-    every file in files {
-      every reading in file.audit.overturned {
-        Console.print(overturned_line(file.name, reading)) called
-      }
-    }
-  }
-
-  claim if is_changed {
-    last station.changed(count) returned text
-      and count == total_overturned
-      and last Console.print(line) returned _
-      and line == "\n{text}"
-  }
-
-  claim if is_not_compared {
-    last Console.print(line) returned _ and line == "\n{station.inconclusive}"
-  }
-
-  // The table is never cleared if it overturns the station, or nothing was compared with that.
-  claim if has_station and result == 0 {
-    (any file in files { file.audit.count(:matched) > 0 })
-      and (every file in files {
-        file.audit.count(:escape) == 0 and file.audit.count(:overkill) == 0
-      })
-  }
-
-  // The table is never cleared by a run in which no recorded reading met a limit.
-  claim if result == 0 {
-    any file in files {
-      any verdict: Verdict { verdict != :unknown and file.findings.count(verdict) > 0 }
-    }
-  }
+// Prints the readings that are listed, and then the tally.
+fn print_findings(files: [FileResult], probed: Findings, unknown: UnknownTests) {
+  claim prints_findings(files, probed)
 
   for file in files {
     for outcome in file.findings.shown { Console.print(file_line(file.name, outcome)) }
@@ -256,29 +191,33 @@ fn print_report(
   tallies.push(probed.tally("boundary probes"))
   Console.print(comparison.tally_table(tallies).trim_end())
   for line in unknown.lines() { Console.print(line) }
+}
+
+// Prints the report, and returns the exit code.
+fn print_report(
+  files: [FileResult],
+  probed: Findings,
+  columns: Columns,
+  listed: [Limit],
+  unknown: UnknownTests,
+  timings: Str,
+) -> u8 {
+  // Every difference is printed, and with --station so is every escape and overkill.
+  claim prints_findings(files, probed)
+  claim if columns.station is not none { prints_overturned(files) }
+
+  // The last line and the exit code are those of all the files and probes.
+  spec whole = endings.summarize(files, probed, columns.station is not none)
+  claim last Console.print(line) returned _ and line == "\n{whole.last_line()}"
+  claim result == whole.ending().exit_code
+
+  print_findings(files, probed, unknown)
   if columns.station is not none { print_audits(files, columns.unit is not none, listed) }
-  prove every file in files {
-    every outcome in file.findings.shown { Console.print(file_line(file.name, outcome)) called }
-  }
 
-  differences = files.sum(file => file.findings.differences) + probed.differences
-  if differences == 0 and columns.station is not none {
-    overturned = files.sum(file => file.audit.overturned.size)
-    if overturned != 0 {
-      Console.print("\n{station.changed(overturned)}")
-      return 4
-    }
-
-    if not files.any(file => file.audit.count(:matched) > 0) {
-      Console.print("\n{station.inconclusive}")
-      return 3
-    }
-  }
-
-  has_limits = files.any(file => file.findings.has_reading_with_limits())
-  if differences != 0 or has_limits { Console.print("\n{timings}") }
-  Console.print("\n{comparison.conclusion(differences, has_limits)}")
-  if differences != 0 { 1 } else if has_limits { 0 } else { 3 }
+  summary = endings.summarize(files, probed, columns.station is not none)
+  if summary.ending().has_timings { Console.print("\n{timings}") }
+  Console.print("\n{summary.last_line()}")
+  summary.ending().exit_code
 }
 
 // Returns the exit code. `check` is the compiled table's checker, so that a test can pass a faulty

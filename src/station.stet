@@ -166,13 +166,3 @@ pub fn test_lines(audits: [read Audit], listed: [Limit]) -> List<Text> {
       + " overkills {counts.overkills.with_commas()}, on a bound {counts.on_bound.with_commas()}."
   })
 }
-
-// The ending of a run that has this many escapes and overkills.
-pub fn changed(overturned: Int) -> Text {
-  claim result.starts_with("CHANGED:")
-
-  "CHANGED: the table overturns the station on {overturned.with_noun("reading", "readings")}."
-}
-
-// The ending of a run that has none, but in which no reading matched either.
-pub const inconclusive = "INCONCLUSIVE: no reading could be compared with the station."

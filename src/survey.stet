@@ -44,6 +44,9 @@ pub fn Survey.new(shows_all: Bool, take stopwatch: Stopwatch) -> Survey {
   }
 }
 
+// What came of one file of readings.
+pub data FileResult { name: Text, findings: Findings, audit: Audit, units: Units }
+
 // For a function's claims, how many of the readings that it has checked so far got this verdict.
 spec fn verdicts_given(verdict: Verdict) -> Int {
   Stopwatch.time.calls.sum(call => call.result?.0.count_of(verdict) else 0)
