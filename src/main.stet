@@ -7,15 +7,15 @@ import io
 import printf
 import system
 import ./benchmark { Stopwatch }
-import ./comparison { Findings, Outcome, UnknownTests }
+import ./comparison { Findings }
 import ./compiled { Table }
-import ./endings
 import ./formats { BadLine }
 import ./limits { Batch, Limit, Verdict }
 import ./naive { LimitList }
 import ./probes
 import ./recordings { Columns }
-import ./station { Audit, Class, Overturned }
+import ./report
+import ./station { Audit }
 import ./survey { FileResult, SpanSize, Survey }
 import ./units { Units }
 
@@ -115,111 +115,6 @@ fn survey_files(
   (files, surveyed)
 }
 
-fn file_line(name: Str, outcome: Outcome) -> Text { "{name}:{outcome.line}: {outcome.describe()}" }
-
-fn probe_line(outcome: Outcome) -> Text { "boundary probe: {outcome.describe()}" }
-
-fn overturned_line(name: Str, reading: Overturned) -> Text {
-  "{name}:{reading.line}: {reading.describe()}"
-}
-
-// For a function's claims, whether it has printed each reading that the findings list.
-spec fn prints_findings(files: [FileResult], probed: Findings) -> Bool {
-  (every file in files {
-    every outcome in file.findings.shown { Console.print(file_line(file.name, outcome)) called }
-  }) and (every outcome in probed.shown { Console.print(probe_line(outcome)) called })
-}
-
-// For a function's claims, whether it has printed each escape and overkill.
-spec fn prints_overturned(files: [FileResult]) -> Bool {
-  every file in files {
-    every reading in file.audit.overturned {
-      Console.print(overturned_line(file.name, reading)) called
-    }
-  }
-}
-
-fn audit_table(files: [FileResult], has_units: Bool) -> Text {
-  var headings: List<Text> = Class.all.map(class => class.heading)
-  if has_units { headings.extend(["units", "unit_escapes", "unit_overkills"]) }
-
-  rows = files.map(file => {
-    var counts = Class.all.map(class => file.audit.count(class))
-    if has_units {
-      classes = file.units.overturned().map(unit => unit.1)
-      counts.push(file.units.size())
-      for class in [Class.escape, :overkill] { counts.push(classes.count(other => other == class)) }
-    }
-
-    (file.name, counts)
-  })
-
-  comparison.count_table(headings, rows)
-}
-
-// Prints the part of the report that compares the table with the station.
-fn print_audits(files: [FileResult], has_units: Bool, listed: [Limit]) {
-  claim prints_overturned(files)
-
-  Console.print("")
-  for file in files {
-    for reading in file.audit.overturned { Console.print(overturned_line(file.name, reading)) }
-  }
-
-  for line in station.test_lines(files.map(file => file.audit), listed) { Console.print(line) }
-
-  for file in files {
-    for (unit, class) in file.units.overturned() {
-      Console.print("{file.name}: unit {printf.replace_control_chars(unit)}: {class.name}")
-    }
-  }
-
-  Console.print(audit_table(files, has_units).trim_end())
-}
-
-// Prints the readings that are listed, and then the tally.
-fn print_findings(files: [FileResult], probed: Findings, unknown: UnknownTests) {
-  claim prints_findings(files, probed)
-
-  for file in files {
-    for outcome in file.findings.shown { Console.print(file_line(file.name, outcome)) }
-  }
-
-  for outcome in probed.shown { Console.print(probe_line(outcome)) }
-
-  var tallies = files.map(file => file.findings.tally(file.name))
-  tallies.push(probed.tally("boundary probes"))
-  Console.print(comparison.tally_table(tallies).trim_end())
-  for line in unknown.lines() { Console.print(line) }
-}
-
-// Prints the report, and returns the exit code.
-fn print_report(
-  files: [FileResult],
-  probed: Findings,
-  columns: Columns,
-  listed: [Limit],
-  unknown: UnknownTests,
-  timings: Str,
-) -> u8 {
-  // Every difference is printed, and with --station so is every escape and overkill.
-  claim prints_findings(files, probed)
-  claim if columns.station is not none { prints_overturned(files) }
-
-  // The last line and the exit code are those of all the files and probes.
-  spec whole = endings.summarize(files, probed, columns.station is not none)
-  claim last Console.print(line) returned _ and line == "\n{whole.last_line()}"
-  claim result == whole.ending().exit_code
-
-  print_findings(files, probed, unknown)
-  if columns.station is not none { print_audits(files, columns.unit is not none, listed) }
-
-  summary = endings.summarize(files, probed, columns.station is not none)
-  if summary.ending().has_timings { Console.print("\n{timings}") }
-  Console.print("\n{summary.last_line()}")
-  summary.ending().exit_code
-}
-
 // Returns the exit code. `check` is the compiled table's checker, so that a test can pass a faulty
 // one. Tests also pass a small `span_size`, to divide small files.
 fn run(
@@ -246,16 +141,16 @@ fn run(
   }
 
   // The report is of all that was found, and bad input gives no part of one.
-  claim before print_report(files, probed) {
+  claim before report.print(files, probed) {
     (last survey_files returned surveyed and identical(files, surveyed.0))
       and (last probes.compare returned findings and identical(probed, findings))
   }
 
-  claim before print_report(_, _, columns) {
+  claim before report.print(_, _, columns) {
     columns.station == options.station and columns.unit == options.unit
   }
 
-  claim if succeeds { last print_report returned code and result == code }
+  claim if succeeds { last report.print returned code and result == code }
   claim if fails { Console.print never called }
 
   limit_list = LimitList(load_limits(options.limits))
@@ -265,7 +160,7 @@ fn run(
   (files, surveyed) = survey_files(options, span_size, limit_list, batch => check(table, batch))
   probed = probes.compare(listed, batch => limit_list.check(batch), batch => check(table, batch))
   timings = surveyed.stopwatch.report(listed, batch => table.check(batch))
-  print_report(files, probed, options.columns(), listed, surveyed.unknown, timings)
+  report.print(files, probed, options.columns(), listed, surveyed.unknown, timings)
 }
 
 fn command(span_size: SpanSize, check: concurrent fn(Table, Batch) -> List<Verdict>) -> u8 {
