@@ -1,8 +1,8 @@
 // Times the two checkers as they go through the recorded readings, so that the readings don't have
 // to be kept. A batch is timed on one core, and reading it from its file isn't timed.
 //
-// The naive time is that of `limits.look_up`, which searches as the old checker did. That's too
-// slow to run on every reading, so it's timed on a sample of each batch.
+// The naive time is that of `limits.check_naively`, which searches as the old checker did. That's
+// too slow to run on every reading, so it's timed on a sample of each batch.
 //
 // The figures mustn't depend on how the readings lie in files. So the short batches that end a file
 // or a span are timed together, and the table is always timed on as many readings, in a warm cache.
@@ -10,7 +10,7 @@ import random
 import extra/timing
 import ./compiled
 import ./limits { Batch, Limit, Verdict }
-import ./naive { LimitList }
+import ./vector_scan { VectorScan }
 
 // A call that's quick enough to repeat is timed for this long.
 const repeated = timing.Options { time_per_case: 1ms, rounds: 10 }
@@ -109,12 +109,12 @@ fn time_batch(
 ) -> Share {
   claim result.readings == batch.size()
 
-  // The naive time is that of the plain lookup, on all the limits, and never the vector scan's.
+  // The naive time is that of the naive lookup, on all the limits, and never the vector scan's.
   // The clock is read twice for the table, and a third time to start the naive time.
   claim limits.check_naively.calls.size == 1
   claim before limits.check_naively(searched) { identical(searched, listed) }
   claim before limits.check_naively { FineClock.nanos.calls.size == 3 }
-  claim never uses LimitList.check
+  claim never uses VectorScan.check
 
   var first = Batch.new()
   first.extend(batch.test_numbers.first_items(min_timed), batch.values.first_items(min_timed))
@@ -131,13 +131,13 @@ fn time_batch(
   for at in positions { sample.add(batch.test_numbers[at], batch.values[at]) }
 
   naive_start = FineClock.nanos()
-  plain_verdicts = limits.check_naively(listed, sample)
+  naive_verdicts = limits.check_naively(listed, sample)
   naive_ns = FineClock.nanos() - naive_start
 
   // Using these verdicts also stops the compiler from leaving out the work that's timed.
   if compiled_verdicts != untimed_verdicts { panic("the table gives the same verdicts twice") }
   for i, at in positions {
-    if plain_verdicts[i] != scanned[at] { panic("the vector scan agrees with the plain lookup") }
+    if naive_verdicts[i] != scanned[at] { panic("the vector scan agrees with the naive lookup") }
   }
 
   Share {
@@ -189,15 +189,15 @@ fn Times.finished(self, listed: [Limit], compiled: fn(Batch) -> List<Verdict>) -
 pub fn Stopwatch.time(
   edit self,
   batch: Batch,
-  lookup: LimitList,
+  scan: VectorScan,
   compiled: fn(Batch) -> List<Verdict>,
 ) -> (List<Verdict>, List<Verdict>) {
-  claim result.0 == lookup.check(batch) and result.1 == compiled(batch)
+  claim result.0 == scan.check(batch) and result.1 == compiled(batch)
   claim @times.readings() == (old @times).readings() + batch.size()
-  claim before time_batch(_, _, searched) { identical(searched, lookup.listed) }
+  claim before time_batch(_, _, searched) { identical(searched, scan.listed) }
 
-  verdicts = (lookup.check(batch), compiled(batch))
-  @times.add(batch, verdicts.0, lookup.listed, compiled)
+  verdicts = (scan.check(batch), compiled(batch))
+  @times.add(batch, verdicts.0, scan.listed, compiled)
   keep_if_few(edit @kept, batch)
   verdicts
 }
@@ -205,14 +205,14 @@ pub fn Stopwatch.time(
 pub fn Stopwatch.append(
   edit self,
   other: Stopwatch,
-  lookup: LimitList,
+  scan: VectorScan,
   compiled: fn(Batch) -> List<Verdict>,
 ) {
   claim @times.readings() == (old @times).readings() + other.times.readings()
-  claim before time_batch(_, _, searched) { identical(searched, lookup.listed) }
+  claim before time_batch(_, _, searched) { identical(searched, scan.listed) }
 
   for share in other.times.deck.shares { @times.deck.deal(share) }
-  @times.add(other.times.waiting, other.times.scanned, lookup.listed, compiled)
+  @times.add(other.times.waiting, other.times.scanned, scan.listed, compiled)
   if other.kept is some(batch) { keep_if_few(edit @kept, batch) } else { @kept = none }
 }
 
@@ -258,7 +258,7 @@ fn Stopwatch.naive_note(self, deck: Deck) -> Text {
 // Returns the timings as text. One call of a checker stands for all the recordings.
 pub fn Stopwatch.report(self, listed: [Limit], check_compiled: fn(Batch) -> List<Verdict>) -> Text {
   // The vector scan isn't what a station runs, so it's never timed.
-  claim never uses LimitList.check
+  claim never uses VectorScan.check
 
   deck = @times.finished(listed, check_compiled)
   checking = if @kept is some(kept) {

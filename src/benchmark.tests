@@ -40,7 +40,7 @@ test "readings are kept only while they're few" {
   var stopwatch = Stopwatch.new(), batch = Batch.new()
   for _ in 0..max_kept_readings / 2 { batch.add(1, 0.0) }
   for expected in [some(max_kept_readings / 2), max_kept_readings, none, none] {
-    _ = stopwatch.time(batch, LimitList([]), _ => [])
+    _ = stopwatch.time(batch, VectorScan([]), _ => [])
     expect stopwatch.kept.map(kept => Int(kept.size())) == expected
   }
 }
@@ -50,8 +50,8 @@ test "the readings of joined spans are kept in order" {
   for test_number in [u32(1), 2] {
     var span = Stopwatch.new(), batch = Batch.new()
     batch.add(test_number, 0.0)
-    _ = span.time(batch, LimitList([]), _ => [])
-    whole.append(span, LimitList([]), _ => [])
+    _ = span.time(batch, VectorScan([]), _ => [])
+    whole.append(span, VectorScan([]), _ => [])
   }
 
   expect whole.kept?.test_numbers == [1, 2]
@@ -79,7 +79,7 @@ test "a sample doesn't fall in step with tests that repeat" {
 }
 
 fn note_after(batches: Int, limit_count: Size) -> Text {
-  lookup = LimitList(List.filled_by(limit_count, i => Limit {
+  scan = VectorScan(List.filled_by(limit_count, i => Limit {
     test_number: u32(i),
     low: :inclusive(0.0),
     high: :missing,
@@ -87,7 +87,7 @@ fn note_after(batches: Int, limit_count: Size) -> Text {
 
   var stopwatch = Stopwatch.new(), batch = Batch.new()
   for i in 0..1024 { batch.add(u32(i % 100), 1.0) }
-  for _ in 0..batches { _ = stopwatch.time(batch, lookup, _ => []) }
+  for _ in 0..batches { _ = stopwatch.time(batch, scan, _ => []) }
   stopwatch.naive_note(stopwatch.times.deck)
 }
 
@@ -104,7 +104,7 @@ type Spans = List<BatchSizes> where it.size <= 4
 
 test "no batches, in any spans, make the timings stand on short calls" (spans: Spans)
     with FineClock = TickingClock {} {
-  lookup = LimitList([])
+  scan = VectorScan([])
   var whole = Stopwatch.new()
 
   // The first span has enough readings for a figure, whatever the others have.
@@ -113,10 +113,10 @@ test "no batches, in any spans, make the timings stand on short calls" (spans: S
     for size in sizes {
       var batch = Batch.new()
       batch.extend(List.filled(size, u32(1)), List.filled(size, 0.0))
-      _ = span.time(batch, lookup, _ => [])
+      _ = span.time(batch, scan, _ => [])
     }
 
-    whole.append(span, lookup, _ => [])
+    whole.append(span, scan, _ => [])
   }
 
   deck = whole.times.finished([], _ => [])

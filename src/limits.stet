@@ -96,7 +96,7 @@ pub fn Limit.judge(self, value: F64) -> Verdict {
   if is_too_low { :too_low } else if is_too_high { :too_high } else { :pass }
 }
 
-// Searches the limits from the top for this one reading.
+// The naive lookup of one reading, which searches the limits from the top as the old checker did.
 pub fn look_up(limits: [Limit], test_number: TestNumber, value: F64) -> Verdict {
   claim if value.is_nan() { result != :pass }
   claim if not limits.any(limit => limit.test_number == test_number) { result == :unknown }
@@ -116,6 +116,7 @@ pub fn look_up(limits: [Limit], test_number: TestNumber, value: F64) -> Verdict 
   :unknown
 }
 
+// The naive lookup of a batch. This is what the report's `naive` row times.
 pub fn check_naively(limits: [Limit], batch: Batch) -> List<Verdict> {
   claim result.size == batch.size()
   claim every i, verdict in result {

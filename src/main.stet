@@ -11,7 +11,7 @@ import ./comparison { Findings }
 import ./compiled { Table }
 import ./formats { BadLine }
 import ./limits { Batch, Limit, Verdict }
-import ./naive { LimitList }
+import ./vector_scan { VectorScan }
 import ./probes
 import ./recordings { Columns }
 import ./report
@@ -53,7 +53,7 @@ fn load_limits(file: cli.File) -> List<Limit> {
 fn survey_files(
   options: Options,
   span_size: SpanSize,
-  lookup: LimitList,
+  scan: VectorScan,
   check_compiled: concurrent fn(Batch) -> List<Verdict>,
 ) -> (List<FileResult>, Survey) {
   // Each file starts with nothing listed, and its findings are returned as they were made.
@@ -89,7 +89,7 @@ fn survey_files(
       file.path(),
       options.columns(),
       span_size,
-      lookup,
+      scan,
       check_compiled,
     ) catch BadLine(bad) {
       fail BadInput { message: "{file.text()}: {bad.message()}" }
@@ -122,18 +122,18 @@ fn run(
   span_size: SpanSize,
   check: concurrent fn(Table, Batch) -> List<Verdict>,
 ) -> u8 {
-  // The table that's built gives the verdicts of the naive lookup that it's compared with.
+  // The table that's built gives the verdicts of the vector scan that it's compared with.
   claim before survey_files {
-    last LimitList.new returned lookup
+    last VectorScan.new returned scan
       and last compiled.compile returned built
-      and every batch: Batch { built.check(batch) == lookup.check(batch) }
+      and every batch: Batch { built.check(batch) == scan.check(batch) }
   }
 
-  // Every limit that was read is in that lookup, and is probed.
+  // Every limit that was read is in that scan, and is probed.
   claim before survey_files {
     last load_limits returned loaded
-      and last LimitList.new returned lookup
-      and identical(lookup.listed, loaded)
+      and last VectorScan.new returned scan
+      and identical(scan.listed, loaded)
   }
 
   claim before probes.compare(to_probe) {
@@ -153,12 +153,12 @@ fn run(
   claim if succeeds { last report.print returned code and result == code }
   claim if fails { Console.print never called }
 
-  limit_list = LimitList(load_limits(options.limits))
-  listed = limit_list.listed
+  scan = VectorScan(load_limits(options.limits))
+  listed = scan.listed
   table = compiled.compile(listed)
 
-  (files, surveyed) = survey_files(options, span_size, limit_list, batch => check(table, batch))
-  probed = probes.compare(listed, batch => limit_list.check(batch), batch => check(table, batch))
+  (files, surveyed) = survey_files(options, span_size, scan, batch => check(table, batch))
+  probed = probes.compare(listed, batch => scan.check(batch), batch => check(table, batch))
   timings = surveyed.stopwatch.report(listed, batch => table.check(batch))
   report.print(files, probed, options.columns(), listed, surveyed.unknown, timings)
 }

@@ -54,10 +54,10 @@ pub fn at_boundaries(listed: [Limit]) -> Batch {
   probes
 }
 
-// Runs both checkers on the probes of every limit.
+// Runs the vector scan and the compiled table on the probes of every limit.
 pub fn compare(
   listed: [Limit],
-  check_naively: fn(Batch) -> List<Verdict>,
+  check_by_scan: fn(Batch) -> List<Verdict>,
   check_compiled: fn(Batch) -> List<Verdict>,
 ) -> Findings {
   claim result.differences == differences_found()
@@ -66,7 +66,7 @@ pub fn compare(
   }
 
   claim before Findings.add(_, probes, naive, compiled) {
-    naive == check_naively(probes) and compiled == check_compiled(probes)
+    naive == check_by_scan(probes) and compiled == check_compiled(probes)
   }
 
   var findings = Findings(shows_all: false), done: Size = 0
@@ -77,7 +77,7 @@ pub fn compare(
 
     end = min(done + limits_at_a_time, listed.size)
     batch = at_boundaries(listed[done..end])
-    findings.add(batch, check_naively(batch), check_compiled(batch), _ => 0)
+    findings.add(batch, check_by_scan(batch), check_compiled(batch), _ => 0)
     done = end
   }
 

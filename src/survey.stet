@@ -12,7 +12,7 @@ import ./comparison { Findings, Outcome, UnknownTests, differences_found }
 import ./formats { BadLine }
 import ./input { Input }
 import ./limits { Batch, TestNumber, Verdict }
-import ./naive { LimitList }
+import ./vector_scan { VectorScan }
 import ./plain_rows { Layout }
 import ./recordings { Columns, Parser, Recording }
 import ./station { Audit, Class, Overturned }
@@ -60,36 +60,36 @@ spec fn Survey.keeps_station_results(self, earlier: Survey) -> Bool {
 fn Survey.check(
   edit self,
   recording: Recording,
-  lookup: LimitList,
+  scan: VectorScan,
   check_compiled: fn(Batch) -> List<Verdict>,
 ) {
   spec batch = recording.batch
-  spec by_lookup = lookup.check(batch)
+  spec by_scan = scan.check(batch)
   spec by_table = check_compiled(batch)
 
   claim @findings.begins_with(old @findings)
   claim @findings.differences == old @findings.differences + differences_found()
-  claim differences_found() == comparison.differing(by_lookup, by_table).size
-  claim every at in comparison.differing(by_lookup, by_table) {
+  claim differences_found() == comparison.differing(by_scan, by_table).size
+  claim every at in comparison.differing(by_scan, by_table) {
     @findings.lists(Outcome {
       line: recording.lines[at],
       value: batch.values[at],
       test_number: batch.test_numbers[at],
-      naive: by_lookup[at],
+      naive: by_scan[at],
       compiled: by_table[at],
     })
   }
 
   claim every verdict: Verdict {
-    @findings.count(verdict) == (old @findings).count(verdict) + by_lookup.count_of(verdict)
+    @findings.count(verdict) == (old @findings).count(verdict) + by_scan.count_of(verdict)
   }
 
-  claim every verdict: Verdict { verdicts_given(verdict) == by_lookup.count_of(verdict) }
+  claim every verdict: Verdict { verdicts_given(verdict) == by_scan.count_of(verdict) }
 
   claim every test_number: TestNumber {
     @unknown.count(test_number)
       == (old @unknown).count(test_number)
-        + comparison.unknown_among(range_list(0, batch.size()), batch, by_lookup, test_number)
+        + comparison.unknown_among(range_list(0, batch.size()), batch, by_scan, test_number)
   }
 
   // It's the table's verdicts that are compared with the station's.
@@ -115,7 +115,7 @@ fn Survey.check(
 
   claim @units.adds_rows(old @units, recording.units, recording.marks, by_table)
 
-  (naive, compiled) = @stopwatch.time(recording.batch, lookup, check_compiled)
+  (naive, compiled) = @stopwatch.time(recording.batch, scan, check_compiled)
   @findings.add(recording.batch, naive, compiled, at => recording.lines[at])
   @unknown.add(recording.batch, naive)
   if not recording.marks.is_empty() {
@@ -150,7 +150,7 @@ fn Survey.add_rows(
   edit parser: Parser,
   until: Size,
   read_at: fn(Size, edit [u8]) -> Size fails io.Error,
-  lookup: LimitList,
+  scan: VectorScan,
   check_compiled: fn(Batch) -> List<Verdict>,
 ) {
   claim @findings.differences == old @findings.differences + differences_found()
@@ -162,7 +162,7 @@ fn Survey.add_rows(
   claim every Survey.check(checked) returned _ { @keeps_station_results(checked) }
 
   read_rows(edit input, edit parser, until, read_at, recording => {
-    @check(recording, lookup, check_compiled)
+    @check(recording, scan, check_compiled)
   })
 }
 
@@ -202,7 +202,7 @@ type Span { start: Int, end: Int, lines: Int, survey: Survey, mistake: BadLine? 
 fn Span.append(
   edit self,
   take next: Span,
-  lookup: LimitList,
+  scan: VectorScan,
   check_compiled: fn(Batch) -> List<Verdict>,
 ) {
   require next.start == @end
@@ -261,7 +261,7 @@ fn Span.append(
   }
 
   if next.mistake is some(bad) { fail BadLine { ..bad, line: @lines + bad.line } }
-  @survey.stopwatch.append(next.survey.stopwatch, lookup, check_compiled)
+  @survey.stopwatch.append(next.survey.stopwatch, scan, check_compiled)
   @survey.findings.append(next.survey.findings, @lines)
   @survey.audit.append(next.survey.audit, @lines)
   @survey.units.append(next.survey.units)
@@ -278,7 +278,7 @@ fn LargeFile.read_span(
   self,
   from: Size,
   until: Size,
-  lookup: LimitList,
+  scan: VectorScan,
   check_compiled: fn(Batch) -> List<Verdict>,
 ) -> Span {
   claim if succeeds { result.survey.findings.differences == differences_found() }
@@ -307,7 +307,7 @@ fn LargeFile.read_span(
     edit parser,
     until,
     (at, edit into) => read_file(@file, @size, at, edit into),
-    lookup,
+    scan,
     check_compiled,
   ) catch BadLine(bad) {
     mistake = bad
@@ -322,7 +322,7 @@ fn Survey.add_in_spans(
   size: Size,
   columns: Columns,
   span_size: SpanSize,
-  lookup: LimitList,
+  scan: VectorScan,
   check_compiled: concurrent fn(Batch) -> List<Verdict>,
 ) -> Survey {
   // Nothing that has been joined is lost.
@@ -361,7 +361,7 @@ fn Survey.add_in_spans(
         last LargeFile.read_span returned read and identical(result.1, read)
       }
 
-      (until, large.read_span(until - span_size, until, lookup, check_compiled))
+      (until, large.read_span(until - span_size, until, scan, check_compiled))
     },
     (edit done, take guess) => {
       // What's joined is a span just as it was read, and nothing else changes what's done.
@@ -378,13 +378,9 @@ fn Survey.add_in_spans(
 
       (until, span) = take guess
       if span.start == done.end {
-        done.append(span, lookup, check_compiled)
+        done.append(span, scan, check_compiled)
       } else if done.end < min(until, size) {
-        done.append(
-          large.read_span(done.end, until, lookup, check_compiled),
-          lookup,
-          check_compiled,
-        )
+        done.append(large.read_span(done.end, until, scan, check_compiled), scan, check_compiled)
       }
     },
   )
@@ -400,7 +396,7 @@ fn Survey.add_in_order(
   take self,
   take reader: io.Reader,
   columns: Columns,
-  lookup: LimitList,
+  scan: VectorScan,
   check_compiled: fn(Batch) -> List<Verdict>,
 ) -> Survey {
   claim if succeeds {
@@ -427,7 +423,7 @@ fn Survey.add_in_order(
     edit parser,
     system.no_limit,
     (_, edit into) => read_stream(edit reader, edit into),
-    lookup,
+    scan,
     check_compiled,
   )
 
@@ -440,7 +436,7 @@ pub fn Survey.add_file(
   path: Path,
   columns: Columns,
   span_size: SpanSize,
-  lookup: LimitList,
+  scan: VectorScan,
   check_compiled: concurrent fn(Batch) -> List<Verdict>,
 ) -> Survey {
   claim if succeeds {
@@ -452,8 +448,8 @@ pub fn Survey.add_file(
   file = io.open(path)
   reader = file.reader()
   if reader.size() is some(size) and size > span_size {
-    @add_in_spans(file, size, columns, span_size, lookup, check_compiled)
+    @add_in_spans(file, size, columns, span_size, scan, check_compiled)
   } else {
-    @add_in_order(reader, columns, lookup, check_compiled)
+    @add_in_order(reader, columns, scan, check_compiled)
   }
 }

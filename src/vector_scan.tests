@@ -18,13 +18,13 @@ test "every limit is found, in lists that end on and beside a stride's end" {
   // Test 0 has the same tag as the padding.
   batch.add(0, 0.0)
   expected.push(:unknown)
-  expect LimitList(numbered(List.filled_by(size, i => u32(10 * i + 1)))).check(batch) == expected
+  expect VectorScan(numbered(List.filled_by(size, i => u32(10 * i + 1)))).check(batch) == expected
 }
 
 // Multiplying by this undoes the multiplication in `tag_of`.
 const inverse: u32 = 0x0e8b_2f51
 
-test "tests that share a tag or are listed twice get the plain search's verdict" (
+test "tests that share a tag or are listed twice get the naive lookup's verdict" (
   size: u8,
   seed: u16,
 ) {
@@ -34,5 +34,5 @@ test "tests that share a tag or are listed twice get the plain search's verdict"
 
   for i, number in numbers { batch.add(number, F64(i)) }
   listed = numbered(numbers[..2 * Int(size)])
-  expect LimitList(listed).check(batch) == limits.check_naively(listed, batch)
+  expect VectorScan(listed).check(batch) == limits.check_naively(listed, batch)
 }

@@ -1,6 +1,9 @@
-// The naive lookup as the tool runs it. Like `limits.look_up`, it searches the limits from the top
-// for each reading, with no sorting, no index and nothing remembered from the reading before. It
-// only differs in comparing many limits with one instruction.
+// The vector scan, which is a quick way to get the naive lookup's verdicts. The naive lookup
+// (`limits.check_naively`) is too slow to run on millions of readings, so the tool runs this in its
+// place, and it's proved to give the same verdicts. No station runs it, so it's never timed.
+//
+// It searches the limits from the top for each reading, with no sorting, no index and nothing
+// remembered from the reading before, but it compares many limits with one instruction.
 import masks
 import cpu/simd512
 import ./limits { Batch, Limit, TestNumber, Verdict }
@@ -13,16 +16,16 @@ const stride = 256
 fn tag_of(test_number: TestNumber) -> u16 { u16((test_number *% 0x9e37_79b1) >> 16) }
 
 // The limits in their file's order. `tags` has each one's tag, and is padded to whole strides.
-pub type LimitList { pub readonly listed: List<Limit>, tags: List<u16> }
+pub type VectorScan { pub readonly listed: List<Limit>, tags: List<u16> }
   claim @tags.size % stride == 0 and @tags.size >= @listed.size
   claim every i, limit in @listed { @tags[i] == tag_of(limit.test_number) }
 
-pub fn LimitList.new(take listed: List<Limit>) -> LimitList {
+pub fn VectorScan.new(take listed: List<Limit>) -> VectorScan {
   claim identical(result.listed, listed)
 
   var tags = listed.map(limit => tag_of(limit.test_number))
   tags.grow_to(listed.size.round_up(stride), 0)
-  LimitList { listed, tags }
+  VectorScan { listed, tags }
 }
 
 // Half of the tags are tested by arithmetic and half by comparison, since the processor does those
@@ -96,7 +99,7 @@ inline fn find(listed: [Limit], tags: [u16], test_number: TestNumber) -> Size {
   listed.size
 }
 
-pub simd fn LimitList.check(self, batch: Batch) -> List<Verdict> {
+pub simd fn VectorScan.check(self, batch: Batch) -> List<Verdict> {
   claim result == limits.check_naively(@listed, batch)
 
   simd512.enable()
