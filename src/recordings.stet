@@ -1,7 +1,9 @@
 // Reads recorded readings from CSV, a batch at a time. Whatever can't be read stops the whole file,
 // so that no reading goes unchecked.
 import csv
+import io
 import ./formats { BadLine }
+import ./input { Input }
 import ./limits { Batch, TestNumber }
 import ./notes
 import ./plain_rows { Layout, Scanner }
@@ -163,4 +165,22 @@ pub fn Parser.finish(edit self, rest: [u8], handle: fn(Recording)) {
   if @rows.end() is :invalid(kind) { fail @not_csv(kind).with_hint(@has_hash) }
   if @layout is none { fail BadLine { line: 1, problem: :no_column("test") } }
   if not @pending.lines.is_empty() { @flush(handle) }
+}
+
+// Reads the header, if it hasn't had that, and the rows that begin before the offset `until`.
+pub fn Parser.read_rows(
+  edit self,
+  edit input: Input,
+  until: Size,
+  read_at: fn(Size, edit [u8]) -> Size fails io.Error,
+  handle: fn(Recording),
+) {
+  loop {
+    input.skip(@add(input.unread(), max(until - input.position, 0), handle))
+    if input.position >= until and @is_between_rows() { return @finish([], handle) }
+    if not input.read_more(until, read_at) { break }
+  }
+
+  @finish(input.unread(), handle)
+  input.skip(input.unread().size)
 }

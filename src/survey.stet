@@ -10,7 +10,7 @@ import system
 import ./benchmark { Stopwatch }
 import ./comparison { Findings, Outcome, UnknownTests, differences_found }
 import ./formats { BadLine }
-import ./input { Input }
+import ./input { Input, read_file, read_stream }
 import ./limits { Batch, TestNumber, Verdict }
 import ./vector_scan { VectorScan }
 import ./plain_rows { Layout }
@@ -125,25 +125,7 @@ fn Survey.check(
   if not recording.units.is_empty() { @units.add(recording.units, recording.marks, compiled) }
 }
 
-// Reads the header, if the parser hasn't had it, and the rows that begin before the offset `until`.
-fn read_rows(
-  edit input: Input,
-  edit parser: Parser,
-  until: Size,
-  read_at: fn(Size, edit [u8]) -> Size fails io.Error,
-  handle: fn(Recording),
-) {
-  loop {
-    input.skip(parser.add(input.unread(), max(until - input.position, 0), handle))
-    if input.position >= until and parser.is_between_rows() { return parser.finish([], handle) }
-    if not input.read_more(until, read_at) { break }
-  }
-
-  parser.finish(input.unread(), handle)
-  input.skip(input.unread().size)
-}
-
-// Checks the rows that `read_rows` reads. The claims also hold for those before a bad one.
+// Checks the rows that `Parser.read_rows` reads. The claims also hold for those before a bad one.
 fn Survey.add_rows(
   edit self,
   edit input: Input,
@@ -161,38 +143,9 @@ fn Survey.add_rows(
   claim every Survey.check(checked) returned _ { @findings.begins_with(checked.findings) }
   claim every Survey.check(checked) returned _ { @keeps_station_results(checked) }
 
-  read_rows(edit input, edit parser, until, read_at, recording => {
+  parser.read_rows(edit input, until, read_at, recording => {
     @check(recording, scan, check_compiled)
   })
-}
-
-// Skips past the next LF, but gives up once it has reached the offset `until`.
-fn skip_line(edit input: Input, until: Size, read_at: fn(Size, edit [u8]) -> Size fails io.Error) {
-  while input.position < until and input.read_more(until, read_at) {
-    if input.unread().find('\n') is some(at) { return input.skip(at + 1) }
-    input.skip(input.unread().size)
-  }
-}
-
-// Fills the slice, unless the file ends first. `size` is the size it had when it was opened, and
-// whatever has been added since is left out.
-fn read_file(file: io.File, size: Size, at: Size, edit into: [u8]) -> Size {
-  wanted = min(into.size, size - at)
-  if file.read_at(at, edit into[..wanted]) < wanted { fail file.error(:busy) }
-  wanted
-}
-
-// Fills the slice, unless the stream ends first.
-fn read_stream(edit reader: io.Reader, edit into: [u8]) -> Size {
-  var filled: Size = 0
-  while filled < into.size and reader.fill(1) > 0 {
-    piece = reader.buffered().first_items(into.size - filled)
-    into[filled..filled + piece.size].copy_from(piece)
-    filled += piece.size
-    reader.skip(piece.size)
-  }
-
-  filled
 }
 
 // The rows from the offset `start` to `end`. Its lines are numbered from `start`.
@@ -297,7 +250,7 @@ fn LargeFile.read_span(
   }
 
   var input = Input.at(from - 1)
-  skip_line(edit input, until, (at, edit into) => read_file(@file, @size, at, edit into))
+  input.skip_line(until, (at, edit into) => read_file(@file, @size, at, edit into))
   start = input.position
 
   var survey = Survey(@shows_all, Stopwatch.new())
@@ -338,9 +291,8 @@ fn Survey.add_in_spans(
   }
 
   var input = Input.at(0), parser = Parser(columns)
-  read_rows(
+  parser.read_rows(
     edit input,
-    edit parser,
     0,
     (at, edit into) => read_file(file, size, at, edit into),
     _ => panic("no row begins before offset 0"),
