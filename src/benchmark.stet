@@ -8,8 +8,9 @@
 // or a span are timed together, and the table is always timed on as many readings, in a warm cache.
 import random
 import extra/timing
+import ./checkers { Checkers }
 import ./compiled
-import ./limits { Batch, Limit, Verdict }
+import ./limits { Batch, Verdict }
 import ./vector_scan { VectorScan }
 
 // A call that's quick enough to repeat is timed for this long.
@@ -101,18 +102,13 @@ fn sample_positions(size: Size, limit_count: Size, seed: Int) -> List<Int> {
 }
 
 // `scanned` has the vector scan's verdicts on the batch.
-fn time_batch(
-  batch: Batch,
-  scanned: [Verdict],
-  listed: [Limit],
-  compiled: fn(Batch) -> List<Verdict>,
-) -> Share {
+fn time_batch(batch: Batch, scanned: [Verdict], checkers: Checkers) -> Share {
   claim result.readings == batch.size()
 
   // The naive time is that of the naive lookup, on all the limits, and never the vector scan's.
   // The clock is read twice for the table, and a third time to start the naive time.
   claim limits.check_naively.calls.size == 1
-  claim before limits.check_naively(searched) { identical(searched, listed) }
+  claim before limits.check_naively(searched) { identical(searched, checkers.scan.listed) }
   claim before limits.check_naively { FineClock.nanos.calls.size == 3 }
   claim never uses VectorScan.check
 
@@ -120,18 +116,18 @@ fn time_batch(
   first.extend(batch.test_numbers.first_items(min_timed), batch.values.first_items(min_timed))
 
   // Reading a file pushes the table out of the cache, and wider rows push more of it out.
-  untimed_verdicts = compiled(first)
+  untimed_verdicts = checkers.check_compiled(first)
 
   compiled_start = FineClock.nanos()
-  compiled_verdicts = compiled(first)
+  compiled_verdicts = checkers.check_compiled(first)
   compiled_ns = FineClock.nanos() - compiled_start
 
-  positions = sample_positions(batch.size(), listed.size, seed: compiled_start)
+  positions = sample_positions(batch.size(), checkers.scan.listed.size, seed: compiled_start)
   var sample = Batch.new()
   for at in positions { sample.add(batch.test_numbers[at], batch.values[at]) }
 
   naive_start = FineClock.nanos()
-  naive_verdicts = limits.check_naively(listed, sample)
+  naive_verdicts = limits.check_naively(checkers.scan.listed, sample)
   naive_ns = FineClock.nanos() - naive_start
 
   // Using these verdicts also stops the compiler from leaving out the work that's timed.
@@ -150,38 +146,30 @@ fn time_batch(
 }
 
 // Times a batch, or if it's short, adds it to those that are waiting and times them once it can.
-fn Times.add(
-  edit self,
-  batch: Batch,
-  scanned: [Verdict],
-  listed: [Limit],
-  compiled: fn(Batch) -> List<Verdict>,
-) {
+fn Times.add(edit self, batch: Batch, scanned: [Verdict], checkers: Checkers) {
   claim @readings() == (old self).readings() + batch.size()
-  claim before time_batch(timed, _, searched) {
-    timed.size() >= min_timed and identical(searched, listed)
+  claim before time_batch(timed, _, used) {
+    timed.size() >= min_timed and identical(used.scan.listed, checkers.scan.listed)
   }
 
-  if batch.size() >= min_timed {
-    return @deck.deal(time_batch(batch, scanned, listed, compiled))
-  }
+  if batch.size() >= min_timed { return @deck.deal(time_batch(batch, scanned, checkers)) }
 
   @waiting.extend(batch.test_numbers, batch.values)
   @scanned.extend(scanned)
   if @waiting.size() >= min_timed {
-    @deck.deal(time_batch(@waiting, @scanned, listed, compiled))
+    @deck.deal(time_batch(@waiting, @scanned, checkers))
     @waiting.clear()
     @scanned.clear()
   }
 }
 
 // Returns the times of all the readings. Any that are still waiting are too few to sway a round.
-fn Times.finished(self, listed: [Limit], compiled: fn(Batch) -> List<Verdict>) -> Deck {
+fn Times.finished(self, checkers: Checkers) -> Deck {
   claim result.readings() == @readings()
-  claim before time_batch(_, _, searched) { identical(searched, listed) }
+  claim before time_batch(_, _, used) { identical(used.scan.listed, checkers.scan.listed) }
 
   var deck = @deck
-  if @waiting.size() > 0 { deck.deal(time_batch(@waiting, @scanned, listed, compiled)) }
+  if @waiting.size() > 0 { deck.deal(time_batch(@waiting, @scanned, checkers)) }
   deck
 }
 
@@ -189,30 +177,24 @@ fn Times.finished(self, listed: [Limit], compiled: fn(Batch) -> List<Verdict>) -
 pub fn Stopwatch.time(
   edit self,
   batch: Batch,
-  scan: VectorScan,
-  compiled: fn(Batch) -> List<Verdict>,
+  checkers: Checkers,
 ) -> (List<Verdict>, List<Verdict>) {
-  claim result.0 == scan.check(batch) and result.1 == compiled(batch)
+  claim result.0 == checkers.scan.check(batch) and result.1 == checkers.check_compiled(batch)
   claim @times.readings() == (old @times).readings() + batch.size()
-  claim before time_batch(_, _, searched) { identical(searched, scan.listed) }
+  claim before time_batch(_, _, used) { identical(used.scan.listed, checkers.scan.listed) }
 
-  verdicts = (scan.check(batch), compiled(batch))
-  @times.add(batch, verdicts.0, scan.listed, compiled)
+  verdicts = (checkers.scan.check(batch), checkers.check_compiled(batch))
+  @times.add(batch, verdicts.0, checkers)
   keep_if_few(edit @kept, batch)
   verdicts
 }
 
-pub fn Stopwatch.append(
-  edit self,
-  other: Stopwatch,
-  scan: VectorScan,
-  compiled: fn(Batch) -> List<Verdict>,
-) {
+pub fn Stopwatch.append(edit self, other: Stopwatch, checkers: Checkers) {
   claim @times.readings() == (old @times).readings() + other.times.readings()
-  claim before time_batch(_, _, searched) { identical(searched, scan.listed) }
+  claim before time_batch(_, _, used) { identical(used.scan.listed, checkers.scan.listed) }
 
   for share in other.times.deck.shares { @times.deck.deal(share) }
-  @times.add(other.times.waiting, other.times.scanned, scan.listed, compiled)
+  @times.add(other.times.waiting, other.times.scanned, checkers)
   if other.kept is some(batch) { keep_if_few(edit @kept, batch) } else { @kept = none }
 }
 
@@ -256,23 +238,23 @@ fn Stopwatch.naive_note(self, deck: Deck) -> Text {
 }
 
 // Returns the timings as text. One call of a checker stands for all the recordings.
-pub fn Stopwatch.report(self, listed: [Limit], check_compiled: fn(Batch) -> List<Verdict>) -> Text {
+pub fn Stopwatch.report(self, checkers: Checkers) -> Text {
   // The vector scan isn't what a station runs, so it's never timed.
   claim never uses VectorScan.check
 
-  deck = @times.finished(listed, check_compiled)
+  deck = @times.finished(checkers)
   checking = if @kept is some(kept) {
     all_readings = timing.inputs_with_size([kept], " readings", batch => batch.size())
     timing.run(repeated, (edit bench) => {
-      bench.time("naive", all_readings, batch => limits.check_naively(listed, batch))
-      bench.time("compiled", all_readings, batch => check_compiled(batch))
+      bench.time("naive", all_readings, batch => limits.check_naively(checkers.scan.listed, batch))
+      bench.time("compiled", all_readings, batch => checkers.check_compiled(batch))
     })
   } else {
     deck.single_pass_report()
   }
 
   // A station compiles its limits once, so that's timed apart from the checking.
-  all_limits = timing.inputs([listed])
+  all_limits = timing.inputs([checkers.scan.listed[..]])
   compiling = timing.run(repeated, (edit bench) => {
     bench.time("compile", all_limits, all => compiled.compile(all))
   })

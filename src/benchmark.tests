@@ -1,4 +1,8 @@
 import ./clocks { TickingClock }
+import ./compiled { Table }
+import ./limits { Limit }
+
+fn without_limits() -> Checkers { Checkers([], Table.check) }
 
 test "a round's figure is scaled up to all the readings, and a stall doesn't move the median" {
   var deck = Deck {}
@@ -40,7 +44,7 @@ test "readings are kept only while they're few" {
   var stopwatch = Stopwatch.new(), batch = Batch.new()
   for _ in 0..max_kept_readings / 2 { batch.add(1, 0.0) }
   for expected in [some(max_kept_readings / 2), max_kept_readings, none, none] {
-    _ = stopwatch.time(batch, VectorScan([]), _ => [])
+    _ = stopwatch.time(batch, without_limits())
     expect stopwatch.kept.map(kept => Int(kept.size())) == expected
   }
 }
@@ -50,8 +54,8 @@ test "the readings of joined spans are kept in order" {
   for test_number in [u32(1), 2] {
     var span = Stopwatch.new(), batch = Batch.new()
     batch.add(test_number, 0.0)
-    _ = span.time(batch, VectorScan([]), _ => [])
-    whole.append(span, VectorScan([]), _ => [])
+    _ = span.time(batch, without_limits())
+    whole.append(span, without_limits())
   }
 
   expect whole.kept?.test_numbers == [1, 2]
@@ -79,15 +83,16 @@ test "a sample doesn't fall in step with tests that repeat" {
 }
 
 fn note_after(batches: Int, limit_count: Size) -> Text {
-  scan = VectorScan(List.filled_by(limit_count, i => Limit {
+  listed = List.filled_by(limit_count, i => Limit {
     test_number: u32(i),
     low: :inclusive(0.0),
     high: :missing,
-  }))
+  })
 
+  checkers = Checkers(listed, Table.check)
   var stopwatch = Stopwatch.new(), batch = Batch.new()
   for i in 0..1024 { batch.add(u32(i % 100), 1.0) }
-  for _ in 0..batches { _ = stopwatch.time(batch, scan, _ => []) }
+  for _ in 0..batches { _ = stopwatch.time(batch, checkers) }
   stopwatch.naive_note(stopwatch.times.deck)
 }
 
@@ -104,7 +109,7 @@ type Spans = List<BatchSizes> where it.size <= 4
 
 test "no batches, in any spans, make the timings stand on short calls" (spans: Spans)
     with FineClock = TickingClock {} {
-  scan = VectorScan([])
+  checkers = without_limits()
   var whole = Stopwatch.new()
 
   // The first span has enough readings for a figure, whatever the others have.
@@ -113,13 +118,13 @@ test "no batches, in any spans, make the timings stand on short calls" (spans: S
     for size in sizes {
       var batch = Batch.new()
       batch.extend(List.filled(size, u32(1)), List.filled(size, 0.0))
-      _ = span.time(batch, scan, _ => [])
+      _ = span.time(batch, checkers)
     }
 
-    whole.append(span, scan, _ => [])
+    whole.append(span, checkers)
   }
 
-  deck = whole.times.finished([], _ => [])
+  deck = whole.times.finished(checkers)
   [naive, table] = deck.single_pass_report().cases else panic("expected two cases")
   readings = F64(min_rounds * 256 + spans.sum(span => span.sum()))
   expect table.mean_input_size == readings

@@ -7,11 +7,11 @@ import io
 import printf
 import system
 import ./benchmark { Stopwatch }
+import ./checkers { CheckCompiled, Checkers }
 import ./comparison { Findings }
 import ./compiled { Table }
 import ./formats { BadLine }
-import ./limits { Batch, Limit, Verdict }
-import ./vector_scan { VectorScan }
+import ./limits { Batch, Limit }
 import ./probes
 import ./recordings { Columns }
 import ./report
@@ -53,8 +53,7 @@ fn load_limits(file: cli.File) -> List<Limit> {
 fn survey_files(
   options: Options,
   span_size: SpanSize,
-  scan: VectorScan,
-  check_compiled: concurrent fn(Batch) -> List<Verdict>,
+  checkers: Checkers,
 ) -> (List<FileResult>, Survey) {
   // Each file starts with nothing listed, and its findings are returned as they were made.
   claim before Survey.add_file(so_far) { so_far.findings.shown.is_empty() }
@@ -89,8 +88,7 @@ fn survey_files(
       file.path(),
       options.columns(),
       span_size,
-      scan,
-      check_compiled,
+      checkers,
     ) catch BadLine(bad) {
       fail BadInput { message: "{file.text()}: {bad.message()}" }
     }
@@ -115,29 +113,21 @@ fn survey_files(
   (files, surveyed)
 }
 
-// Returns the exit code. `check` is the compiled table's checker, so that a test can pass a faulty
-// one. Tests also pass a small `span_size`, to divide small files.
-fn run(
-  options: Options,
-  span_size: SpanSize,
-  check: concurrent fn(Table, Batch) -> List<Verdict>,
-) -> u8 {
-  // The table that's built gives the verdicts of the vector scan that it's compared with.
-  claim before survey_files {
-    last VectorScan.new returned scan
-      and last compiled.compile returned built
-      and every batch: Batch { built.check(batch) == scan.check(batch) }
+// Returns the exit code. Tests pass a faulty `check_compiled`, and a small `span_size` to divide
+// small files.
+fn run(options: Options, span_size: SpanSize, take check_compiled: CheckCompiled) -> u8 {
+  // The table that's used gives the verdicts of the vector scan that it's compared with.
+  claim before survey_files(_, _, used) {
+    every batch: Batch { used.table.check(batch) == used.scan.check(batch) }
   }
 
   // Every limit that was read is in that scan, and is probed.
-  claim before survey_files {
-    last load_limits returned loaded
-      and last VectorScan.new returned scan
-      and identical(scan.listed, loaded)
+  claim before survey_files(_, _, used) {
+    last load_limits returned loaded and identical(used.scan.listed, loaded)
   }
 
-  claim before probes.compare(to_probe) {
-    last load_limits returned loaded and identical(to_probe, loaded)
+  claim before probes.compare(used) {
+    last load_limits returned loaded and identical(used.scan.listed, loaded)
   }
 
   // The report is of all that was found, and bad input gives no part of one.
@@ -153,23 +143,20 @@ fn run(
   claim if succeeds { last report.print returned code and result == code }
   claim if fails { Console.print never called }
 
-  scan = VectorScan(load_limits(options.limits))
-  listed = scan.listed
-  table = compiled.compile(listed)
-
-  (files, surveyed) = survey_files(options, span_size, scan, batch => check(table, batch))
-  probed = probes.compare(listed, batch => scan.check(batch), batch => check(table, batch))
-  timings = surveyed.stopwatch.report(listed, batch => table.check(batch))
-  report.print(files, probed, options.columns(), listed, surveyed.unknown, timings)
+  checkers = Checkers(load_limits(options.limits), check_compiled)
+  (files, surveyed) = survey_files(options, span_size, checkers)
+  probed = probes.compare(checkers)
+  timings = surveyed.stopwatch.report(checkers)
+  report.print(files, probed, options.columns(), checkers.scan.listed, surveyed.unknown, timings)
 }
 
-fn command(span_size: SpanSize, check: concurrent fn(Table, Batch) -> List<Verdict>) -> u8 {
+fn command(span_size: SpanSize, take check_compiled: CheckCompiled) -> u8 {
   claim run called or cli.read failed _
   claim if run returned _ { last run returned code and result == code }
   claim if run failed _ { result == 2 }
 
   options = cli.read<Options>("limitbench") catch e { return cli.report(e) }
-  run(options, span_size, check) catch e {
+  run(options, span_size, check_compiled) catch e {
     message = match e {
       BadInput(bad) => bad.message
       // io.Reader gives this one reason for both.
@@ -185,5 +172,5 @@ fn command(span_size: SpanSize, check: concurrent fn(Table, Batch) -> List<Verdi
 fn main() -> u8 {
   claim last command returned code and result == code
 
-  command(survey.usual_span_size, (table, batch) => table.check(batch))
+  command(survey.usual_span_size, Table.check)
 }

@@ -3,6 +3,7 @@ import csv
 import sim
 import server/scenarios { CommandResult, run_command, write_file }
 import ./clocks { TickingClock }
+import ./limits { Verdict }
 
 const limits_file = "test,low,high\n100,>=4.75,<=5.25\n200,>0,<0.5\n300,,<=85\n400,,\n"
 const first_file = "test,value\n100,5.25\n200,0.5\n\n200,0\n300,-inf\n300,nan\n999,1\n400,1\n"
@@ -975,7 +976,7 @@ test "the comparison with the station, on any files and in any spans, is a plain
   classes = (first_readings + second_readings).map(reading => reading.1.class())
   overturned = classes.count(class => class == "escape" or class == "overkill")
   with_tool(
-    () => command(span_size, (table, batch) => table.check(batch)),
+    () => command(span_size, Table.check),
     () => {
       write_file("c", first_text)
       write_file("d", second_text.trim_end())
@@ -1004,7 +1005,7 @@ test "units come out the same in whatever order the cores read their spans" with
 
   between = "C,100,5,P\n".repeat(6)
   with_tool(
-    () => command(30, (table, batch) => table.check(batch)),
+    () => command(30, Table.check),
     () => {
       write_file(
         "c",
@@ -1381,9 +1382,7 @@ fn timings_of(file_sizes: [Int], unused_width: Size, span_size: SpanSize) -> (F6
   row = "100,5,{"x".repeat(unused_width)}\n"
   var timings = ""
   with_tool(
-    () => with FineClock = TickingClock {} {
-      command(span_size, (table, batch) => table.check(batch))
-    },
+    () => with FineClock = TickingClock {} { command(span_size, Table.check) },
     () => {
       var names = List<Text>(), left = 9000
       while left > 0 {

@@ -1,6 +1,7 @@
 // Recordings seldom land exactly on a bound, so the checkers are also compared on readings that do.
+import ./checkers { Checkers }
 import ./comparison { Findings, differences_found }
-import ./limits { Batch, Bound, Limit, TestNumber, Verdict }
+import ./limits { Batch, Bound, Limit, TestNumber }
 
 const infinity = F64.infinity()
 
@@ -54,21 +55,18 @@ pub fn at_boundaries(listed: [Limit]) -> Batch {
   probes
 }
 
-// Runs the vector scan and the compiled table on the probes of every limit.
-pub fn compare(
-  listed: [Limit],
-  check_by_scan: fn(Batch) -> List<Verdict>,
-  check_compiled: fn(Batch) -> List<Verdict>,
-) -> Findings {
+// Runs both checkers on the probes of every limit.
+pub fn compare(checkers: Checkers) -> Findings {
   claim result.differences == differences_found()
-  claim every limit in listed {
+  claim every limit in checkers.scan.listed {
     any Findings.add(_, probes) returned _ { covers(probes, limit) }
   }
 
   claim before Findings.add(_, probes, naive, compiled) {
-    naive == check_by_scan(probes) and compiled == check_compiled(probes)
+    naive == checkers.scan.check(probes) and compiled == checkers.check_compiled(probes)
   }
 
+  listed = checkers.scan.listed
   var findings = Findings(shows_all: false), done: Size = 0
   while done < listed.size {
     invariant every i in 0..done {
@@ -77,7 +75,7 @@ pub fn compare(
 
     end = min(done + limits_at_a_time, listed.size)
     batch = at_boundaries(listed[done..end])
-    findings.add(batch, check_by_scan(batch), check_compiled(batch), _ => 0)
+    findings.add(batch, checkers.scan.check(batch), checkers.check_compiled(batch), _ => 0)
     done = end
   }
 

@@ -8,11 +8,11 @@ import cores
 import io
 import system
 import ./benchmark { Stopwatch }
+import ./checkers { Checkers }
 import ./comparison { Findings, Outcome, UnknownTests, differences_found }
 import ./formats { BadLine }
 import ./input { Input, read_file, read_stream }
-import ./limits { Batch, TestNumber, Verdict }
-import ./vector_scan { VectorScan }
+import ./limits { TestNumber, Verdict }
 import ./plain_rows { Layout }
 import ./recordings { Columns, Parser, Recording }
 import ./station { Audit, Class, Overturned }
@@ -57,15 +57,10 @@ spec fn Survey.keeps_station_results(self, earlier: Survey) -> Bool {
   @audit.begins_with(earlier.audit) and @units.includes(earlier.units)
 }
 
-fn Survey.check(
-  edit self,
-  recording: Recording,
-  scan: VectorScan,
-  check_compiled: fn(Batch) -> List<Verdict>,
-) {
+fn Survey.check(edit self, recording: Recording, checkers: Checkers) {
   spec batch = recording.batch
-  spec by_scan = scan.check(batch)
-  spec by_table = check_compiled(batch)
+  spec by_scan = checkers.scan.check(batch)
+  spec by_table = checkers.check_compiled(batch)
 
   claim @findings.begins_with(old @findings)
   claim @findings.differences == old @findings.differences + differences_found()
@@ -115,7 +110,7 @@ fn Survey.check(
 
   claim @units.adds_rows(old @units, recording.units, recording.marks, by_table)
 
-  (naive, compiled) = @stopwatch.time(recording.batch, scan, check_compiled)
+  (naive, compiled) = @stopwatch.time(recording.batch, checkers)
   @findings.add(recording.batch, naive, compiled, at => recording.lines[at])
   @unknown.add(recording.batch, naive)
   if not recording.marks.is_empty() {
@@ -132,8 +127,7 @@ fn Survey.add_rows(
   edit parser: Parser,
   until: Size,
   read_at: fn(Size, edit [u8]) -> Size fails io.Error,
-  scan: VectorScan,
-  check_compiled: fn(Batch) -> List<Verdict>,
+  checkers: Checkers,
 ) {
   claim @findings.differences == old @findings.differences + differences_found()
   claim every verdict: Verdict {
@@ -143,21 +137,14 @@ fn Survey.add_rows(
   claim every Survey.check(checked) returned _ { @findings.begins_with(checked.findings) }
   claim every Survey.check(checked) returned _ { @keeps_station_results(checked) }
 
-  parser.read_rows(edit input, until, read_at, recording => {
-    @check(recording, scan, check_compiled)
-  })
+  parser.read_rows(edit input, until, read_at, recording => { @check(recording, checkers) })
 }
 
 // The rows from the offset `start` to `end`. Its lines are numbered from `start`.
 // `mistake` is what stopped it early, which may only be the result of a wrong guess.
 type Span { start: Int, end: Int, lines: Int, survey: Survey, mistake: BadLine? = none }
 
-fn Span.append(
-  edit self,
-  take next: Span,
-  scan: VectorScan,
-  check_compiled: fn(Batch) -> List<Verdict>,
-) {
+fn Span.append(edit self, take next: Span, checkers: Checkers) {
   require next.start == @end
 
   spec earlier = old @survey.findings
@@ -214,7 +201,7 @@ fn Span.append(
   }
 
   if next.mistake is some(bad) { fail BadLine { ..bad, line: @lines + bad.line } }
-  @survey.stopwatch.append(next.survey.stopwatch, scan, check_compiled)
+  @survey.stopwatch.append(next.survey.stopwatch, checkers)
   @survey.findings.append(next.survey.findings, @lines)
   @survey.audit.append(next.survey.audit, @lines)
   @survey.units.append(next.survey.units)
@@ -227,13 +214,7 @@ fn Span.append(
 type LargeFile { file: io.File, size: Size, layout: Layout, shows_all: Bool }
 
 // Reads the rows that begin from the offset `from` up to `until`. `from` comes after the header.
-fn LargeFile.read_span(
-  self,
-  from: Size,
-  until: Size,
-  scan: VectorScan,
-  check_compiled: fn(Batch) -> List<Verdict>,
-) -> Span {
+fn LargeFile.read_span(self, from: Size, until: Size, checkers: Checkers) -> Span {
   claim if succeeds { result.survey.findings.differences == differences_found() }
   claim if succeeds {
     every verdict: Verdict {
@@ -260,8 +241,7 @@ fn LargeFile.read_span(
     edit parser,
     until,
     (at, edit into) => read_file(@file, @size, at, edit into),
-    scan,
-    check_compiled,
+    checkers,
   ) catch BadLine(bad) {
     mistake = bad
   }
@@ -275,8 +255,7 @@ fn Survey.add_in_spans(
   size: Size,
   columns: Columns,
   span_size: SpanSize,
-  scan: VectorScan,
-  check_compiled: concurrent fn(Batch) -> List<Verdict>,
+  checkers: Checkers,
 ) -> Survey {
   // Nothing that has been joined is lost.
   claim if succeeds {
@@ -313,7 +292,7 @@ fn Survey.add_in_spans(
         last LargeFile.read_span returned read and identical(result.1, read)
       }
 
-      (until, large.read_span(until - span_size, until, scan, check_compiled))
+      (until, large.read_span(until - span_size, until, checkers))
     },
     (edit done, take guess) => {
       // What's joined is a span just as it was read, and nothing else changes what's done.
@@ -330,9 +309,9 @@ fn Survey.add_in_spans(
 
       (until, span) = take guess
       if span.start == done.end {
-        done.append(span, scan, check_compiled)
+        done.append(span, checkers)
       } else if done.end < min(until, size) {
-        done.append(large.read_span(done.end, until, scan, check_compiled), scan, check_compiled)
+        done.append(large.read_span(done.end, until, checkers), checkers)
       }
     },
   )
@@ -348,8 +327,7 @@ fn Survey.add_in_order(
   take self,
   take reader: io.Reader,
   columns: Columns,
-  scan: VectorScan,
-  check_compiled: fn(Batch) -> List<Verdict>,
+  checkers: Checkers,
 ) -> Survey {
   claim if succeeds {
     result.findings.differences == @findings.differences + differences_found()
@@ -375,8 +353,7 @@ fn Survey.add_in_order(
     edit parser,
     system.no_limit,
     (_, edit into) => read_stream(edit reader, edit into),
-    scan,
-    check_compiled,
+    checkers,
   )
 
   survey
@@ -388,8 +365,7 @@ pub fn Survey.add_file(
   path: Path,
   columns: Columns,
   span_size: SpanSize,
-  scan: VectorScan,
-  check_compiled: concurrent fn(Batch) -> List<Verdict>,
+  checkers: Checkers,
 ) -> Survey {
   claim if succeeds {
     (last Survey.add_in_spans returned survey and identical(result, survey))
@@ -400,8 +376,8 @@ pub fn Survey.add_file(
   file = io.open(path)
   reader = file.reader()
   if reader.size() is some(size) and size > span_size {
-    @add_in_spans(file, size, columns, span_size, scan, check_compiled)
+    @add_in_spans(file, size, columns, span_size, checkers)
   } else {
-    @add_in_order(reader, columns, scan, check_compiled)
+    @add_in_order(reader, columns, checkers)
   }
 }
