@@ -65,32 +65,35 @@ pub fn Summary.last_line(self) -> Text {
 }
 
 pub fn summarize(files: [FileResult], probed: Findings, has_station: Bool) -> Summary {
-  claim result.differences == files.sum(file => file.findings.differences) + probed.differences
-  claim result.has_limits == files.any(file => file.findings.has_reading_with_limits())
+  claim result.differences
+    == files.sum(file => file.survey.findings.differences) + probed.differences
+  claim result.has_limits == files.any(file => file.survey.findings.has_reading_with_limits())
   claim result.has_station == has_station
-  claim result.overturned == files.sum(file => file.audit.overturned.size)
-  claim result.has_match == files.any(file => file.audit.count(:matched) > 0)
+  claim result.overturned == files.sum(file => file.survey.audit.overturned.size)
+  claim result.has_match == files.any(file => file.survey.audit.count(:matched) > 0)
 
   // The table is never cleared if it overturns the station, or nothing was compared with that.
   claim if has_station and result.ending().exit_code == 0 {
-    (any file in files { file.audit.count(:matched) > 0 })
+    (any file in files { file.survey.audit.count(:matched) > 0 })
       and (every file in files {
-        file.audit.count(:escape) == 0 and file.audit.count(:overkill) == 0
+        file.survey.audit.count(:escape) == 0 and file.survey.audit.count(:overkill) == 0
       })
   }
 
   // The table is never cleared by a run in which no recorded reading met a limit.
   claim if result.ending().exit_code == 0 {
     any file in files {
-      any verdict: Verdict { verdict != :unknown and file.findings.count(verdict) > 0 }
+      any verdict: Verdict {
+        verdict != :unknown and file.survey.findings.count(verdict) > 0
+      }
     }
   }
 
   Summary {
-    differences: files.sum(file => file.findings.differences) + probed.differences,
-    has_limits: files.any(file => file.findings.has_reading_with_limits()),
+    differences: files.sum(file => file.survey.findings.differences) + probed.differences,
+    has_limits: files.any(file => file.survey.findings.has_reading_with_limits()),
     has_station,
-    overturned: files.sum(file => file.audit.overturned.size),
-    has_match: files.any(file => file.audit.count(:matched) > 0),
+    overturned: files.sum(file => file.survey.audit.overturned.size),
+    has_match: files.any(file => file.survey.audit.count(:matched) > 0),
   }
 }

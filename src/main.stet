@@ -6,18 +6,14 @@ import cli
 import io
 import printf
 import system
-import ./benchmark { Stopwatch }
 import ./checkers { CheckCompiled, Checkers }
-import ./comparison { Findings }
 import ./compiled { Table }
 import ./formats { BadLine }
 import ./limits { Batch, Limit }
 import ./probes
 import ./recordings { Columns }
 import ./report
-import ./station { Audit }
-import ./survey { FileResult, SpanSize, Survey }
-import ./units { Units }
+import ./survey { FileResult, RunTotals, SpanSize, Survey }
 
 // Compares a compiled limit table with the naive lookup, on recorded readings.
 data Options {
@@ -49,42 +45,38 @@ fn load_limits(file: cli.File) -> List<Limit> {
   }
 }
 
-// Returns each file's findings, and the survey that has their unknown tests and timings.
 fn survey_files(
   options: Options,
   span_size: SpanSize,
   checkers: Checkers,
-) -> (List<FileResult>, Survey) {
-  // Each file starts with nothing listed, and its findings are returned as they were made.
-  claim before Survey.add_file(so_far) { so_far.findings.shown.is_empty() }
+) -> (List<FileResult>, RunTotals) {
+  // Each file starts with nothing listed and no units, and its survey is returned as it was made.
+  claim before Survey.add_file(so_far) {
+    so_far.findings.shown.is_empty()
+      and so_far.audit.overturned.is_empty()
+      and so_far.units.size() == 0
+  }
+
   claim if succeeds { Survey.add_file never failed }
   claim if succeeds { result.0.size == options.readings.size }
   claim if succeeds {
     identical(
-      result.0.map(file => some(file.findings)),
-      Survey.add_file.calls.map(call => call.result?.findings),
+      result.0.map(file => some(file.survey)),
+      Survey.add_file.calls.map(call => call.result),
     )
   }
 
-  // So it is with what's compared with the station, which is every reading in the tally.
-  claim before Survey.add_file(so_far) {
-    so_far.audit.overturned.is_empty() and so_far.units.size() == 0
-  }
-
-  claim if succeeds {
-    identical(
-      result.0.map(file => some((file.audit, file.units))),
-      Survey.add_file.calls.map(call => call.result.map(survey => (survey.audit, survey.units))),
-    )
-  }
-
+  // Every reading in the tally is compared with the station.
   claim if succeeds and options.station is not none {
-    every file in result.0 { file.audit.readings() == file.findings.readings() }
+    every file in result.0 {
+      file.survey.audit.readings() == file.survey.findings.readings()
+    }
   }
 
-  var files = List<FileResult>(), surveyed = Survey(options.verdicts, Stopwatch.new())
+  var files = List<FileResult>(), totals = RunTotals.new()
   for file in options.readings {
-    surveyed = surveyed.add_file(
+    surveyed = Survey(options.verdicts).add_file(
+      edit totals,
       file.path(),
       options.columns(),
       span_size,
@@ -93,24 +85,19 @@ fn survey_files(
       fail BadInput { message: "{file.text()}: {bad.message()}" }
     }
 
-    findings = replace(edit surveyed.findings, Findings(options.verdicts))
-    audit = replace(edit surveyed.audit, Audit.new())
-    file_units = replace(edit surveyed.units, Units.new())
-
     // The checkers would agree on an empty file, which says nothing about them.
-    if findings.readings() == 0 {
+    if surveyed.findings.readings() == 0 {
       fail BadInput { message: "{file.text()}: it has no readings" }
     }
 
-    if options.station is not none and audit.readings() != findings.readings() {
+    if options.station is not none and surveyed.audit.readings() != surveyed.findings.readings() {
       panic("every reading is compared with the station")
     }
 
-    name = printf.replace_control_chars(file.text())
-    files.push(FileResult { name, findings, audit, units: file_units })
+    files.push(FileResult { name: printf.replace_control_chars(file.text()), survey: surveyed })
   }
 
-  (files, surveyed)
+  (files, totals)
 }
 
 // Returns the exit code. Tests pass a faulty `check_compiled`, and a small `span_size` to divide
@@ -144,10 +131,10 @@ fn run(options: Options, span_size: SpanSize, take check_compiled: CheckCompiled
   claim if fails { Console.print never called }
 
   checkers = Checkers(load_limits(options.limits), check_compiled)
-  (files, surveyed) = survey_files(options, span_size, checkers)
+  (files, totals) = survey_files(options, span_size, checkers)
   probed = probes.compare(checkers)
-  timings = surveyed.stopwatch.report(checkers)
-  report.print(files, probed, options.columns(), checkers.scan.listed, surveyed.unknown, timings)
+  timings = totals.stopwatch.report(checkers)
+  report.print(files, probed, options.columns(), checkers.scan.listed, totals.unknown, timings)
 }
 
 fn command(span_size: SpanSize, take check_compiled: CheckCompiled) -> u8 {

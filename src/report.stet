@@ -18,14 +18,16 @@ fn overturned_line(name: Str, reading: Overturned) -> Text {
 // For a function's claims, whether it has printed each reading that the findings list.
 spec fn prints_findings(files: [FileResult], probed: Findings) -> Bool {
   (every file in files {
-    every outcome in file.findings.shown { Console.print(file_line(file.name, outcome)) called }
+    every outcome in file.survey.findings.shown {
+      Console.print(file_line(file.name, outcome)) called
+    }
   }) and (every outcome in probed.shown { Console.print(probe_line(outcome)) called })
 }
 
 // For a function's claims, whether it has printed each escape and overkill.
 spec fn prints_overturned(files: [FileResult]) -> Bool {
   every file in files {
-    every reading in file.audit.overturned {
+    every reading in file.survey.audit.overturned {
       Console.print(overturned_line(file.name, reading)) called
     }
   }
@@ -36,12 +38,12 @@ fn print_findings(files: [FileResult], probed: Findings, unknown: UnknownTests) 
   claim prints_findings(files, probed)
 
   for file in files {
-    for outcome in file.findings.shown { Console.print(file_line(file.name, outcome)) }
+    for outcome in file.survey.findings.shown { Console.print(file_line(file.name, outcome)) }
   }
 
   for outcome in probed.shown { Console.print(probe_line(outcome)) }
 
-  var tallies = files.map(file => file.findings.tally(file.name))
+  var tallies = files.map(file => file.survey.findings.tally(file.name))
   tallies.push(probed.tally("boundary probes"))
   Console.print(comparison.tally_table(tallies).trim_end())
   for line in unknown.lines() { Console.print(line) }
@@ -52,10 +54,10 @@ fn audit_table(files: [FileResult], has_units: Bool) -> Text {
   if has_units { headings.extend(["units", "unit_escapes", "unit_overkills"]) }
 
   rows = files.map(file => {
-    var counts = Class.all.map(class => file.audit.count(class))
+    var counts = Class.all.map(class => file.survey.audit.count(class))
     if has_units {
-      classes = file.units.overturned().map(unit => unit.1)
-      counts.push(file.units.size())
+      classes = file.survey.units.overturned().map(unit => unit.1)
+      counts.push(file.survey.units.size())
       for class in [Class.escape, :overkill] { counts.push(classes.count(other => other == class)) }
     }
 
@@ -71,13 +73,17 @@ fn print_audits(files: [FileResult], has_units: Bool, listed: [Limit]) {
 
   Console.print("")
   for file in files {
-    for reading in file.audit.overturned { Console.print(overturned_line(file.name, reading)) }
+    for reading in file.survey.audit.overturned {
+      Console.print(overturned_line(file.name, reading))
+    }
   }
 
-  for line in station.test_lines(files.map(file => file.audit), listed) { Console.print(line) }
+  for line in station.test_lines(files.map(file => file.survey.audit), listed) {
+    Console.print(line)
+  }
 
   for file in files {
-    for (unit, class) in file.units.overturned() {
+    for (unit, class) in file.survey.units.overturned() {
       Console.print("{file.name}: unit {printf.replace_control_chars(unit)}: {class.name}")
     }
   }

@@ -24,28 +24,21 @@ pub type SpanSize = Size where it > 0
 // start.
 pub const usual_span_size = 256 * 1024
 
-// What has come of the readings so far. `findings`, `audit` and `units` cover only the current
-// file.
-pub data Survey {
-  findings: Findings,
-  audit: Audit,
-  units: Units,
-  unknown: UnknownTests,
-  stopwatch: Stopwatch,
+// What has come of the readings of one file, or of a span of it.
+pub data Survey { findings: Findings, audit: Audit, units: Units }
+
+pub fn Survey.new(shows_all: Bool) -> Survey {
+  Survey { findings: Findings(shows_all), audit: Audit.new(), units: Units.new() }
 }
 
-pub fn Survey.new(shows_all: Bool, take stopwatch: Stopwatch) -> Survey {
-  Survey {
-    findings: Findings(shows_all),
-    audit: Audit.new(),
-    units: Units.new(),
-    unknown: UnknownTests.new(),
-    stopwatch,
-  }
-}
+pub data FileResult { name: Text, survey: Survey }
 
-// What came of one file of readings.
-pub data FileResult { name: Text, findings: Findings, audit: Audit, units: Units }
+// What the report gives once for the whole run, and so is carried from each file to the next.
+pub data RunTotals { unknown: UnknownTests, stopwatch: Stopwatch }
+
+pub fn RunTotals.new() -> RunTotals {
+  RunTotals { unknown: UnknownTests.new(), stopwatch: Stopwatch.new() }
+}
 
 // For a function's claims, how many of the readings that it has checked so far got this verdict.
 spec fn verdicts_given(verdict: Verdict) -> Int {
@@ -57,7 +50,7 @@ spec fn Survey.keeps_station_results(self, earlier: Survey) -> Bool {
   @audit.begins_with(earlier.audit) and @units.includes(earlier.units)
 }
 
-fn Survey.check(edit self, recording: Recording, checkers: Checkers) {
+fn Survey.check(edit self, edit totals: RunTotals, recording: Recording, checkers: Checkers) {
   spec batch = recording.batch
   spec by_scan = checkers.scan.check(batch)
   spec by_table = checkers.check_compiled(batch)
@@ -82,8 +75,8 @@ fn Survey.check(edit self, recording: Recording, checkers: Checkers) {
   claim every verdict: Verdict { verdicts_given(verdict) == by_scan.count_of(verdict) }
 
   claim every test_number: TestNumber {
-    @unknown.count(test_number)
-      == (old @unknown).count(test_number)
+    totals.unknown.count(test_number)
+      == (old totals.unknown).count(test_number)
         + comparison.unknown_among(range_list(0, batch.size()), batch, by_scan, test_number)
   }
 
@@ -110,9 +103,9 @@ fn Survey.check(edit self, recording: Recording, checkers: Checkers) {
 
   claim @units.adds_rows(old @units, recording.units, recording.marks, by_table)
 
-  (naive, compiled) = @stopwatch.time(recording.batch, checkers)
+  (naive, compiled) = totals.stopwatch.time(recording.batch, checkers)
   @findings.add(recording.batch, naive, compiled, at => recording.lines[at])
-  @unknown.add(recording.batch, naive)
+  totals.unknown.add(recording.batch, naive)
   if not recording.marks.is_empty() {
     @audit.add(recording.batch, recording.lines, recording.marks, compiled)
   }
@@ -123,6 +116,7 @@ fn Survey.check(edit self, recording: Recording, checkers: Checkers) {
 // Checks the rows that `Parser.read_rows` reads. The claims also hold for those before a bad one.
 fn Survey.add_rows(
   edit self,
+  edit totals: RunTotals,
   edit input: Input,
   edit parser: Parser,
   until: Size,
@@ -137,12 +131,21 @@ fn Survey.add_rows(
   claim every Survey.check(checked) returned _ { @findings.begins_with(checked.findings) }
   claim every Survey.check(checked) returned _ { @keeps_station_results(checked) }
 
-  parser.read_rows(edit input, until, read_at, recording => { @check(recording, checkers) })
+  parser.read_rows(edit input, until, read_at, recording => {
+    @check(edit totals, recording, checkers)
+  })
 }
 
 // The rows from the offset `start` to `end`. Its lines are numbered from `start`.
 // `mistake` is what stopped it early, which may only be the result of a wrong guess.
-type Span { start: Int, end: Int, lines: Int, survey: Survey, mistake: BadLine? = none }
+type Span {
+  start: Int,
+  end: Int,
+  lines: Int,
+  survey: Survey,
+  totals: RunTotals,
+  mistake: BadLine? = none,
+}
 
 fn Span.append(edit self, take next: Span, checkers: Checkers) {
   require next.start == @end
@@ -175,8 +178,8 @@ fn Span.append(edit self, take next: Span, checkers: Checkers) {
 
   claim if succeeds {
     every test_number: TestNumber {
-      @survey.unknown.count(test_number)
-        == (old @survey.unknown).count(test_number) + (old next).survey.unknown.count(test_number)
+      @totals.unknown.count(test_number)
+        == (old @totals.unknown).count(test_number) + (old next).totals.unknown.count(test_number)
     }
   }
 
@@ -201,11 +204,11 @@ fn Span.append(edit self, take next: Span, checkers: Checkers) {
   }
 
   if next.mistake is some(bad) { fail BadLine { ..bad, line: @lines + bad.line } }
-  @survey.stopwatch.append(next.survey.stopwatch, checkers)
+  @totals.stopwatch.append(next.totals.stopwatch, checkers)
   @survey.findings.append(next.survey.findings, @lines)
   @survey.audit.append(next.survey.audit, @lines)
   @survey.units.append(next.survey.units)
-  @survey.unknown.append(next.survey.unknown)
+  @totals.unknown.append(next.totals.unknown)
   @lines += next.lines
   @end = next.end
 }
@@ -234,9 +237,10 @@ fn LargeFile.read_span(self, from: Size, until: Size, checkers: Checkers) -> Spa
   input.skip_line(until, (at, edit into) => read_file(@file, @size, at, edit into))
   start = input.position
 
-  var survey = Survey(@shows_all, Stopwatch.new())
+  var survey = Survey(@shows_all), totals = RunTotals.new()
   var parser = Parser.after_header(@layout), mistake: BadLine? = none
   survey.add_rows(
+    edit totals,
     edit input,
     edit parser,
     until,
@@ -246,11 +250,12 @@ fn LargeFile.read_span(self, from: Size, until: Size, checkers: Checkers) -> Spa
     mistake = bad
   }
 
-  Span { start, end: input.position, lines: parser.lines, survey, mistake }
+  Span { start, end: input.position, lines: parser.lines, survey, totals, mistake }
 }
 
 fn Survey.add_in_spans(
   take self,
+  edit totals: RunTotals,
   take file: io.File,
   size: Size,
   columns: Columns,
@@ -265,7 +270,7 @@ fn Survey.add_in_spans(
   claim if succeeds {
     Span.append never called
       or (any Span.append(joined, _) returned _ {
-        joined.end == size and identical(joined.survey, result)
+        joined.end == size and identical((joined.survey, joined.totals), (result, totals))
       })
   }
 
@@ -282,10 +287,18 @@ fn Survey.add_in_spans(
   header_end = input.position
   untils =
     List.filled_by((size - header_end).ceil_div(span_size), i => header_end + (i + 1) * span_size)
+  header = Span {
+    start: 0,
+    end: header_end,
+    lines: parser.lines,
+    survey: self,
+    totals: replace(edit totals, RunTotals.new()),
+  }
+
   whole = cores.fold(
     untils,
     :in_order,
-    Span { start: 0, end: header_end, lines: parser.lines, survey: self },
+    header,
     until => {
       // A core hands over the span just as it was read.
       claim if succeeds {
@@ -320,11 +333,13 @@ fn Survey.add_in_spans(
     or (any Span.append(joined, _) returned _ { identical(joined, whole) })
 
   if whole.end != size { panic("the spans cover the file") }
+  totals = take whole.totals
   take whole.survey
 }
 
 fn Survey.add_in_order(
   take self,
+  edit totals: RunTotals,
   take reader: io.Reader,
   columns: Columns,
   checkers: Checkers,
@@ -349,6 +364,7 @@ fn Survey.add_in_order(
 
   var survey = self, input = Input.at(0), parser = Parser(columns)
   survey.add_rows(
+    edit totals,
     edit input,
     edit parser,
     system.no_limit,
@@ -362,22 +378,25 @@ fn Survey.add_in_order(
 // Adds a file's readings. It's read on one core if it's a pipe, or no larger than a span.
 pub fn Survey.add_file(
   take self,
+  edit totals: RunTotals,
   path: Path,
   columns: Columns,
   span_size: SpanSize,
   checkers: Checkers,
 ) -> Survey {
   claim if succeeds {
-    (last Survey.add_in_spans returned survey and identical(result, survey))
-      or (last Survey.add_in_order returned survey and identical(result, survey))
+    (last Survey.add_in_spans(_, left) returned survey
+        and identical((result, totals), (survey, left)))
+      or (last Survey.add_in_order(_, left) returned survey
+        and identical((result, totals), (survey, left)))
   }
 
   // It's opened and measured just once, so that a change to it can't slip in between.
   file = io.open(path)
   reader = file.reader()
   if reader.size() is some(size) and size > span_size {
-    @add_in_spans(file, size, columns, span_size, checkers)
+    @add_in_spans(edit totals, file, size, columns, span_size, checkers)
   } else {
-    @add_in_order(reader, columns, checkers)
+    @add_in_order(edit totals, reader, columns, checkers)
   }
 }
