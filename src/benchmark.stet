@@ -173,20 +173,13 @@ fn Times.finished(self, checkers: Checkers) -> Deck {
   deck
 }
 
-// Returns each checker's verdicts on the whole batch.
-pub fn Stopwatch.time(
-  edit self,
-  batch: Batch,
-  checkers: Checkers,
-) -> (List<Verdict>, List<Verdict>) {
-  claim result.0 == checkers.scan.check(batch) and result.1 == checkers.check_compiled(batch)
+// `scanned` has the vector scan's verdicts on the batch.
+pub fn Stopwatch.add(edit self, batch: Batch, scanned: [Verdict], checkers: Checkers) {
   claim @times.readings() == (old @times).readings() + batch.size()
   claim before time_batch(_, _, used) { identical(used.scan.listed, checkers.scan.listed) }
 
-  verdicts = (checkers.scan.check(batch), checkers.check_compiled(batch))
-  @times.add(batch, verdicts.0, checkers)
+  @times.add(batch, scanned, checkers)
   keep_if_few(edit @kept, batch)
-  verdicts
 }
 
 pub fn Stopwatch.append(edit self, other: Stopwatch, checkers: Checkers) {

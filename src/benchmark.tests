@@ -4,6 +4,10 @@ import ./limits { Limit }
 
 fn without_limits() -> Checkers { Checkers([], Table.check) }
 
+fn Stopwatch.scan_and_add(edit self, batch: Batch, checkers: Checkers) {
+  @add(batch, checkers.scan.check(batch), checkers)
+}
+
 test "a round's figure is scaled up to all the readings, and a stall doesn't move the median" {
   var deck = Deck {}
   batches = each(9, 300, 10_000)
@@ -44,7 +48,7 @@ test "readings are kept only while they're few" {
   var stopwatch = Stopwatch.new(), batch = Batch.new()
   for _ in 0..max_kept_readings / 2 { batch.add(1, 0.0) }
   for expected in [some(max_kept_readings / 2), max_kept_readings, none, none] {
-    _ = stopwatch.time(batch, without_limits())
+    stopwatch.scan_and_add(batch, without_limits())
     expect stopwatch.kept.map(kept => Int(kept.size())) == expected
   }
 }
@@ -54,7 +58,7 @@ test "the readings of joined spans are kept in order" {
   for test_number in [u32(1), 2] {
     var span = Stopwatch.new(), batch = Batch.new()
     batch.add(test_number, 0.0)
-    _ = span.time(batch, without_limits())
+    span.scan_and_add(batch, without_limits())
     whole.append(span, without_limits())
   }
 
@@ -92,7 +96,7 @@ fn note_after(batches: Int, limit_count: Size) -> Text {
   checkers = Checkers(listed, Table.check)
   var stopwatch = Stopwatch.new(), batch = Batch.new()
   for i in 0..1024 { batch.add(u32(i % 100), 1.0) }
-  for _ in 0..batches { _ = stopwatch.time(batch, checkers) }
+  for _ in 0..batches { stopwatch.scan_and_add(batch, checkers) }
   stopwatch.naive_note(stopwatch.times.deck)
 }
 
@@ -118,7 +122,7 @@ test "no batches, in any spans, make the timings stand on short calls" (spans: S
     for size in sizes {
       var batch = Batch.new()
       batch.extend(List.filled(size, u32(1)), List.filled(size, 0.0))
-      _ = span.time(batch, checkers)
+      span.scan_and_add(batch, checkers)
     }
 
     whole.append(span, checkers)

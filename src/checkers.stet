@@ -26,3 +26,10 @@ pub fn Checkers.new(take listed: List<Limit>, take check_compiled: CheckCompiled
 pub fn Checkers.check_compiled(self, batch: Batch) -> List<Verdict> {
   @check_compiled_with(@table, batch)
 }
+
+// Returns the naive lookup's verdicts and the table's. Every verdict in the report comes from here.
+pub fn Checkers.verdicts(self, batch: Batch) -> (List<Verdict>, List<Verdict>) {
+  claim result.0 == @scan.check(batch) and result.1 == @check_compiled(batch)
+
+  (@scan.check(batch), @check_compiled(batch))
+}

@@ -75,7 +75,8 @@ pub fn compare(checkers: Checkers) -> Findings {
 
     end = min(done + limits_at_a_time, listed.size)
     batch = at_boundaries(listed[done..end])
-    findings.add(batch, checkers.scan.check(batch), checkers.check_compiled(batch), _ => 0)
+    (naive, compiled) = checkers.verdicts(batch)
+    findings.add(batch, naive, compiled, _ => 0)
     done = end
   }
 

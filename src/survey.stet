@@ -42,7 +42,7 @@ pub fn RunTotals.new() -> RunTotals {
 
 // For a function's claims, how many of the readings that it has checked so far got this verdict.
 spec fn verdicts_given(verdict: Verdict) -> Int {
-  Stopwatch.time.calls.sum(call => call.result?.0.count_of(verdict) else 0)
+  Checkers.verdicts.calls.sum(call => call.result?.0.count_of(verdict) else 0)
 }
 
 // True if it has lost no escape, overkill, unit or rejection of a unit since `earlier`.
@@ -103,7 +103,8 @@ fn Survey.check(edit self, edit totals: RunTotals, recording: Recording, checker
 
   claim @units.adds_rows(old @units, recording.units, recording.marks, by_table)
 
-  (naive, compiled) = totals.stopwatch.time(recording.batch, checkers)
+  (naive, compiled) = checkers.verdicts(recording.batch)
+  totals.stopwatch.add(recording.batch, naive, checkers)
   @findings.add(recording.batch, naive, compiled, at => recording.lines[at])
   totals.unknown.add(recording.batch, naive)
   if not recording.marks.is_empty() {
