@@ -3,12 +3,10 @@
 import csv
 import streams
 import system
+import ./byte_order_marks
 import ./limits { Bound, Limit, TestNumber, Threshold }
 import ./notes
 import ./station { Mark }
-
-const byte_order_mark = "\u{feff}"
-const utf16_marks: [[u8; 2]; 2] = [[0xff, 0xfe], [0xfe, 0xff]]
 
 // Every escape begins with this byte. A real character that looks like one has to be escaped too.
 const escape_lead: u8 = 0xf4
@@ -23,7 +21,7 @@ pub type Problem =
   | bad_mark
   | bad_unit
   | repeated_test(first_line: Int)
-  | after_hash(Problem)  // The row begins with #, and may have been meant as a note.
+  | maybe_a_note(Problem)  // The row begins with #, and may have been meant as a note.
 
 pub data BadLine { line: Int, problem: Problem }
 
@@ -38,7 +36,7 @@ fn Problem.message(self) -> Text {
     :bad_mark => "expected the station's verdict as P, PASS, F or FAIL, or a blank"
     :bad_unit => "expected a unit that isn't blank, in UTF-8"
     :repeated_test(first_line) => "this test is already listed on line {first_line}"
-    :after_hash(problem) => "{problem.message()} (a note needs a space after its #)"
+    :maybe_a_note(problem) => "{problem.message()} (a note needs a space after its #)"
   }
 }
 
@@ -46,7 +44,14 @@ pub fn BadLine.message(self) -> Text { "line {@line}: {@problem.message()}" }
 
 // `has_hash` is true if the row that's refused begins with #.
 pub fn BadLine.with_hint(self, has_hash: Bool) -> BadLine {
-  if has_hash { BadLine { line: @line, problem: :after_hash(@problem) } } else { self }
+  if has_hash { BadLine { line: @line, problem: :maybe_a_note(@problem) } } else { self }
+}
+
+// An editor may show what follows a lone CR as a row, so a note that holds one can't be skipped.
+pub fn refuse_lone_cr(note: [u8], line: Int) {
+  if note.find('\r') is some(at) and note.get(at + 1) != '\n' {
+    fail BadLine { line, problem: :not_csv(:bare_cr) }
+  }
 }
 
 pub fn parse_test_number(cell: Str) -> TestNumber? { u32.of(try cell.trim().parse_digits(10)) }
@@ -99,9 +104,7 @@ pub fn row_reader() -> csv.LineReader {
   })
 }
 
-pub fn without_byte_order_mark(text: [u8]) -> [u8] { text.strip_prefix(byte_order_mark) else text }
-
-fn is_blank(line: [u8]) -> Bool { without_byte_order_mark(line).trim().is_empty() }
+fn is_blank(line: [u8]) -> Bool { byte_order_marks.strip(line).trim().is_empty() }
 
 // Passes a line to the CSV reader, which would take a line of spaces for a row, and refuse a byte
 // that isn't UTF-8. Such a byte is escaped as one in a file's name is. No number or verdict can
@@ -115,7 +118,7 @@ pub fn add_line(edit rows: csv.LineReader, line: [u8]) -> csv.LineResult {
 
   // A header with no test column is refused anyway. This gives the real reason for a UTF-16 file.
   is_utf16 = is_header
-    and utf16_marks.any(mark => line.starts_with(mark))
+    and byte_order_marks.utf16.any(start => line.starts_with(start))
     and not rows.is_mid_row()
     and not rows.names.any(name => name.trim() == "test")
   if is_utf16 { :invalid(:invalid_utf8) } else { added }
@@ -142,7 +145,7 @@ pub fn each_row<E>(
         is_note = notes.is_note(line, names, columns.first())
         has_hash = not is_note and notes.has_hash(line)
         if is_note {
-          notes.refuse_lone_cr(line, lines.number)
+          refuse_lone_cr(line, lines.number)
           note_count += 1
           continue
         }

@@ -319,7 +319,7 @@ test "no bytes in other columns or their names change what's read" (
 
   // README.md asks for quotes around a first cell that would make its line a note.
   for i, edit row in rows {
-    rest = without_byte_order_mark(row[0]).strip_prefix("#") else continue
+    rest = byte_order_marks.strip(row[0]).strip_prefix("#") else continue
     is_tall_header = i == 0 and row.any(cell => cell.has('\n'))
     if rest.starts_with(" ") or rest.starts_with("\t") or is_tall_header {
       row[0] = well_formed((true, row[0]))
@@ -336,7 +336,7 @@ test "no bytes in other columns or their names change what's read" (
 }
 
 test "a column's name may look like the start of a UTF-16 file" {
-  name = concat([each(utf16_marks)[..], "t\u{0}e\u{0}s\u{0}t\u{0}"])
+  name = concat([each(byte_order_marks.utf16)[..], "t\u{0}e\u{0}s\u{0}t\u{0}"])
   rows = sample_rows.map(row => concat([name, ",\"\n\",{row.join(",")}\n"]))
   expect_sample(rows.flatten(), [3, 5])
 }
@@ -407,7 +407,7 @@ test "a # at the start of an unused first column changes nothing" {
 
 table NoteStart | text: Str {
   bare          | "#"
-  after_mark    | "\u{feff}#"
+  after_bom     | "\u{feff}#"
   stray_quote   | "# 8\" wafers,"
   opening_quote | "# card,\""
   like_a_row    | "#9,,,1"
@@ -498,7 +498,7 @@ fn limits_outcome(text: [u8]) -> (BadLine?, List<Limit>) {
 
 fn as_refused(bad: BadLine, text: Str) -> BadLine {
   if not text.lines()[bad.line - 1].starts_with("#") { return bad }
-  BadLine { ..bad, problem: :after_hash(bad.problem) }
+  BadLine { ..bad, problem: :maybe_a_note(bad.problem) }
 }
 
 // The twin has a blank line for each note, and a letter for the # that begins any other line. So

@@ -1,12 +1,12 @@
 // Tells a note from a row or a header. All three may begin with #, if the first column is one that
 // holds free text, such as the serial #12. Only the line itself and the header above it decide, and
 // never whether the line could be read, so a damaged row can't pass for a note.
-import ./formats { BadLine }
+import ./byte_order_marks
 
 // Returns what follows the # that a line begins with.
-fn after_hash(line: [u8]) -> [u8]? { formats.without_byte_order_mark(line).strip_prefix("#") }
+fn text_after_hash(line: [u8]) -> [u8]? { byte_order_marks.strip(line).strip_prefix("#") }
 
-pub fn has_hash(line: [u8]) -> Bool { after_hash(line) is not none }
+pub fn has_hash(line: [u8]) -> Bool { text_after_hash(line) is not none }
 
 // True if one of the line's cells is this name. The line needn't be well-formed CSV.
 fn names_column(line: [u8], name: Str) -> Bool {
@@ -31,15 +31,8 @@ pub fn is_note(line: [u8], names: [Str], test_column: Size?) -> Bool {
     line.starts_with("#") or (line.starts_with("\u{feff}") and line[3] == '#')
   }
 
-  rest = after_hash(line) else return false
+  rest = text_after_hash(line) else return false
   if rest.first() == ' ' or rest.first() == '\t' or not rest.has(',') { return true }
   if test_column is some(column) { return column == 0 }
   not names.all(name => names_column(line, name))
-}
-
-// An editor may show what follows a lone CR as a row, so a note that holds one can't be skipped.
-pub fn refuse_lone_cr(note: [u8], line: Int) {
-  if note.find('\r') is some(at) and note.get(at + 1) != '\n' {
-    fail BadLine { line, problem: :not_csv(:bare_cr) }
-  }
 }

@@ -6,6 +6,7 @@
 import masks
 import cpu/simd
 import cpu/simd512
+import ./byte_order_marks
 import ./formats
 import ./limits { Batch }
 import ./numerals { Decimals, Row, RowCount, WholeNumbers, lanes, max_rows }
@@ -22,9 +23,6 @@ pub data Layout {
 
 // One call takes no more than this, so that its scratch space stays in a core's nearest cache.
 const max_cells = 2048
-
-// A note may follow a byte order mark, which ends with this byte.
-const byte_order_mark_end: u8 = 0xbf
 
 // Scratch space. `starts` has the position at which each cell begins, and one more after the last.
 pub type Scanner {
@@ -92,7 +90,7 @@ inline fn find_cells(
     crs = masks.bitmask_x64(k => block[k] == '\r')
     quotes = masks.bitmask_x64(k => block[k] == '"')
     gaps = masks.bitmask_x64(k => (block[k] == ' ') | (block[k] == '\t'))
-    marks = masks.bitmask_x64(k => block[k] == byte_order_mark_end)
+    marks = masks.bitmask_x64(k => block[k] == byte_order_marks.utf8_last_byte)
     line_starts = (lfs <<% 1) | (last_lfs >> 63)
     hashes =
       masks.bitmask_x64(k => block[k] == '#') & (line_starts | (marks <<% 1) | (last_marks >> 63))

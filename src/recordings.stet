@@ -111,7 +111,7 @@ fn Parser.is_note(self, line: [u8]) -> Bool {
 fn Parser.add_line(edit self, text: [u8]) {
   @lines += 1
   if @is_note(text) {
-    notes.refuse_lone_cr(text, @lines)
+    formats.refuse_lone_cr(text, @lines)
     @line_offset += 1
     return
   }

@@ -58,14 +58,14 @@ test "a row that begins with # is refused if the station's column is first" {
   expect marks_in("result,test,value\n{rows}# F,100,1.5\n{rows}") == List.filled(20, Mark.accepted)
   expect marks_in("result,test,value\n{rows}#F,100,1.5\n{rows}") fails BadLine {
     line: 12,
-    problem: :after_hash(:bad_mark),
+    problem: :maybe_a_note(:bad_mark),
   }
 }
 
 test "a bad verdict stops the file, though its row begins with #" {
   expect marks_in("serial,test,value,result\n#12,100,1.5,PASSED\n") fails BadLine {
     line: 2,
-    problem: :after_hash(:bad_mark),
+    problem: :maybe_a_note(:bad_mark),
   }
 }
 
