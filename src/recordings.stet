@@ -37,7 +37,7 @@ pub fn Recording.add(edit self, test_number: TestNumber, value: F64, line: Int) 
 
 // `scanner` reads the lines that it can, and `rows` reads the header and the other rows.
 // - `layout` is none until the header has been read.
-// - `lines` counts the lines so far, and `line_offset` is how many more that is than `rows` counts.
+// - `lines` counts the file's lines so far, and `csv_lines` the lines that `rows` has been given.
 // - `has_hash` is true if the last row that `rows` was given begins with #.
 pub type Parser {
   rows: csv.LineReader,
@@ -45,7 +45,7 @@ pub type Parser {
   scanner: Scanner = Scanner.new(),
   pub readonly layout: Layout? = none,
   pub readonly lines: Int = 0,
-  line_offset: Int = 0,
+  csv_lines: Int = 0,
   has_hash: Bool = false,
   pending: Recording = Recording.new(),
 }
@@ -54,16 +54,21 @@ pub fn Parser.new(columns: Columns) -> Parser { Parser { rows: formats.row_reade
 
 // Returns a parser that starts at a row in the middle of a file, and calls that row's line 1.
 pub fn Parser.after_header(layout: Layout) -> Parser {
-  // The CSV reader only needs a header that's as wide as the real one.
+  // The CSV reader only needs a header that's as wide as the real one. That's its first line,
+  // though it isn't one of the file's.
   var rows = formats.row_reader()
   _ = rows.add_line(",".repeat(layout.width - 1))
-  Parser { rows, layout, line_offset: -1 }
+  Parser { rows, layout, csv_lines: 1 }
 }
 
 pub fn Parser.is_between_rows(self) -> Bool { @layout is not none and not @rows.is_mid_row() }
 
+// Turns a line number that `rows` gives for its current row into the file's. They differ because
+// `rows` never sees a note, or a line that the scanner reads.
+fn Parser.line_in_file(self, csv_line: Int) -> Int { csv_line + @lines - @csv_lines }
+
 fn Parser.not_csv(self, kind: csv.ErrorKind) -> BadLine {
-  BadLine { line: @line_offset + @rows.error_line(), problem: :not_csv(kind) }
+  BadLine { line: @line_in_file(@rows.error_line()), problem: :not_csv(kind) }
 }
 
 fn Parser.find_column(self, name: Str) -> Size {
@@ -71,10 +76,11 @@ fn Parser.find_column(self, name: Str) -> Size {
 }
 
 fn Parser.add_to_row(edit self, text: [u8]) {
+  @csv_lines += 1
   match formats.add_line(edit @rows, text) {
     :row => {
       layout = @layout else panic("the header comes first")
-      line = @line_offset + @rows.line
+      line = @line_in_file(@rows.line)
       test_number = formats.parse_test_number(@rows.row[layout.test_column])
         else fail BadLine { line, problem: :bad_test_number }
       value = formats.parse_number(@rows.row[layout.value_column])
@@ -110,11 +116,7 @@ fn Parser.is_note(self, line: [u8]) -> Bool {
 
 fn Parser.add_line(edit self, text: [u8]) {
   @lines += 1
-  if @is_note(text) {
-    formats.refuse_lone_cr(text, @lines)
-    @line_offset += 1
-    return
-  }
+  if @is_note(text) { return formats.refuse_lone_cr(text, @lines) }
 
   if not @rows.is_mid_row() { @has_hash = notes.has_hash(text) }
   @add_to_row(text) catch bad { fail bad.with_hint(@has_hash) }
@@ -127,7 +129,6 @@ fn Parser.scan(edit self, text: [u8]) -> Size {
   count = @pending.batch.size() - @pending.lines.size
   for line in @lines + 1..@lines + 1 + count { @pending.lines.push(line) }
   @lines += count
-  @line_offset += count
   size
 }
 
