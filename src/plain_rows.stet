@@ -6,7 +6,7 @@
 import masks
 import cpu/simd
 import cpu/simd512
-import ./byte_order_marks
+import ./blocks { Block }
 import ./formats
 import ./limits { Batch }
 import ./numerals { Decimals, Row, RowCount, WholeNumbers, lanes, max_rows }
@@ -33,9 +33,9 @@ pub type Scanner {
 
 pub fn Scanner.new() -> Scanner { Scanner {} }
 
-// Notes `base` plus the position of each set bit, and then some meaningless ones. Writing a fixed
+// Writes `base` plus the position of each set bit, and then some meaningless ones. Writing a fixed
 // number of them spares a branch that couldn't be predicted.
-inline fn note_positions(separators: u64, base: Size, edit starts: [u16]) {
+inline fn write_positions(separators: u64, base: Size, edit starts: [u16]) {
   require starts.size == 64
 
   var rest = separators
@@ -44,22 +44,15 @@ inline fn note_positions(separators: u64, base: Size, edit starts: [u16]) {
     rest = masks.clear_first_set_bit(rest)
   }
 
-  var noted: Size = 10
+  var written: Size = 10
   while rest != 0 {
-    for edit start in starts[noted..noted + 6] {
+    for edit start in starts[written..written + 6] {
       start = u16.wrap(base + rest.trailing_zeros())
       rest = masks.clear_first_set_bit(rest)
     }
 
-    noted += 6
+    written += 6
   }
-}
-
-// Returns the bits from each opening quote up to, but not including, the one that closes it.
-inline fn quoted_bits(quotes: u64, starts_quoted: Bool) -> u64 {
-  var bits = quotes ^ u64(Int(starts_quoted))
-  for distance in [1, 2, 4, 8, 16, 32] { bits ^= bits <<% distance }
-  bits
 }
 
 // Fills in `starts` for the plain lines at the start of the text, and returns the number of those
@@ -72,56 +65,30 @@ inline fn find_cells(
 ) -> (Size, Size) {
   require starts.size == max_cells + 1
 
-  var at: Size = 0, lines: Size = 0, cells: Size = 0
-  var last_lfs = u64(1) << 63, last_crs = u64(0)
-  var last_commas = u64(0), last_quoted = u64(0), last_closings = u64(0)
-  var last_marks = u64(0), last_hashes = u64(0)
-  needs_cr = if has_cr { u64.max_value() } else { 0 }
-
-  // Any line that begins with # is probably a note, unless the first row begins that way too.
-  expects_notes = if text.starts_with("#") { 0 } else { u64.max_value() }
+  var at: Size = 0, lines: Size = 0, cells: Size = 0, previous = Block.line_ending()
+  rows_have_hashes = text.starts_with("#")
 
   // A block can have 32 lines that aren't blank.
   last_block = min(text.size, u16.max_value()) - 64
   while at <= last_block and cells <= max_cells - 64 and lines <= max_rows - 32 {
-    block = text[at..at + 64]
-    var commas = masks.bitmask_x64(k => block[k] == ',')
-    lfs = masks.bitmask_x64(k => block[k] == '\n')
-    crs = masks.bitmask_x64(k => block[k] == '\r')
-    quotes = masks.bitmask_x64(k => block[k] == '"')
-    gaps = masks.bitmask_x64(k => (block[k] == ' ') | (block[k] == '\t'))
-    marks = masks.bitmask_x64(k => block[k] == byte_order_marks.utf8_last_byte)
-    line_starts = (lfs <<% 1) | (last_lfs >> 63)
-    hashes =
-      masks.bitmask_x64(k => block[k] == '#') & (line_starts | (marks <<% 1) | (last_marks >> 63))
-    notes = (hashes & expects_notes) | (((hashes <<% 1) | (last_hashes >> 63)) & gaps)
-    blanks = line_starts & (lfs | crs)
-    wrong_endings = ((crs <<% 1) | (last_crs >> 63)) ^ (lfs & needs_cr)
-    var stray_quotes = quotes
-    if allows_quotes {
-      quoted = quoted_bits(quotes, last_quoted >> 63 != 0)
-      closings = quotes & ~quoted
-      commas &= ~quoted
+    block = Block(text[at..at + 64], previous, allows_quotes)
+    not_plain = block.stray_quotes(previous, allows_quotes)
+      | block.blank_lines(previous)
+      | block.likely_notes(previous, rows_have_hashes)
+      | block.wrong_endings(previous, has_cr)
 
-      // A quote has to open at the start of a cell, and close at its end, on the same line.
-      cell_starts = ((commas | lfs) <<% 1) | ((last_commas | last_lfs) >> 63)
-      after_closings = (closings <<% 1) | (last_closings >> 63)
-      stray_quotes =
-        (quotes & quoted & ~cell_starts) | (after_closings & ~(commas | crs | lfs)) | (lfs & quoted)
-      (last_commas, last_quoted, last_closings) = (commas, quoted, closings)
+    write_positions(block.separators(), at + 1, edit starts[cells + 1..cells + 65])
+    if not_plain != 0 {
+      before = (not_plain - 1) & ~not_plain
+      return (
+        lines + (block.lfs & before).count_ones(),
+        cells + (block.separators() & before).count_ones(),
+      )
     }
 
-    stops = stray_quotes | blanks | notes | wrong_endings
-
-    note_positions(commas | lfs, at + 1, edit starts[cells + 1..cells + 65])
-    if stops != 0 {
-      before = (stops - 1) & ~stops
-      return (lines + (lfs & before).count_ones(), cells + ((commas | lfs) & before).count_ones())
-    }
-
-    lines += lfs.count_ones()
-    cells += (commas | lfs).count_ones()
-    (last_lfs, last_crs, last_marks, last_hashes) = (lfs, crs, marks, hashes)
+    lines += block.lfs.count_ones()
+    cells += block.separators().count_ones()
+    previous = block
     at += 64
   }
 
@@ -260,7 +227,13 @@ pub simd fn Scanner.read(
 
   first_lf = text.find('\n') else return 0
   has_cr = text[..first_lf].ends_with("\r")
-  (found, cells) = find_cells(text, has_cr, layout.station_column is not none, edit @starts)
+
+  // Each call is compiled to a loop of its own, so the first does no work on quotes.
+  (found, cells) = if layout.station_column is none {
+    find_cells(text, has_cr, allows_quotes: false, starts: edit @starts)
+  } else {
+    find_cells(text, has_cr, allows_quotes: true, starts: edit @starts)
+  }
 
   // If a row is the wrong width, this goes round once, and keeps the rows that come before it.
   var lines = RowCount(found)
