@@ -116,7 +116,7 @@ test "a damaged row or header stops the file" {
     problem: :not_csv(:wrong_cell_count),
   }
 
-  expect recording_in("test,value,note\n1,1,\"open\n2,2,x\n") fails BadLine {
+  expect recording_in("test,value,other\n1,1,\"open\n2,2,x\n") fails BadLine {
     line: 2,
     problem: :not_csv(:unclosed_quote),
   }
@@ -200,12 +200,12 @@ fn any_recording(edit rng: random.Rng, rows: Int, odd: Int) -> List<u8> {
       } else if row > 0 and rng.below(odd) == 0 {
         pick(edit rng, ["é", "a b"])
       } else {
-        if row == 0 { "note {column}" } else { "u".repeat(rng.below(3) * rng.below(8)) }
+        if row == 0 { "other {column}" } else { "u".repeat(rng.below(3) * rng.below(8)) }
       }
 
       if rng.below(odd) == 0 {
-        is_note = row > 0 and column != test_column and column != value_column
-        quoted = if is_note { "\"\n1,1\n{",".repeat(width - 1)}\"\"\n\"" } else { "\"{cell}\"" }
+        is_unused = row > 0 and column != test_column and column != value_column
+        quoted = if is_unused { "\"\n1,1\n{",".repeat(width - 1)}\"\"\n\"" } else { "\"{cell}\"" }
         cell = pick(edit rng, [quoted, " {cell}\t"])
       }
 

@@ -294,7 +294,7 @@ fn run_in_spans(span_size: SpanSize, contents: Str, arguments: Str) -> CommandRe
 }
 
 // Its quoted cells hold lines that look like rows, like mistakes and like the start of a quote.
-const awkward_file = "\n\"a\nnote\",test,value\r\nx,100,5\n\"\ny,200,0.5\n\",200,0.5\r\n\n"
+const awkward_file = "\n\"a\nname\",test,value\r\nx,100,5\n\"\ny,200,0.5\n\",200,0.5\r\n\n"
   + "\"a\nb,c\n\"\"\n\",999,1\n{"long".repeat(20)},300,nan\n\"\n\",999,2\n"
   + "z,100,4\n".repeat(12)
   + "z,200,0.5"
@@ -454,7 +454,7 @@ table Sample   | test_number: Int | value: Str | verdict: Verdict {
 }
 
 // The ways to write a row.
-table Form        | before: Str      | note: Str           | ending: Str {
+table Form        | before: Str      | unused: Str         | ending: Str {
   plain           | ""               | "x"                 | "\n"
   with_cr         | ""               | "x"                 | "\r\n"
   after_blank     | "\n"             | "x"                 | "\n"
@@ -473,12 +473,12 @@ type SmallSpan = Int where 8 <= it <= 400
 
 // Returns the file's text, and each of its readings with its line.
 fn written(rows: Rows) -> (Text, List<(Int, Sample)>) {
-  var text = "note,test,value\n", readings = List<(Int, Sample)>()
+  var text = "unused,test,value\n", readings = List<(Int, Sample)>()
   for (sample, form, repeats) in rows {
     for _ in 0..repeats {
       text.add(form.before)
       readings.push((text.count("\n") + 1, sample))
-      text.add("{form.note},{sample.test_number},{sample.value}{form.ending}")
+      text.add("{form.unused},{sample.test_number},{sample.value}{form.ending}")
     }
   }
 
@@ -889,12 +889,12 @@ type JudgedRows = List<(Judged, Repeats)> where 1 <= it.size <= 8
 
 // Returns the file's text, and each of its readings with its line.
 fn written_with_station(rows: JudgedRows) -> (Text, List<(Int, Judged)>) {
-  var text = "unit,note,test,value,result\n", readings = List<(Int, Judged)>()
+  var text = "unit,unused,test,value,result\n", readings = List<(Int, Judged)>()
   for (row, repeats) in rows {
     for _ in 0..repeats {
       text.add(row.form.before)
       readings.push((text.count("\n") + 1, row))
-      text.add("{row.unit.cell},{row.form.note},{row.sample.test_number},{row.sample.value},")
+      text.add("{row.unit.cell},{row.form.unused},{row.sample.test_number},{row.sample.value},")
       text.add("{row.mark.cell}{row.form.ending}")
     }
   }

@@ -74,11 +74,11 @@ test "a column that isn't named isn't read" {
 }
 
 // Reads a file with this unit on line 12, and this in an unused cell beside it. Returns that unit.
-fn unit_read(cell: [u8], note: [u8] = "", ending: Str = "\n") -> Text {
+fn unit_read(cell: [u8], unused: [u8] = "", ending: Str = "\n") -> Text {
   rows = "100,1.5,P,,A1{ending}".repeat(10)
   text = concat([
-    "test,value,result,note,unit{ending}{rows}100,1.5,P,",
-    note,
+    "test,value,result,unused,unit{ending}{rows}100,1.5,P,",
+    unused,
     ",",
     cell,
     "{ending}{rows}",
@@ -95,8 +95,8 @@ fn unit_read(cell: [u8], note: [u8] = "", ending: Str = "\n") -> Text {
 test "a unit is its cell's text without the spaces around it, whatever is in other cells" {
   unit = each("a1", "07", "W1  4", "µ", "\u{fffd}", "\u{10feb5}")
   cell = each("{unit}", " {unit}\t", " \" {unit} \" ")
-  note = each(List<u8>(), [0xb5], ['"', 0xb5, '"'])
-  expect unit_read(cell, note, each("\n", "\r\n")) == unit
+  unused = each(List<u8>(), [0xb5], ['"', 0xb5, '"'])
+  expect unit_read(cell, unused, each("\n", "\r\n")) == unit
 }
 
 test "a quoted unit may hold anything that CSV allows" {
@@ -167,7 +167,7 @@ test "generated rows with quotes are read as the CSV reader alone reads them" (s
     ("test", ["1", "100", " 7", "12345678", "123456789", "0"]),
     ("value", ["1.5", "-2e-3", "5", "nan", " 1", "1e5"]),
     ("result", ["P", "fail", "", " ", "Pass ", "F"]),
-    ("note", ["", "x", ",,", "", "\"", "\r"]),
+    ("unused", ["", "x", ",,", "", "\"", "\r"]),
   ]
 
   var order = [0, 1, 2, 3, 4]

@@ -7,7 +7,7 @@ awk 'BEGIN {
   for (t = 0; t < 20000; t++) print t ",>=1,<5" > "limits.csv"
 
   # Its rows are so long that it is read in two spans.
-  print "test,value,note" > "few.csv"
+  print "test,value,unused" > "few.csv"
   for (i = 0; i < 500; i++) printf "%d,3,%600s\n", 40 * i, "x" > "few.csv"
 }'
 
