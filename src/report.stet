@@ -105,9 +105,10 @@ pub fn print(
   claim if columns.station is not none { prints_overturned(files) }
 
   // The last line and the exit code are those of all the files and probes.
-  spec whole = endings.summarize(files, probed, columns.station is not none)
-  claim last Console.print(line) returned _ and line == "\n{whole.last_line()}"
-  claim result == whole.ending().exit_code
+  claim last endings.summarize(files, probed, columns.station is not none) returned whole
+    and result == whole.ending().exit_code
+    and last Console.print(line) returned _
+    and line == "\n{whole.last_line()}"
 
   print_findings(files, probed, unknown)
   if columns.station is not none { print_audits(files, columns.unit is not none, listed) }
