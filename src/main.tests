@@ -8,25 +8,7 @@ import ./limits { Verdict }
 const limits_file = "test,low,high\n100,>=4.75,<=5.25\n200,>0,<0.5\n300,,<=85\n400,,\n"
 const first_file = "test,value\n100,5.25\n200,0.5\n\n200,0\n300,-inf\n300,nan\n999,1\n400,1\n"
 const second_file = "test,value\n999,nan\n200,0.5\n"
-
-fn with_tool(tool: concurrent fn() -> u8, scene: fn()) {
-  scenarios.run(
-    tool,
-    autostart: false,
-    files: [("limits", limits_file), ("a", first_file), ("b", second_file)],
-    scene,
-  )
-}
-
-// The simulated clock stands still during a call, so the timings are left to test/large.sh.
-fn without_timings(ran: CommandResult) -> CommandResult {
-  paragraphs = ran.stdout.split_text("\n\n").list()
-  expect paragraphs.size == 4
-  expect paragraphs[1].starts_with("Time to check") and paragraphs[2].starts_with("Time to compile")
-  CommandResult { ..ran, stdout: "{paragraphs[0]}\n\n{paragraphs[3]}" }
-}
-
-fn run_without_timings(arguments: Str) -> CommandResult { without_timings(run_command(arguments)) }
+const one_limit = "test,low,high\n100,>=4.75,<=5.25\n"
 
 // Has the mistake of letting a reading through on the exclusive bound of test 200.
 fn faulty_check(table: Table, batch: Batch) -> List<Verdict> {
@@ -38,11 +20,74 @@ fn faulty_check(table: Table, batch: Batch) -> List<Verdict> {
   verdicts
 }
 
-fn faulty_main() -> u8 { command(survey.usual_span_size, faulty_check) }
+// The versions of the tool that a test can run. A faulty one has `faulty_check` for its table's
+// checker, and a `SpanSize` lets small files be divided.
+type Tool =
+  | real
+  | faulty
+  | real_in_spans(SpanSize)
+  | faulty_in_spans(SpanSize)
+  | on_ticking_clock(SpanSize)
+
+fn Tool.run(self) -> u8 {
+  match self {
+    :real => main()
+    :faulty => command(survey.usual_span_size, faulty_check)
+    :real_in_spans(span_size) => command(span_size, Table.check)
+    :faulty_in_spans(span_size) => command(span_size, faulty_check)
+    :on_ticking_clock(span_size) => with FineClock = TickingClock {} {
+      command(span_size, Table.check)
+    }
+  }
+}
+
+// Plays the scene on a machine that has the tool and these three files.
+fn with_tool(tool: Tool, scene: fn()) {
+  scenarios.run(
+    () => tool.run(),
+    autostart: false,
+    files: [("limits", limits_file), ("a", first_file), ("b", second_file)],
+    scene,
+  )
+}
+
+// Runs one command on such a machine, with these texts in lot.csv and limits.csv.
+fn run_once(tool: Tool, arguments: Str, lot: Str, limits_text: Str = one_limit) -> CommandResult {
+  var ran = CommandResult {}
+  with_tool(tool, () => {
+    write_file("lot.csv", lot)
+    write_file("limits.csv", limits_text)
+    ran = run_command(arguments)
+  })
+
+  ran
+}
+
+// Takes the timings out of a report that has to have them. They mean nothing on the simulated
+// clock, which stands still during a call. They're tested on a `TickingClock`, and on the real
+// clock by test/timing.sh and test/divided.sh.
+fn without_timings(ran: CommandResult) -> CommandResult {
+  paragraphs = ran.stdout.split_text("\n\n").list()
+  expect paragraphs.size == 4
+  expect paragraphs[1].starts_with("Time to check") and paragraphs[2].starts_with("Time to compile")
+  CommandResult { ..ran, stdout: "{paragraphs[0]}\n\n{paragraphs[3]}" }
+}
+
+// Returns the part of a report that's about the station, and the ending that follows the timings.
+fn around_timings(ran: CommandResult) -> (Text, Text) {
+  paragraphs = ran.stdout.split_text("\n\n").list()
+  expect paragraphs.size == 5
+  expect paragraphs[2].starts_with("Time to check") and paragraphs[3].starts_with("Time to compile")
+  (paragraphs[1], paragraphs[4])
+}
+
+fn refusal(message: Str) -> CommandResult {
+  CommandResult { exit_code: 2, stderr: "limitbench: {message}\n" }
+}
 
 test "checkers that agree get a tally and exit code 0" with scenarios {
-  with_tool(main, () => {
-    expect run_without_timings("limits a b") == CommandResult {
+  with_tool(:real, () => {
+    expect without_timings(run_command("limits a b")) == CommandResult {
       stdout: """
                          readings  pass  too_low  too_high  not_a_number  unknown  differ
         a                       7     2        1         1             1        2       0
@@ -59,8 +104,8 @@ test "checkers that agree get a tally and exit code 0" with scenarios {
 }
 
 test "each difference is reported by file and line, with exit code 1" with scenarios {
-  with_tool(faulty_main, () => {
-    expect run_without_timings("limits a b") == CommandResult {
+  with_tool(:faulty, () => {
+    expect without_timings(run_command("limits a b")) == CommandResult {
       exit_code: 1,
       stdout: """
         a:3: test 200, value 0.5: DIFFERS, naive says too_high, compiled says pass
@@ -81,7 +126,7 @@ test "each difference is reported by file and line, with exit code 1" with scena
 }
 
 test "a fault at a bound is caught even if no recorded reading is on it" with scenarios {
-  with_tool(faulty_main, () => {
+  with_tool(:faulty, () => {
     write_file("tame", "test,value\n200,0.25\n")
     ran = run_command("limits tame")
     expect ran.exit_code == 1
@@ -90,7 +135,7 @@ test "a fault at a bound is caught even if no recorded reading is on it" with sc
 }
 
 test "--verdicts lists every reading" with scenarios {
-  with_tool(main, () => {
+  with_tool(:real, () => {
     expect run_command("--verdicts limits a").stdout.lines().first_items(7) == [
       "a:2: test 100, value 5.25: pass",
       "a:3: test 200, value 0.5: too_high",
@@ -103,12 +148,8 @@ test "--verdicts lists every reading" with scenarios {
   })
 }
 
-fn refusal(message: Str) -> CommandResult {
-  CommandResult { exit_code: 2, stderr: "limitbench: {message}\n" }
-}
-
 test "bad input gives exit code 2, and no report at all" with scenarios {
-  with_tool(main, () => {
+  with_tool(:real, () => {
     write_file("bad", "test,value\n100,5\n100,5V\n")
     write_file("empty", "test,value\n")
     expect run_command("limits a bad")
@@ -120,10 +161,8 @@ test "bad input gives exit code 2, and no report at all" with scenarios {
   })
 }
 
-const one_limit = "test,low,high\n100,>=4.75,<=5.25\n"
-
 test "a run in which no recorded reading has limits is inconclusive" with scenarios {
-  with_tool(main, () => {
+  with_tool(:real, () => {
     write_file("limits.csv", one_limit)
     write_file("lot.csv", "test,value\n7,5\n8,nan\n7,1\n")
     expect run_command("limits.csv lot.csv") == CommandResult {
@@ -143,7 +182,7 @@ test "a run in which no recorded reading has limits is inconclusive" with scenar
 }
 
 test "a limits file with only a header is inconclusive" with scenarios {
-  with_tool(main, () => {
+  with_tool(:real, () => {
     write_file("limits.csv", "test,low,high\n")
     write_file("lot.csv", "test,value\n100,5\n100,5.2")
     expect run_command("--verdicts limits.csv lot.csv") == CommandResult {
@@ -164,7 +203,7 @@ test "a limits file with only a header is inconclusive" with scenarios {
 }
 
 test "readings of a test with both bounds blank are inconclusive" with scenarios {
-  with_tool(main, () => {
+  with_tool(:real, () => {
     write_file("limits.csv", "{one_limit}400,,\n")
     write_file("a.csv", "test,value\n400,1001\n101,5\n")
     write_file("b.csv", "test,value\n400,nan\n")
@@ -186,19 +225,19 @@ test "readings of a test with both bounds blank are inconclusive" with scenarios
 }
 
 test "one reading with limits, in any file, is enough for IDENTICAL" with scenarios {
-  with_tool(main, () => {
+  with_tool(:real, () => {
     write_file("limits.csv", one_limit)
     write_file("a.csv", "test,value\n7,5\n100,{each("nan", "4", "5", "6")}\n")
     write_file("b.csv", "test,value\n8,5\n")
-    ran = run_without_timings(each("limits.csv a.csv b.csv", "limits.csv b.csv a.csv"))
+    ran = without_timings(run_command(each("limits.csv a.csv b.csv", "limits.csv b.csv a.csv")))
     expect ran.exit_code == 0 and ran.stdout.contains("\n\nIDENTICAL: ")
   })
 }
 
 test "a difference or bad input outranks having no readings with limits" with scenarios {
-  with_tool(faulty_main, () => {
+  with_tool(:faulty, () => {
     write_file("a.csv", "test,value\n7,5\n")
-    ran = run_without_timings("limits a.csv")
+    ran = without_timings(run_command("limits a.csv"))
     expect ran.exit_code == 1 and ran.stdout.contains("\n\nDIFFERENT: ")
 
     write_file("limits.csv", one_limit)
@@ -219,18 +258,15 @@ test "bytes that aren't UTF-8 are ignored in unused columns and their names" wit
   limits_text = "test,low,high,°\n100,>=4.75,<=5.25,85 °C\n200,>0,<0.5,\"µ,\n°\"\n"
   readings_text = "test,value,units,\"µ\"\n" + "100,5,µA,°\n200,0.5,\"é\",\"µ\nµ\"\n".repeat(10)
   span_size = each(40, survey.usual_span_size)
-  with_tool(
-    () => command(span_size, faulty_check),
-    () => {
-      write_file("l", limits_text.replace("°", "d").replace("µ", "u"))
-      write_file("c", readings_text.replace("°", "d").replace("µ", "u").replace("é", "e"))
-      with_letters = run_without_timings("--verdicts l c")
+  with_tool(:faulty_in_spans(span_size), () => {
+    write_file("l", limits_text.replace("°", "d").replace("µ", "u"))
+    write_file("c", readings_text.replace("°", "d").replace("µ", "u").replace("é", "e"))
+    with_letters = without_timings(run_command("--verdicts l c"))
 
-      write_file("l", in_latin_1(limits_text))
-      write_file("c", in_latin_1(readings_text))
-      expect run_without_timings("--verdicts l c") == with_letters
-    },
-  )
+    write_file("l", in_latin_1(limits_text))
+    write_file("c", in_latin_1(readings_text))
+    expect without_timings(run_command("--verdicts l c")) == with_letters
+  })
 }
 
 test "a byte that isn't UTF-8 stops the run in a column that's used" with scenarios {
@@ -241,7 +277,7 @@ test "a byte that isn't UTF-8 stops the run in a column that's used" with scenar
     ("limits.csv", "test,low,high\n1,,\n100,\u{a0},\n"),
     ("limits.csv", "test,low,high\n1,,\n100,,\"<85°\"\n"),
   )
-  with_tool(main, () => {
+  with_tool(:real, () => {
     write_file("limits.csv", one_limit)
     write_file("lot.csv", "test,value\n100,5\n")
     write_file(name, in_latin_1(text))
@@ -252,7 +288,7 @@ test "a byte that isn't UTF-8 stops the run in a column that's used" with scenar
 }
 
 test "a unit is refused in a value, even as UTF-8" with scenarios {
-  with_tool(main, () => {
+  with_tool(:real, () => {
     write_file("limits.csv", one_limit)
     write_file("lot.csv", "test,value,units\n100,5,µA\n100,5µ,A\n")
     expect run_command("limits.csv lot.csv")
@@ -268,7 +304,7 @@ test "a UTF-16 file is refused" with scenarios {
     copy (if is_big_endian { unit.be_bytes() } else { unit.le_bytes() })[..]
   })
 
-  with_tool(main, () => {
+  with_tool(:real, () => {
     write_file(name, bytes)
     expect run_command("limits a") == refusal("{name}: line 1: the data isn't valid UTF-8")
 
@@ -277,20 +313,6 @@ test "a UTF-16 file is refused" with scenarios {
     ran = run_command("limits a")
     expect ran.exit_code == 2 and ran.stderr.starts_with("limitbench: {name}: line 1: ")
   })
-}
-
-// Runs the faulty checker with `contents` in the file c, and leaves out the timings.
-fn run_in_spans(span_size: SpanSize, contents: Str, arguments: Str) -> CommandResult {
-  var ran = CommandResult {}
-  with_tool(
-    () => command(span_size, faulty_check),
-    () => {
-      write_file("c", contents)
-      ran = run_command(arguments)
-    },
-  )
-
-  CommandResult { ..ran, stdout: ran.stdout.cut_text("\n\nTime to").0 }
 }
 
 // Its quoted cells hold lines that look like rows, like mistakes and like the start of a quote.
@@ -302,12 +324,12 @@ const awkward_file = "\n\"a\nname\",test,value\r\nx,100,5\n\"\ny,200,0.5\n\",200
 test "the report is the same wherever a file is cut into spans" with scenarios {
   set_time_limit(120s)
 
-  arguments = each("limits b c a", "--verdicts limits c")
-  whole = run_in_spans(1 << 20, awkward_file, arguments)
-  expect whole.stdout.contains("c:5: test 200, value 0.5: DIFFERS")
-  expect whole.stdout.contains("c:28: test 200, value 0.5: DIFFERS")
+  arguments = each("limits b lot.csv a", "--verdicts limits lot.csv")
+  whole = without_timings(run_once(:faulty_in_spans(1 << 20), arguments, awkward_file))
+  expect whole.stdout.contains("lot.csv:5: test 200, value 0.5: DIFFERS")
+  expect whole.stdout.contains("lot.csv:28: test 200, value 0.5: DIFFERS")
   span_size = each(1, 2, 3, 5, 7, 8, 13, 30, 100, awkward_file.size - 1)
-  expect run_in_spans(span_size, awkward_file, arguments) == whole
+  expect without_timings(run_once(:faulty_in_spans(span_size), arguments, awkward_file)) == whole
 }
 
 test "the first mistake is the one reported, wherever a file is cut into spans" with scenarios {
@@ -317,21 +339,21 @@ test "the first mistake is the one reported, wherever a file is cut into spans" 
     ("z,1,x\nz,x,1\n", "expected a value that fits a 64-bit float, or nan or inf"),
     ("\"z,1,1\nz,1,1\nz,1,1\n", "a quote isn't closed"),
   )
-  expect run_in_spans(
-    each(1, 7, 30, 100, 1 << 20),
+  expect run_once(
+    :faulty_in_spans(each(1, 7, 30, 100, 1 << 20)),
+    "limits a lot.csv absent",
     "{awkward_file}\n{mistake}",
-    "limits a c absent",
-  ) == refusal("c: line 29: {message}")
+  ) == refusal("lot.csv: line 29: {message}")
 }
 
 test "a difference deep in a large file is reported, with the usual spans" with scenarios {
   set_time_limit(120s)
 
   passing = "200,0.25\n"
-  with_tool(faulty_main, () => {
+  with_tool(:faulty, () => {
     write_file("limits", "test,low,high\n200,>0,<0.5\n")
     write_file("c", "test,value\n{passing.repeat(99_998)}200,0.5\n{passing.repeat(100_001)}")
-    expect run_without_timings("limits c") == CommandResult {
+    expect without_timings(run_command("limits c")) == CommandResult {
       exit_code: 1,
       stdout: """
         c:100000: test 200, value 0.5: DIFFERS, naive says too_high, compiled says pass
@@ -356,10 +378,10 @@ test "a fault is caught on a probe, however far down the limits its test is" wit
     "{1000 + 10 * i},>0,<0.5\n"
   })
 
-  with_tool(faulty_main, () => {
+  with_tool(:faulty, () => {
     write_file("many", "test,low,high\n{rows.join("")}")
     write_file("tame", "test,value\n200,0.25\n")
-    expect run_without_timings("many tame") == CommandResult {
+    expect without_timings(run_command("many tame")) == CommandResult {
       exit_code: 1,
       stdout: """
         boundary probe: test 200, value 0.5: DIFFERS, naive says too_high, compiled says pass
@@ -382,36 +404,33 @@ type Saw = changed | original | stopped
 // Runs the tool once for each of its file operations, and changes a file just before that one.
 fn change_during_runs(span_size: SpanSize, name: Str, original: Str, changed: Str) -> List<Saw> {
   var saw = List<Saw>()
-  with_tool(
-    () => command(span_size, faulty_check),
-    () => {
-      write_file("c", plain_file)
-      write_file(name, changed)
-      on_changed = run_without_timings("limits c")
-      write_file(name, original)
-      on_original = run_without_timings("limits c")
-      expect on_changed != on_original
+  with_tool(:faulty_in_spans(span_size), () => {
+    write_file("c", plain_file)
+    write_file(name, changed)
+    on_changed = without_timings(run_command("limits c"))
+    write_file(name, original)
+    on_original = without_timings(run_command("limits c"))
+    expect on_changed != on_original
 
-      loop {
-        write_file(name, original)
-        (ran, change) = sim.pause_at_file_operation(
-          saw.size + 1,
-          1m,
-          () => run_command("limits c"),
-          _ => write_file(name, changed),
-        )
-        if change is none { break }
-        if ran.exit_code == 2 {
-          expect ran == refusal("{name}: it's busy, or it shrank while it was being read")
-          saw.push(:stopped)
-        } else {
-          report = without_timings(ran)
-          expect report == on_changed or report == on_original
-          saw.push(if report == on_changed { :changed } else { :original })
-        }
+    loop {
+      write_file(name, original)
+      (ran, change) = sim.pause_at_file_operation(
+        saw.size + 1,
+        1m,
+        () => run_command("limits c"),
+        _ => write_file(name, changed),
+      )
+      if change is none { break }
+      if ran.exit_code == 2 {
+        expect ran == refusal("{name}: it's busy, or it shrank while it was being read")
+        saw.push(:stopped)
+      } else {
+        report = without_timings(ran)
+        expect report == on_changed or report == on_original
+        saw.push(if report == on_changed { :changed } else { :original })
       }
-    },
-  )
+    }
+  })
 
   saw
 }
@@ -537,54 +556,47 @@ test "the report on any files, in any spans, is a plain model's" (
 
   (first_text, first_readings) = written(first)
   (second_text, second_readings) = written(second)
-  with_tool(
-    () => command(span_size, faulty_check),
-    () => {
-      write_file("c", first_text)
-      write_file("d", second_text.trim_end())
-      ran = run_without_timings(if shows_all { "--verdicts limits c d" } else { "limits c d" })
-      expect ran.exit_code == 1
-      expect ran.stdout.lines().map(line => line.words().list().join(" "))
-        == model_report([("c", first_readings), ("d", second_readings)], shows_all)
-    },
-  )
+  with_tool(:faulty_in_spans(span_size), () => {
+    write_file("c", first_text)
+    write_file("d", second_text.trim_end())
+    ran = without_timings(
+      run_command(if shows_all { "--verdicts limits c d" } else { "limits c d" })
+    )
+    expect ran.exit_code == 1
+    expect ran.stdout.lines().map(line => line.words().list().join(" "))
+      == model_report([("c", first_readings), ("d", second_readings)], shows_all)
+  })
 }
 
 test "the report is the same in whatever order the cores read their spans" with scenarios {
   set_time_limit(120s)
 
-  with_tool(
-    () => command(30, faulty_check),
-    () => {
-      write_file("c", awkward_file)
-      whole = run_without_timings("limits b c")
-      expect without_timings(simulate(only: [], () => run_command("limits b c"))) == whole
-    },
-  )
+  with_tool(:faulty_in_spans(30), () => {
+    write_file("c", awkward_file)
+    whole = without_timings(run_command("limits b c"))
+    expect without_timings(simulate(only: [], () => run_command("limits b c"))) == whole
+  })
 }
 
 test "if the disk fails, the report is whole or there's none" with scenarios {
   set_time_limit(120s)
 
-  with_tool(
-    () => command(30, faulty_check),
-    () => {
-      write_file("c", awkward_file)
-      whole = run_without_timings("limits b c")
+  with_tool(:faulty_in_spans(30), () => {
+    write_file("c", awkward_file)
+    whole = without_timings(run_command("limits b c"))
 
-      // The tool saves nothing, so killing it would leave nothing to check.
-      ran = simulate(except: [:crash, :power_loss], () => run_command("limits b c"))
-      if ran.exit_code == 2 {
-        expect ran.stdout == "" and ran.stderr.starts_with("limitbench: ")
-      } else {
-        expect without_timings(ran) == whole
-      }
-    },
-  )
+    // The tool saves nothing, so killing it would leave nothing to check.
+    ran = simulate(except: [:crash, :power_loss], () => run_command("limits b c"))
+    if ran.exit_code == 2 {
+      expect ran.stdout == "" and ran.stderr.starts_with("limitbench: ")
+    } else {
+      expect without_timings(ran) == whole
+    }
+  })
 }
 
 test "a run in which no reading could be compared with the station is inconclusive" with scenarios {
-  with_tool(main, () => {
+  with_tool(:real, () => {
     write_file("lot.csv", "test,value,result\n100,5,\n400,12,P\n")
     expect run_command("--station result limits lot.csv") == CommandResult {
       exit_code: 3,
@@ -609,23 +621,15 @@ test "with no reading that has limits, the station decides the ending" with scen
     ("P", u8(3), "INCONCLUSIVE: no reading could be compared with the station."),
     ("F", 4, "CHANGED: the table overturns the station on 1 reading."),
   )
-  with_tool(main, () => {
+  with_tool(:real, () => {
     write_file("lot.csv", "test,value,result\n999,5,{mark}\n")
     ran = run_command("--station result limits lot.csv")
     expect ran.exit_code == exit_code and ran.stdout.split_text("\n\n").get(2) == "{ending}\n"
   })
 }
 
-// Returns the part of a report that's about the station, and the ending that follows the timings.
-fn around_timings(ran: CommandResult) -> (Text, Text) {
-  paragraphs = ran.stdout.split_text("\n\n").list()
-  expect paragraphs.size == 5
-  expect paragraphs[2].starts_with("Time to check") and paragraphs[3].starts_with("Time to compile")
-  (paragraphs[1], paragraphs[4])
-}
-
 test "one reading that matches the station, in any file, is enough for IDENTICAL" with scenarios {
-  with_tool(main, () => {
+  with_tool(:real, () => {
     write_file("c", "test,value,result\n400,12,P\n")
     write_file("d", "test,value,result\n100,5,\n{each("300,nan,F", "100,5,P")}\n")
     ran = run_command("--station result limits {each("c d", "d c")}")
@@ -634,7 +638,7 @@ test "one reading that matches the station, in any file, is enough for IDENTICAL
 }
 
 test "a difference outranks an escape, and the station is compared with the table" with scenarios {
-  with_tool(faulty_main, () => {
+  with_tool(:faulty, () => {
     write_file("c", "test,value,result\n200,0.5,F\n")
     ran = run_command("--station result limits c")
     (audit, ending) = around_timings(ran)
@@ -644,7 +648,7 @@ test "a difference outranks an escape, and the station is compared with the tabl
 }
 
 test "a verdict or a column that can't be read stops the run" with scenarios {
-  with_tool(main, () => {
+  with_tool(:real, () => {
     write_file("a.csv", "test,value,result\n200,0.5,P\n")
     write_file("b.csv", "test,value,result\n100,5,P\n100,5,PASSED\n")
     expect run_command("--station result limits a.csv b.csv")
@@ -655,7 +659,7 @@ test "a verdict or a column that can't be read stops the run" with scenarios {
 }
 
 test "escapes and overkills are listed, and then counted by test and by file" with scenarios {
-  with_tool(main, () => {
+  with_tool(:real, () => {
     write_file(
       "lot.csv",
       """
@@ -696,7 +700,7 @@ test "escapes and overkills are listed, and then counted by test and by file" wi
 }
 
 test "--verdicts lists its readings apart from those that overturn the station" with scenarios {
-  with_tool(main, () => {
+  with_tool(:real, () => {
     write_file(
       "lot.csv",
       """
@@ -741,7 +745,7 @@ test "--verdicts lists its readings apart from those that overturn the station" 
 
 test "--unit lists the units that are escapes or overkills, and each file has its own"
     with scenarios {
-  with_tool(main, () => {
+  with_tool(:real, () => {
     write_file(
       "a.csv",
       """
@@ -790,7 +794,7 @@ test "--unit lists the units that are escapes or overkills, and each file has it
 }
 
 test "a reading can overturn the station though its unit doesn't" with scenarios {
-  with_tool(main, () => {
+  with_tool(:real, () => {
     write_file(
       "lot.csv",
       """
@@ -820,7 +824,7 @@ test "a reading can overturn the station though its unit doesn't" with scenarios
 }
 
 test "units that both sides agree on leave the run IDENTICAL" with scenarios {
-  with_tool(main, () => {
+  with_tool(:real, () => {
     write_file("a.csv", "unit,test,value,result\nA1,400,12,P\n")
     write_file("b.csv", "unit,test,value,result\nA1,100,5,\nA1,300,nan,F\n")
     ran = run_command("--station result --unit unit limits a.csv b.csv")
@@ -835,7 +839,7 @@ test "units that both sides agree on leave the run IDENTICAL" with scenarios {
 }
 
 test "a blank unit stops the run, and so does --unit without --station" with scenarios {
-  with_tool(main, () => {
+  with_tool(:real, () => {
     write_file("lot.csv", "unit,test,value,result\nA1,100,5,P\n ,100,5,P\n")
     expect run_command("--station result --unit unit limits lot.csv")
       == refusal("lot.csv: line 3: expected a unit that isn't blank, in UTF-8")
@@ -848,7 +852,7 @@ test "a blank unit stops the run, and so does --unit without --station" with sce
 }
 
 test "a unit can't add a line to the report, or control the terminal" with scenarios {
-  with_tool(main, () => {
+  with_tool(:real, () => {
     write_file("c", "unit,test,value,result\n\"A\n\u{1b}1\",100,5,F\n")
     expect run_command("--station result --unit unit limits c").stdout
       .contains("\nc: unit A\u{fffd}\u{fffd}1: escape\n")
@@ -975,52 +979,46 @@ test "the comparison with the station, on any files and in any spans, is a plain
   (second_text, second_readings) = written_with_station(second)
   classes = (first_readings + second_readings).map(reading => reading.1.class())
   overturned = classes.count(class => class == "escape" or class == "overkill")
-  with_tool(
-    () => command(span_size, Table.check),
-    () => {
-      write_file("c", first_text)
-      write_file("d", second_text.trim_end())
-      ran = run_command("--station result {if has_units { "--unit unit " } else { "" }}limits c d")
-      paragraphs = ran.stdout.split_text("\n\n").list()
-      expect paragraphs[0] == run_command("limits c d").stdout.cut_text("\n\n").0
-      expect paragraphs[1].lines().map(line => line.words().list().join(" "))
-        == model_audit([("c", first_readings), ("d", second_readings)], has_units)
+  with_tool(:real_in_spans(span_size), () => {
+    write_file("c", first_text)
+    write_file("d", second_text.trim_end())
+    ran = run_command("--station result {if has_units { "--unit unit " } else { "" }}limits c d")
+    paragraphs = ran.stdout.split_text("\n\n").list()
+    expect paragraphs[0] == run_command("limits c d").stdout.cut_text("\n\n").0
+    expect paragraphs[1].lines().map(line => line.words().list().join(" "))
+      == model_audit([("c", first_readings), ("d", second_readings)], has_units)
 
-      if overturned > 0 {
-        count = overturned.with_noun("reading", "readings")
-        expect ran.exit_code == 4
-        expect paragraphs[2..] == ["CHANGED: the table overturns the station on {count}.\n"]
-      } else if classes.has("matched") {
-        expect ran.exit_code == 0 and around_timings(ran).1.starts_with("IDENTICAL: ")
-      } else {
-        expect ran.exit_code == 3
-        expect paragraphs[2..] == ["INCONCLUSIVE: no reading could be compared with the station.\n"]
-      }
-    },
-  )
+    if overturned > 0 {
+      count = overturned.with_noun("reading", "readings")
+      expect ran.exit_code == 4
+      expect paragraphs[2..] == ["CHANGED: the table overturns the station on {count}.\n"]
+    } else if classes.has("matched") {
+      expect ran.exit_code == 0 and around_timings(ran).1.starts_with("IDENTICAL: ")
+    } else {
+      expect ran.exit_code == 3
+      expect paragraphs[2..] == ["INCONCLUSIVE: no reading could be compared with the station.\n"]
+    }
+  })
 }
 
 test "units come out the same in whatever order the cores read their spans" with scenarios {
   set_time_limit(120s)
 
   between = "C,100,5,P\n".repeat(6)
-  with_tool(
-    () => command(30, Table.check),
-    () => {
-      write_file(
-        "c",
-        "u,test,value,r\nB,100,5,P\nA,100,5,F\n{between}D,100,4,P\nA,100,4,P\nB,100,5,F",
-      )
-      whole = run_command("--station r --unit u limits c")
-      expect whole.stdout.contains(".\nc: unit B: escape\nc: unit D: overkill\n ")
-      expect simulate(only: [], () => run_command("--station r --unit u limits c")) == whole
-    },
-  )
+  with_tool(:real_in_spans(30), () => {
+    write_file(
+      "c",
+      "u,test,value,r\nB,100,5,P\nA,100,5,F\n{between}D,100,4,P\nA,100,4,P\nB,100,5,F",
+    )
+    whole = run_command("--station r --unit u limits c")
+    expect whole.stdout.contains(".\nc: unit B: escape\nc: unit D: overkill\n ")
+    expect simulate(only: [], () => run_command("--station r --unit u limits c")) == whole
+  })
 }
 
 test "notes are ignored with units, CR LF and a byte order mark, and count as lines"
     with scenarios {
-  with_tool(main, () => {
+  with_tool(:real, () => {
     write_file(
       "a.csv",
       "\u{feff}# Lot 4711\r\ntest,value,result,unit\r\n100,5.2,F,A1\r\n#\r\n\r\n100,5,P,B2\r\n"
@@ -1054,7 +1052,7 @@ test "notes are ignored with units, CR LF and a byte order mark, and count as li
 }
 
 test "quotes in notes don't hide the rows between them" with scenarios {
-  with_tool(main, () => {
+  with_tool(:real, () => {
     write_file(
       "lot.csv",
       """
@@ -1105,7 +1103,8 @@ test "a reading file with notes is refused for the same reasons, at an editor's 
     ("# Lot 4711\ntest,value\n#\n100,\"5\n# paused\n", "line 4: a quote isn't closed"),
     ("# Lot 4711\n# aborted\n", "line 1: the header has no column named test"),
   )
-  expect run_in_spans(each(7, 1 << 20), text, "limits c") == refusal("c: {message}")
+  expect run_once(:faulty_in_spans(each(7, 1 << 20)), "limits lot.csv", text)
+    == refusal("lot.csv: {message}")
 }
 
 // Its notes look like a header, like rows and like the start of a quoted cell. Its header and some
@@ -1118,14 +1117,18 @@ test "notes are told from rows that begin with #, wherever a file is cut into sp
     with scenarios {
   set_time_limit(120s)
 
-  ran = run_in_spans(each(1, 2, 3, 5, 8, 13, 30, 100, 1 << 20), noted_file, "--verdicts limits c")
-  expect ran.stdout.lines().filter(line => line.starts_with("c:")) == [
-    "c:6: test 100, value 5: pass",
-    "c:7: test 200, value 0.5: DIFFERS, naive says too_high, compiled says pass",
-    "c:11: test 100, value 4: too_low",
-    "c:14: test 300, value NaN: not_a_number",
-    "c:16: test 999, value 1: unknown",
-    "c:17: test 400, value 2: unknown",
+  ran = run_once(
+    :faulty_in_spans(each(1, 2, 3, 5, 8, 13, 30, 100, 1 << 20)),
+    "--verdicts limits lot.csv",
+    noted_file,
+  )
+  expect ran.stdout.lines().filter(line => line.starts_with("lot.csv:")) == [
+    "lot.csv:6: test 100, value 5: pass",
+    "lot.csv:7: test 200, value 0.5: DIFFERS, naive says too_high, compiled says pass",
+    "lot.csv:11: test 100, value 4: too_low",
+    "lot.csv:14: test 300, value NaN: not_a_number",
+    "lot.csv:16: test 999, value 1: unknown",
+    "lot.csv:17: test 400, value 2: unknown",
   ]
 }
 
@@ -1141,7 +1144,7 @@ const noted_limits = """
   """
 
 test "notes are ignored in the limits and the readings together" with scenarios {
-  with_tool(main, () => {
+  with_tool(:real, () => {
     write_file("limits.csv", noted_limits)
     write_file(
       "lot.csv",
@@ -1170,9 +1173,10 @@ test "notes are ignored in the limits and the readings together" with scenarios 
       "lot.csv",
       "# Lot 4711, fixture 2, 8\" wafers\ntest,value\n100,5.1\n#paused\n100,5.2\n",
     )
-    with_notes = run_without_timings("limits.csv lot.csv")
+    with_notes = without_timings(run_command("limits.csv lot.csv"))
     write_file("lot.csv", "test,value\n100,5.1\n100,5.2\n")
-    expect with_notes.exit_code == 0 and with_notes == run_without_timings("limits lot.csv")
+    expect with_notes.exit_code == 0
+      and with_notes == without_timings(run_command("limits lot.csv"))
   })
 }
 
@@ -1186,22 +1190,10 @@ test "a limits file with notes is refused at an editor's line" with scenarios {
     ("test,low,high\n#\n100,,\"\n#\n", "line 4: a quote isn't closed"),
     ("test,low,high\n#\n100,,\"\" # wide\n", "line 4: {csv.ErrorKind.text_after_quote.message()}"),
   )
-  with_tool(main, () => {
+  with_tool(:real, () => {
     write_file("limits.csv", "# Board 7\n{text}")
     expect run_command("limits.csv b") == refusal("limits.csv: {message}")
   })
-}
-
-// Runs the tool on lot.csv and limits.csv, which hold these texts.
-fn run_on(options: Str, lot: Str, limits_text: Str = one_limit) -> CommandResult {
-  var ran = CommandResult {}
-  with_tool(main, () => {
-    write_file("limits.csv", limits_text)
-    write_file("lot.csv", lot)
-    ran = run_command("{options} limits.csv lot.csv")
-  })
-
-  ran
 }
 
 const hint = "(a note needs a space after its #)"
@@ -1215,12 +1207,13 @@ test "a damaged row stops the run, though it begins with #" with scenarios {
     ("unit,test,value,result\n#1,100,5,P\n#paused,40s\n", "line 3: {wrong_width}"),
     ("value,test,result\n5,100,P\n#paused\n#N/A,100,F\n", "line 4: {bad_value}"),
   )
-  expect run_on("--station result", lot) == refusal("lot.csv: {message} {hint}")
+  expect run_once(:real, "--station result limits.csv lot.csv", lot)
+    == refusal("lot.csv: {message} {hint}")
 }
 
 test "a damaged limit stops the run, though it begins with #" with scenarios {
   limits_text = "name,test,low,high\n#1 rail,100,6,\nleakage,200,>0,\n"
-  expect run_on("", "test,value\n100,5\n200,1\n", limits_text)
+  expect run_once(:real, "limits.csv lot.csv", "test,value\n100,5\n200,1\n", limits_text)
     == refusal("limits.csv: line 2: expected a low bound such as >=1.5 or >1.5, or a blank {hint}")
 }
 
@@ -1236,8 +1229,10 @@ test "the hint about notes goes by the line on which the refused row begins" wit
     ("{header}\n\"#1\",x,,,5\n", "line 2: {bad_test}"),
     ("#{header}\n#1,\"1\",,,5\n2,x,,,5\n", "line 3: {bad_test}"),
   )
-  expect run_in_spans(each(7, 1 << 20), text, "limits c") == refusal("c: {message}")
-  expect run_on("", second_file, text) == refusal("limits.csv: {message}")
+  expect run_once(:faulty_in_spans(each(7, 1 << 20)), "limits lot.csv", text)
+    == refusal("lot.csv: {message}")
+  expect run_once(:real, "limits.csv lot.csv", second_file, text)
+    == refusal("limits.csv: {message}")
 }
 
 test "a row that's commented out can't open a quote that hides the next" with scenarios {
@@ -1250,7 +1245,8 @@ test "a row that's commented out can't open a quote that hides the next" with sc
     U3,100,5,P,
 
     """
-  expect run_on("--station result", lot) == CommandResult {
+  ran = run_once(:real, "--station result limits.csv lot.csv", lot)
+  expect ran == CommandResult {
     exit_code: 4,
     stdout: """
                        readings  pass  too_low  too_high  not_a_number  unknown  differ
@@ -1270,8 +1266,11 @@ test "a row that's commented out can't open a quote that hides the next" with sc
 }
 
 test "a note that names the columns doesn't replace a header that begins with #" with scenarios {
-  expect run_on("--verdicts", "#,test,value\n# old layout: n,value,test\n1,100,9\n").stdout
-    .starts_with("lot.csv:3: test 100, value 9: too_high\n")
+  expect run_once(
+    :real,
+    "--verdicts limits.csv lot.csv",
+    "#,test,value\n# old layout: n,value,test\n1,100,9\n",
+  ).stdout.starts_with("lot.csv:3: test 100, value 9: too_high\n")
 
   lot = """
     #Lot,4711
@@ -1282,7 +1281,8 @@ test "a note that names the columns doesn't replace a header that begins with #"
     2,100,5,P
 
     """
-  expect run_on("--verdicts --station result", lot) == CommandResult {
+  ran = run_once(:real, "--verdicts --station result limits.csv lot.csv", lot)
+  expect ran == CommandResult {
     exit_code: 4,
     stdout: """
       lot.csv:5: test 100, value 9: too_high
@@ -1306,7 +1306,13 @@ test "a space or a tab after its # comments a reading out, unless it's quoted" w
   lot = "unit,test,value,result\n# Lot 4711, 2, 8, ok\n#12,100,9,P\n#paused\n#\tA1,100,9,P\n"
     + "\"# 13\",100,5,F\nB2,200,1,P\n"
   limits_text = "{one_limit}#200,>0,<0.5\n"
-  expect run_on("--verdicts --station result --unit unit", lot, limits_text) == CommandResult {
+  ran = run_once(
+    :real,
+    "--verdicts --station result --unit unit limits.csv lot.csv",
+    lot,
+    limits_text,
+  )
+  expect ran == CommandResult {
     exit_code: 4,
     stdout: """
       lot.csv:3: test 100, value 9: too_high
@@ -1342,7 +1348,8 @@ test "a limit or a whole table of them can be commented out" with scenarios {
 
     """
   lot = "test,value,result\n100,5.4,P\n200,0.25,P\n300,85,P\n"
-  expect run_on("--verdicts --station result", lot, limits_text) == CommandResult {
+  ran = run_once(:real, "--verdicts --station result limits.csv lot.csv", lot, limits_text)
+  expect ran == CommandResult {
     exit_code: 4,
     stdout: """
       lot.csv:2: test 100, value 5.4: too_high
@@ -1365,15 +1372,20 @@ test "a limit or a whole table of them can be commented out" with scenarios {
 }
 
 test "a note that ends in a lone CR is refused, and doesn't take the next row" with scenarios {
-  expect run_on("--station result", "test,value,result\n100,5,P\n# paused\r100,9,P\n")
-    == refusal("lot.csv: line 3: a CR isn't followed by an LF")
+  expect run_once(
+    :real,
+    "--station result limits.csv lot.csv",
+    "test,value,result\n100,5,P\n# paused\r100,9,P\n",
+  ) == refusal("lot.csv: line 3: a CR isn't followed by an LF")
 }
 
 test "a note with a lone CR anywhere in it is refused, with no hint about notes" with scenarios {
   text = "u,test,low,high,value\n#1,\"1\",,,5\n" + each("#a\rb\r\n", "# a\r\r\n", "#\r")
   message = "line 3: a CR isn't followed by an LF"
-  expect run_in_spans(each(7, 1 << 20), text, "limits c") == refusal("c: {message}")
-  expect run_on("", second_file, text) == refusal("limits.csv: {message}")
+  expect run_once(:faulty_in_spans(each(7, 1 << 20)), "limits lot.csv", text)
+    == refusal("lot.csv: {message}")
+  expect run_once(:real, "limits.csv lot.csv", second_file, text)
+    == refusal("limits.csv: {message}")
 }
 
 // Returns the naive lookup's and the table's time in ms, for 9,000 readings in files of these
@@ -1381,20 +1393,17 @@ test "a note with a lone CR anywhere in it is refused, with no hint about notes"
 fn timings_of(file_sizes: [Int], unused_width: Size, span_size: SpanSize) -> (F64, F64) {
   row = "100,5,{"x".repeat(unused_width)}\n"
   var timings = ""
-  with_tool(
-    () => with FineClock = TickingClock {} { command(span_size, Table.check) },
-    () => {
-      var names = List<Text>(), left = 9000
-      while left > 0 {
-        size = min(file_sizes[names.size % file_sizes.size], left)
-        write_file("f{names.size}", "test,value,unused\n{row.repeat(size)}")
-        names.push("f{names.size}")
-        left -= size
-      }
+  with_tool(:on_ticking_clock(span_size), () => {
+    var names = List<Text>(), left = 9000
+    while left > 0 {
+      size = min(file_sizes[names.size % file_sizes.size], left)
+      write_file("f{names.size}", "test,value,unused\n{row.repeat(size)}")
+      names.push("f{names.size}")
+      left -= size
+    }
 
-      timings = run_command("limits {names.join(" ")}").stdout.split_text("\n\n").list()[1]
-    },
-  )
+    timings = run_command("limits {names.join(" ")}").stdout.split_text("\n\n").list()[1]
+  })
 
   times = timings.lines()[2..4].map(line => {
     [_, number, "ms", ..] = line.words().list() else panic("expected a time in ms")
@@ -1420,7 +1429,8 @@ test "neither many files nor wide rows make the timings stand on short calls" wi
 test "zeros, infinities and bounds that cross are judged as numbers" with scenarios {
   limits_text = "test,low,high\n1,>0,\n2,>=0,<inf\n3,>=2,<=1\n"
   lot = "test,value,result\n1,-0,P\n1,inf,P\n2,-0.0,P\n2,inf,P\n3,1.5,F\n3,3,F\n"
-  expect run_on("--verdicts --station result", lot, limits_text) == CommandResult {
+  ran = run_once(:real, "--verdicts --station result limits.csv lot.csv", lot, limits_text)
+  expect ran == CommandResult {
     exit_code: 4,
     stdout: """
       lot.csv:2: test 1, value -0: too_low
@@ -1450,7 +1460,8 @@ test "the highest test number is read, and a value is rounded before it's judged
   limits_text = "test,low,high\n4294967295,,<0.5\n0,>=-1.5e-3,\n"
   lot = "test,value,result\n4294967295,0.49999999999999999999,P\n"
     + "4294967295,0.49999999999999994,P\n000,-0.0015,P\n4294967294,1,P\n"
-  expect run_on("--verdicts --station result", lot, limits_text) == CommandResult {
+  ran = run_once(:real, "--verdicts --station result limits.csv lot.csv", lot, limits_text)
+  expect ran == CommandResult {
     exit_code: 4,
     stdout: """
       lot.csv:2: test 4294967295, value 0.5: too_high
@@ -1477,7 +1488,13 @@ test "a quoted cell may hide a note and a row, and units go by their exact text"
   limits_text = "test,low,high\n100,>=4.75,<=5.25\n"
   lot =
     "unit,x,test,value,result,x\n7,\"lid open\n# 40 s\n7,,100,9,P,\",100,5,F,\n  \n07,,100,9,P,\n"
-  expect run_on("--verdicts --station result --unit unit", lot, limits_text) == CommandResult {
+  ran = run_once(
+    :real,
+    "--verdicts --station result --unit unit limits.csv lot.csv",
+    lot,
+    limits_text,
+  )
+  expect ran == CommandResult {
     exit_code: 4,
     stdout: """
       lot.csv:2: test 100, value 5: pass
@@ -1501,21 +1518,21 @@ test "a quoted cell may hide a note and a row, and units go by their exact text"
 }
 
 test "a number or a header that's in doubt is refused at its line" with scenarios {
-  expect run_on("", "test,value\n100,5\n", "{one_limit}200,>nan,\n")
+  expect run_once(:real, "limits.csv lot.csv", "test,value\n100,5\n", "{one_limit}200,>nan,\n")
     == refusal("limits.csv: line 3: expected a low bound such as >=1.5 or >1.5, or a blank")
-  expect run_on("", "test,value\n100,5\n100,1e999\n100,five\n")
+  expect run_once(:real, "limits.csv lot.csv", "test,value\n100,5\n100,1e999\n100,five\n")
     == refusal("lot.csv: line 3: expected a value that fits a 64-bit float, or nan or inf")
-  expect run_on("", "test,value,value\n100,5,9\n")
+  expect run_once(:real, "limits.csv lot.csv", "test,value,value\n100,5,9\n")
     == refusal("lot.csv: line 1: {csv.ErrorKind.duplicate_column.message()}")
 }
 
 test "a note with a comma and no space is refused among serials that begin with #" with scenarios {
-  expect run_on("", "serial,test,value\n#12,100,5\n#paused,40s\n")
+  expect run_once(:real, "limits.csv lot.csv", "serial,test,value\n#12,100,5\n#paused,40s\n")
     == refusal("lot.csv: line 3: a row has a different number of cells than the header {hint}")
 }
 
 test "--unit is refused without --station, though no file has the station's verdicts"
     with scenarios {
-  ran = run_on("--unit unit", "unit,test,value\nA1,100,5\n")
+  ran = run_once(:real, "--unit unit limits.csv lot.csv", "unit,test,value\nA1,100,5\n")
   expect ran.exit_code == 2 and ran.stdout == "" and ran.stderr.contains("--unit needs --station")
 }
