@@ -1,12 +1,11 @@
 // These tests run the whole command on a simulated machine.
-import csv
 import sim
 import server/scenarios { CommandResult, run_command, write_file }
 import ./clocks { TickingClock }
 import ./limits { Verdict }
 
 pub const limits_file = "test,low,high\n100,>=4.75,<=5.25\n200,>0,<0.5\n300,,<=85\n400,,\n"
-const first_file = "test,value\n100,5.25\n200,0.5\n\n200,0\n300,-inf\n300,nan\n999,1\n400,1\n"
+pub const first_file = "test,value\n100,5.25\n200,0.5\n\n200,0\n300,-inf\n300,nan\n999,1\n400,1\n"
 pub const second_file = "test,value\n999,nan\n200,0.5\n"
 pub const one_limit = "test,low,high\n100,>=4.75,<=5.25\n"
 
@@ -79,7 +78,7 @@ pub fn without_timings(ran: CommandResult) -> CommandResult {
 }
 
 // Returns the part of a report that's about the station, and the ending that follows the timings.
-fn around_timings(ran: CommandResult) -> (Text, Text) {
+pub fn around_timings(ran: CommandResult) -> (Text, Text) {
   paragraphs = ran.stdout.split_text("\n\n").list()
   expect paragraphs.size == 5
   expect paragraphs[2].starts_with("Time to check") and paragraphs[3].starts_with("Time to compile")
@@ -150,173 +149,6 @@ test "--verdicts lists every reading" with scenarios {
       "a:8: test 999, value 1: unknown",
       "a:9: test 400, value 1: unknown",
     ]
-  })
-}
-
-test "bad input gives exit code 2, and no report at all" with scenarios {
-  with_tool(:real, () => {
-    write_file("bad", "test,value\n100,5\n100,5V\n")
-    write_file("empty", "test,value\n")
-    expect run_command("limits a bad")
-      == refusal("bad: line 3: expected a value that fits a 64-bit float, or nan or inf")
-    expect run_command("limits a empty") == refusal("empty: it has no readings")
-    expect run_command("limits a absent") == refusal("absent: no such file or folder")
-    expect run_command("a limits") == refusal("a: line 1: the header has no column named low")
-    expect run_command("limits").exit_code == 2
-  })
-}
-
-test "a run in which no recorded reading has limits is inconclusive" with scenarios {
-  with_tool(:real, () => {
-    write_file("limits.csv", one_limit)
-    write_file("lot.csv", "test,value\n7,5\n8,nan\n7,1\n")
-    expect run_command("limits.csv lot.csv") == CommandResult {
-      exit_code: 3,
-      stdout: """
-                         readings  pass  too_low  too_high  not_a_number  unknown  differ
-        lot.csv                 3     0        0         0             0        3       0
-        boundary probes        13     4        4         2             1        2       0
-        Test 7 has no limits: 2 readings unknown.
-        Test 8 has no limits: 1 reading unknown.
-
-        INCONCLUSIVE: no recorded reading has limits.
-
-        """,
-    }
-  })
-}
-
-test "a limits file with only a header is inconclusive" with scenarios {
-  with_tool(:real, () => {
-    write_file("limits.csv", "test,low,high\n")
-    write_file("lot.csv", "test,value\n100,5\n100,5.2")
-    expect run_command("--verdicts limits.csv lot.csv") == CommandResult {
-      exit_code: 3,
-      stdout: """
-        lot.csv:2: test 100, value 5: unknown
-        lot.csv:3: test 100, value 5.2: unknown
-                         readings  pass  too_low  too_high  not_a_number  unknown  differ
-        lot.csv                 2     0        0         0             0        2       0
-        boundary probes         0     0        0         0             0        0       0
-        Test 100 has no limits: 2 readings unknown.
-
-        INCONCLUSIVE: no recorded reading has limits.
-
-        """,
-    }
-  })
-}
-
-test "readings of a test with both bounds blank are inconclusive" with scenarios {
-  with_tool(:real, () => {
-    write_file("limits.csv", "{one_limit}400,,\n")
-    write_file("a.csv", "test,value\n400,1001\n101,5\n")
-    write_file("b.csv", "test,value\n400,nan\n")
-    expect run_command("limits.csv a.csv b.csv") == CommandResult {
-      exit_code: 3,
-      stdout: """
-                         readings  pass  too_low  too_high  not_a_number  unknown  differ
-        a.csv                   2     0        0         0             0        2       0
-        b.csv                   1     0        0         0             0        1       0
-        boundary probes        20     4        4         2             1        9       0
-        Test 101 has no limits: 1 reading unknown.
-        Test 400 has no limits: 2 readings unknown.
-
-        INCONCLUSIVE: no recorded reading has limits.
-
-        """,
-    }
-  })
-}
-
-test "one reading with limits, in any file, is enough for IDENTICAL" with scenarios {
-  with_tool(:real, () => {
-    write_file("limits.csv", one_limit)
-    write_file("a.csv", "test,value\n7,5\n100,{each("nan", "4", "5", "6")}\n")
-    write_file("b.csv", "test,value\n8,5\n")
-    ran = without_timings(run_command(each("limits.csv a.csv b.csv", "limits.csv b.csv a.csv")))
-    expect ran.exit_code == 0 and ran.stdout.contains("\n\nIDENTICAL: ")
-  })
-}
-
-test "a difference or bad input outranks having no readings with limits" with scenarios {
-  with_tool(:faulty, () => {
-    write_file("a.csv", "test,value\n7,5\n")
-    ran = without_timings(run_command("limits a.csv"))
-    expect ran.exit_code == 1 and ran.stdout.contains("\n\nDIFFERENT: ")
-
-    write_file("limits.csv", one_limit)
-    write_file("b.csv", "test,value\n8,5\n8,five\n")
-    expect run_command("limits.csv a.csv b.csv")
-      == refusal("b.csv: line 3: expected a value that fits a 64-bit float, or nan or inf")
-
-    write_file("limits.csv", "test,low,high\n")
-    write_file("lot.csv", "test,value\n")
-    expect run_command("limits.csv lot.csv") == refusal("lot.csv: it has no readings")
-  })
-}
-
-// A Windows station writes each of these characters as one byte.
-fn in_latin_1(text: Str) -> List<u8> { text.char_list().map(char => u8(Int(char))) }
-
-test "bytes that aren't UTF-8 are ignored in unused columns and their names" with scenarios {
-  limits_text = "test,low,high,°\n100,>=4.75,<=5.25,85 °C\n200,>0,<0.5,\"µ,\n°\"\n"
-  readings_text = "test,value,units,\"µ\"\n" + "100,5,µA,°\n200,0.5,\"é\",\"µ\nµ\"\n".repeat(10)
-  span_size = each(40, survey.usual_span_size)
-  with_tool(:faulty_in_spans(span_size), () => {
-    write_file("l", limits_text.replace("°", "d").replace("µ", "u"))
-    write_file("c", readings_text.replace("°", "d").replace("µ", "u").replace("é", "e"))
-    with_letters = without_timings(run_command("--verdicts l c"))
-
-    write_file("l", in_latin_1(limits_text))
-    write_file("c", in_latin_1(readings_text))
-    expect without_timings(run_command("--verdicts l c")) == with_letters
-  })
-}
-
-test "a byte that isn't UTF-8 stops the run in a column that's used" with scenarios {
-  (name, text) = each(
-    ("lot.csv", "test,value,units\n100,5,A\n100,5µ,A\n"),
-    ("lot.csv", "test,value,units\n100,5,A\nµ100,5,A\n"),
-    ("limits.csv", "test,low,high\n1,,\n100°,,\n"),
-    ("limits.csv", "test,low,high\n1,,\n100,\u{a0},\n"),
-    ("limits.csv", "test,low,high\n1,,\n100,,\"<85°\"\n"),
-  )
-  with_tool(:real, () => {
-    write_file("limits.csv", one_limit)
-    write_file("lot.csv", "test,value\n100,5\n")
-    write_file(name, in_latin_1(text))
-    ran = run_command("limits.csv lot.csv")
-    expect ran.exit_code == 2 and ran.stdout == ""
-    expect ran.stderr.starts_with("limitbench: {name}: line 3: ")
-  })
-}
-
-test "a unit is refused in a value, even as UTF-8" with scenarios {
-  with_tool(:real, () => {
-    write_file("limits.csv", one_limit)
-    write_file("lot.csv", "test,value,units\n100,5,µA\n100,5µ,A\n")
-    expect run_command("limits.csv lot.csv")
-      == refusal("lot.csv: line 3: expected a value that fits a 64-bit float, or nan or inf")
-  })
-}
-
-test "a UTF-16 file is refused" with scenarios {
-  (name, text) = each(("limits", limits_file), ("a", first_file))
-  is_big_endian = each(false, true)
-  bytes = "\u{feff}{text.replace("\n", each("\n", "\r\n"))}".char_list().flat_map(char => {
-    unit = u16(Int(char))
-    copy (if is_big_endian { unit.be_bytes() } else { unit.le_bytes() })[..]
-  })
-
-  with_tool(:real, () => {
-    write_file(name, bytes)
-    expect run_command("limits a") == refusal("{name}: line 1: the data isn't valid UTF-8")
-
-    // Without its byte-order mark, it's refused for another reason.
-    write_file(name, bytes[2..])
-    ran = run_command("limits a")
-    expect ran.exit_code == 2 and ran.stderr.starts_with("limitbench: {name}: line 1: ")
   })
 }
 
@@ -453,69 +285,6 @@ test "the report on any files, in any spans, is a plain model's" (
     expect ran.exit_code == 1
     expect ran.stdout.lines().map(line => line.words().list().join(" "))
       == model_report([("c", first_readings), ("d", second_readings)], shows_all)
-  })
-}
-
-test "a run in which no reading could be compared with the station is inconclusive" with scenarios {
-  with_tool(:real, () => {
-    write_file("lot.csv", "test,value,result\n100,5,\n400,12,P\n")
-    expect run_command("--station result limits lot.csv") == CommandResult {
-      exit_code: 3,
-      stdout: """
-                         readings  pass  too_low  too_high  not_a_number  unknown  differ
-        lot.csv                 2     1        0         0             0        1       0
-        boundary probes        43    11        9         7             3       13       0
-        Test 400 has no limits: 1 reading unknown.
-
-                 matched  escapes  overkills  not_compared
-        lot.csv        0        0          0             2
-
-        INCONCLUSIVE: no reading could be compared with the station.
-
-        """,
-    }
-  })
-}
-
-test "with no reading that has limits, the station decides the ending" with scenarios {
-  (mark, exit_code, ending) = each(
-    ("P", u8(3), "INCONCLUSIVE: no reading could be compared with the station."),
-    ("F", 4, "CHANGED: the table overturns the station on 1 reading."),
-  )
-  with_tool(:real, () => {
-    write_file("lot.csv", "test,value,result\n999,5,{mark}\n")
-    ran = run_command("--station result limits lot.csv")
-    expect ran.exit_code == exit_code and ran.stdout.split_text("\n\n").get(2) == "{ending}\n"
-  })
-}
-
-test "one reading that matches the station, in any file, is enough for IDENTICAL" with scenarios {
-  with_tool(:real, () => {
-    write_file("c", "test,value,result\n400,12,P\n")
-    write_file("d", "test,value,result\n100,5,\n{each("300,nan,F", "100,5,P")}\n")
-    ran = run_command("--station result limits {each("c d", "d c")}")
-    expect ran.exit_code == 0 and around_timings(ran).1.starts_with("IDENTICAL: ")
-  })
-}
-
-test "a difference outranks an escape, and the station is compared with the table" with scenarios {
-  with_tool(:faulty, () => {
-    write_file("c", "test,value,result\n200,0.5,F\n")
-    ran = run_command("--station result limits c")
-    (audit, ending) = around_timings(ran)
-    expect ran.exit_code == 1 and ending.starts_with("DIFFERENT: the checkers disagree on 2 ")
-    expect audit.starts_with("c:2: test 200, value 0.5: escape, table says pass\n")
-  })
-}
-
-test "a verdict or a column that can't be read stops the run" with scenarios {
-  with_tool(:real, () => {
-    write_file("a.csv", "test,value,result\n200,0.5,P\n")
-    write_file("b.csv", "test,value,result\n100,5,P\n100,5,PASSED\n")
-    expect run_command("--station result limits a.csv b.csv")
-      == refusal("b.csv: line 3: expected the station's verdict as P, PASS, F or FAIL, or a blank")
-    expect run_command("--station result limits a.csv b")
-      == refusal("b: line 1: the header has no column named result")
   })
 }
 
@@ -696,19 +465,6 @@ test "units that both sides agree on leave the run IDENTICAL" with scenarios {
       a.csv        0        0          0             1      1             0               0
       b.csv        1        0          0             1      1             0               0
       """
-  })
-}
-
-test "a blank unit stops the run, and so does --unit without --station" with scenarios {
-  with_tool(:real, () => {
-    write_file("lot.csv", "unit,test,value,result\nA1,100,5,P\n ,100,5,P\n")
-    expect run_command("--station result --unit unit limits lot.csv")
-      == refusal("lot.csv: line 3: expected a unit that isn't blank, in UTF-8")
-    expect run_command("--station result --unit serial limits lot.csv")
-      == refusal("lot.csv: line 1: the header has no column named serial")
-
-    ran = run_command("--unit unit limits lot.csv")
-    expect ran.exit_code == 2 and ran.stdout == "" and ran.stderr.contains("--unit needs --station")
   })
 }
 
@@ -956,19 +712,4 @@ test "the highest test number is read, and a value is rounded before it's judged
 
       """,
   }
-}
-
-test "a number or a header that's in doubt is refused at its line" with scenarios {
-  expect run_once(:real, "limits.csv lot.csv", "test,value\n100,5\n", "{one_limit}200,>nan,\n")
-    == refusal("limits.csv: line 3: expected a low bound such as >=1.5 or >1.5, or a blank")
-  expect run_once(:real, "limits.csv lot.csv", "test,value\n100,5\n100,1e999\n100,five\n")
-    == refusal("lot.csv: line 3: expected a value that fits a 64-bit float, or nan or inf")
-  expect run_once(:real, "limits.csv lot.csv", "test,value,value\n100,5,9\n")
-    == refusal("lot.csv: line 1: {csv.ErrorKind.duplicate_column.message()}")
-}
-
-test "--unit is refused without --station, though no file has the station's verdicts"
-    with scenarios {
-  ran = run_once(:real, "--unit unit limits.csv lot.csv", "unit,test,value\nA1,100,5\n")
-  expect ran.exit_code == 2 and ran.stdout == "" and ran.stderr.contains("--unit needs --station")
 }
