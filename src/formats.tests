@@ -1,6 +1,6 @@
 import random
 import tasks
-import ./recordings { Columns, Parser, Recording }
+import ./recordings { Outcome, Recording, one_piece, outcome_of, recording_in }
 
 // Returns a few bytes at a time, so that lines span pieces.
 fn next_piece(text: [u8], edit at: Size) -> List<u8>? {
@@ -13,23 +13,6 @@ fn next_piece(text: [u8], edit at: Size) -> List<u8>? {
 fn limits_in(text: [u8]) -> List<Limit> {
   var at: Size = 0
   read_limits(() => next_piece(text, edit at))
-}
-
-fn Recording.extend(edit self, other: Recording) {
-  expect other.lines.size == other.batch.size()
-  for i, line in other.lines {
-    @add(other.batch.test_numbers[i], other.batch.values[i], line)
-  }
-}
-
-fn recording_in(text: [u8], piece_size: Size = 5) -> Recording {
-  var parser = Parser(Columns {}), all = Recording.new(), at: Size = 0
-  for end in piece_size..text.size + piece_size by piece_size {
-    at += parser.add(text[at..min(end, text.size)], text.size, part => all.extend(part))
-  }
-
-  parser.finish(text[at..], part => all.extend(part))
-  all
 }
 
 test "each kind of bound is read" {
@@ -168,14 +151,6 @@ fn plain_recording_in(text: [u8]) -> Recording {
   recording
 }
 
-// Returns the refusal or the readings, in a form that tells minus zero from zero.
-fn outcome_of(
-  read: fn() -> Recording fails BadLine,
-) -> (BadLine?, List<u32>, List<u64>, List<Int>) {
-  all = read() catch bad { return (bad, [], [], []) }
-  (none, all.batch.test_numbers, all.batch.values.map(value => value.bits()), all.lines)
-}
-
 fn expect_plain_outcome(text: [u8], piece_size: Size) {
   expect outcome_of(() => recording_in(text, piece_size))
     == outcome_of(() => plain_recording_in(text))
@@ -223,8 +198,8 @@ fn any_recording(edit rng: random.Rng, rows: Int, odd: Int) -> List<u8> {
 test "generated recordings are read as the CSV reader alone reads them" (rows: u8, seed: u16) {
   var rng = random.new(seed)
   text = any_recording(edit rng, rows, [3, 50, 10_000][rng.below(3)])
-  expect recording_in(text, 1 << 20).lines.size == rows
-  expect_plain_outcome(text, [70, 1000, 1 << 20][rng.below(3)])
+  expect recording_in(text, one_piece).lines.size == rows
+  expect_plain_outcome(text, [70, 1000, one_piece][rng.below(3)])
 }
 
 test "a long recording is read as the CSV reader alone reads it" {
@@ -244,7 +219,7 @@ test "a byte that's changed anywhere in a block has the same effect as for the C
   for at in 0..160 {
     var text = copy valid.bytes
     text[at] = new_byte
-    expect_plain_outcome(text, 1 << 20)
+    expect_plain_outcome(text, one_piece)
   }
 }
 
@@ -252,7 +227,7 @@ test "a short row isn't made up for by a long one" {
   padding = "3,3,3\n".repeat(20)
   expect recording_in(
     "test,value,unit\n{padding}{each("1,1\n2,2,2,2", "1,1,1,1\n2,2", "1\n1,1")}\n{padding}",
-    1 << 20,
+    one_piece,
   ) fails BadLine { line: 22, problem: :not_csv(:wrong_cell_count) }
 }
 
@@ -270,7 +245,7 @@ fn expect_sample(text: [u8], lines: [Int]) {
     Limit { test_number: 8, low: :missing, high: :exclusive(3.0) },
   ]
 
-  recording = recording_in(text, 1 << 20)
+  recording = recording_in(text, one_piece)
   expect recording.batch.test_numbers == [7, 8] and recording.batch.values == [2.5, -4.0]
   expect recording.lines == lines
 }
@@ -362,7 +337,7 @@ test "no byte beyond ASCII is let into a reading, wherever it's put" {
           [byte],
           "{cell[rest..]}{after}\n{rows}",
         ])
-        expect outcome_of(() => recording_in(text, 1 << 20)).0?.line == 10
+        expect outcome_of(() => recording_in(text, one_piece)).refusal?.line == 10
       }
     }
   }
@@ -459,10 +434,13 @@ test "notes among any rows only move their line numbers" (rows: u8, seed: u16) {
     quotes += line.count(byte => byte == '"')
   }
 
-  (_, test_numbers, values, lines) = outcome_of(() => recording_in(clean))
-  piece_size = [70, 1000, 1 << 20][rng.below(3)]
-  expect outcome_of(() => recording_in(text, piece_size))
-    == (none, test_numbers, values, lines.map(line => moved[line - 1]))
+  without_notes = outcome_of(() => recording_in(clean))
+  piece_size = [70, 1000, one_piece][rng.below(3)]
+  expect outcome_of(() => recording_in(text, piece_size)) == Outcome {
+    ..without_notes,
+    refusal: none,
+    lines: without_notes.lines.map(line => moved[line - 1]),
+  }
 }
 
 // Each has room for the same rows, which hold both a limit and a reading.
@@ -544,9 +522,9 @@ test "a file is read or refused just as its twin with no notes and no leading # 
   (bad_limit, listed) = limits_outcome(clean)
   expect limits_outcome(noted) == (bad_limit.map(bad => as_refused(bad, noted)), listed)
 
-  (bad_reading, test_numbers, values, lines) = outcome_of(() => recording_in(clean))
-  expect outcome_of(() => recording_in(noted, [70, 1 << 20][rng.below(2)]))
-    == (bad_reading.map(bad => as_refused(bad, noted)), test_numbers, values, lines)
+  of_twin = outcome_of(() => recording_in(clean))
+  expect outcome_of(() => recording_in(noted, [70, one_piece][rng.below(2)]))
+    == Outcome { ..of_twin, refusal: of_twin.refusal.map(bad => as_refused(bad, noted)) }
 }
 
 test "a file in which any one line ends in a lone CR is refused at that line" (
@@ -569,6 +547,6 @@ test "a file in which any one line ends in a lone CR is refused at that line" (
   for line in 1..=lines.size {
     text = "{lines[..line].join(ending)}\r{lines[line..].join(ending)}"
     expect limits_outcome(text).0?.line == line
-    expect outcome_of(() => recording_in(text, 1 << 20)).0?.line == line
+    expect outcome_of(() => recording_in(text, one_piece)).refusal?.line == line
   }
 }

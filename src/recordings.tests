@@ -1,14 +1,54 @@
 // These are about the columns that the user names. formats.tests covers the others.
 import random
 
-const with_station = Columns { station: "result" }
+// A piece of this size holds any of the tests' files.
+pub const one_piece = 1 << 20
 
-fn marks_in(text: [u8], columns: Columns = with_station) -> List<Mark> {
-  var parser = Parser(columns), marks = List<Mark>()
-  size = parser.add(text, text.size, part => marks.extend(part.marks))
-  parser.finish(text[size..], part => marks.extend(part.marks))
-  marks
+const with_station = Columns { station: "result" }
+const with_units = Columns { ..with_station, unit: "unit" }
+
+fn Recording.extend(edit self, part: Recording, columns: Columns) {
+  expect part.lines.size == part.batch.size()
+  expect part.marks.size == if columns.station is none { 0 } else { part.lines.size }
+  expect part.units.size == if columns.unit is none { 0 } else { part.lines.size }
+  for i, line in part.lines { @add(part.batch.test_numbers[i], part.batch.values[i], line) }
+  @marks.extend(part.marks)
+  @units.extend(part.units)
 }
+
+// Feeds a file to a parser, `piece_size` more bytes at a time, and returns all that it read.
+pub fn recording_in(text: [u8], piece_size: Size = 5, columns: Columns = Columns {}) -> Recording {
+  var parser = Parser(columns), all = Recording.new(), at: Size = 0
+  for end in piece_size..text.size + piece_size by piece_size {
+    at += parser.add(text[at..min(end, text.size)], text.size, part => all.extend(part, columns))
+  }
+
+  parser.finish(text[at..], part => all.extend(part, columns))
+  all
+}
+
+// A refusal or the readings, in a form that can be compared, and that tells minus zero from zero.
+pub data Outcome {
+  refusal: BadLine? = none,
+  lines: List<Int> = [],
+  test_numbers: List<TestNumber> = [],
+  value_bits: List<u64> = [],
+  marks: List<Mark> = [],
+  units: List<Text> = [],
+}
+
+pub fn outcome_of(read: fn() -> Recording fails BadLine) -> Outcome {
+  all = read() catch bad { return Outcome { refusal: bad } }
+  Outcome {
+    lines: all.lines,
+    test_numbers: all.batch.test_numbers,
+    value_bits: all.batch.values.map(value => value.bits()),
+    marks: all.marks,
+    units: all.units,
+  }
+}
+
+fn marks_in(text: [u8]) -> List<Mark> { recording_in(text, one_piece, with_station).marks }
 
 // Puts a cell on line 12, among enough rows for the scanner to see it, and returns the file.
 fn with_cell(cell: [u8], ending: Str = "\n") -> List<u8> {
@@ -70,7 +110,7 @@ test "a bad verdict stops the file, though its row begins with #" {
 }
 
 test "a column that isn't named isn't read" {
-  expect marks_in(with_cell("PASSED"), Columns {}) == []
+  expect recording_in(with_cell("PASSED"), one_piece).marks == []
 }
 
 // Reads a file with this unit on line 12, and this in an unused cell beside it. Returns that unit.
@@ -84,9 +124,7 @@ fn unit_read(cell: [u8], unused: [u8] = "", ending: Str = "\n") -> Text {
     "{ending}{rows}",
   ])
 
-  var parser = Parser(Columns { ..with_station, unit: "unit" }), units = List<Text>()
-  size = parser.add(text, text.size, part => units.extend(part.units))
-  parser.finish(text[size..], part => units.extend(part.units))
+  units = recording_in(text, one_piece, with_units).units
   expect units.size == 21 and (units[..10] + units[11..]).all(unit => unit == "A1")
   units[10]
 }
@@ -119,34 +157,11 @@ test "a unit with a byte that isn't UTF-8 stops the file" {
   }
 }
 
-// A row's line, test number, value as bits, mark and unit.
-type Row = (Int, TestNumber, u64, Mark, Text)
-
-// Returns the refusal, or the rows. The parser is given `piece_size` more bytes each time.
-fn rows_in(text: [u8], piece_size: Size) -> (BadLine?, List<Row>) {
-  var parser = Parser(Columns { ..with_station, unit: "unit" }), rows = List<Row>(), at: Size = 0
-  {
-    for end in piece_size..text.size + piece_size by piece_size {
-      at += parser.add(text[at..min(end, text.size)], text.size, part => part.add_to(edit rows))
-    }
-
-    parser.finish(text[at..], part => part.add_to(edit rows))
-  } catch bad {
-    return (bad, [])
-  }
-
-  (none, rows)
-}
-
-fn Recording.add_to(self, edit rows: List<Row>) {
-  expect @marks.size == @lines.size and @units.size == @lines.size
-  for i, line in @lines {
-    rows.push((line, @batch.test_numbers[i], @batch.values[i].bits(), @marks[i], @units[i]))
-  }
-}
-
 // The scanner needs 64 bytes. These lines are shorter, so in small pieces it reads none of them.
-fn expect_same_without_scanner(text: [u8]) { expect rows_in(text, 1 << 20) == rows_in(text, 1) }
+fn expect_same_without_scanner(text: [u8]) {
+  expect outcome_of(() => recording_in(text, one_piece, with_units))
+    == outcome_of(() => recording_in(text, 1, with_units))
+}
 
 test "a byte that's changed among quoted cells has the same effect as for the CSV reader alone" {
   ending = each("\n", "\r\n")
@@ -186,7 +201,7 @@ test "generated rows with quotes are read as the CSV reader alone reads them" (s
     text.add(cells.join(",") + ending)
   }
 
-  expect rows_in(text, 1 << 20).1.size == 40
+  expect recording_in(text, one_piece, with_units).lines.size == 40
   expect_same_without_scanner(text)
 
   var damaged = text.into_bytes()
