@@ -1,4 +1,4 @@
-// formats.tests checks that what the scanner reads is right. These check that it does its share.
+// recordings.tests checks that what the scanner reads is right. These check that it does its share.
 const layout = Layout { width: 3, test_column: 1, value_column: 2 }
 
 fn rows_scanned(text: [u8], used: Layout = layout) -> Size {

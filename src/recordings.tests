@@ -1,5 +1,7 @@
-// These are about the columns that the user names. formats.tests covers the others.
+// The parser of readings: first its own two columns, and then those that the user names.
+// formats.tests and notes.tests have what holds of the limits too.
 import random
+import ./formats { next_piece }
 
 // A piece of this size holds any of the tests' files.
 pub const one_piece = 1 << 20
@@ -45,6 +47,175 @@ pub fn outcome_of(read: fn() -> Recording fails BadLine) -> Outcome {
     value_bits: all.batch.values.map(value => value.bits()),
     marks: all.marks,
     units: all.units,
+  }
+}
+
+test "columns are found by name, and each reading keeps its line" {
+  recording =
+    recording_in("\u{feff}value,unit, test\r\n1.5,\"a,\r\nb\",3\r\n\r\n-INF,c,4\r\nNaN,d,5")
+  expect recording.batch.test_numbers == [3, 4, 5]
+  expect "{recording.batch.values}" == "{[1.5, -F64.infinity(), F64.nan()]}"
+  expect recording.lines == [2, 5, 6]
+}
+
+test "a line with more than spaces isn't blank" {
+  expect recording_in("test,value\n3,1.5\n {each("4", "\"\"", "\u{0}")} \n") fails BadLine {
+    line: 3,
+    problem: :not_csv(:wrong_cell_count),
+  }
+}
+
+test "a reading that can't be read stops the file" {
+  expect recording_in(
+    "test,value\n1,1\n1,{each("", "x", "1.5V", "1e999", "0x10")}\n1,1"
+  ) fails BadLine { line: 3, problem: :bad_value }
+  expect recording_in("test,value\n{each("", "-1", "1.0", "vdd", "4294967296")},1") fails BadLine {
+    line: 2,
+    problem: :bad_test_number,
+  }
+}
+
+test "a damaged row or header stops the file" {
+  expect recording_in("test,value\n{each("1", "1,1,5")}\n") fails BadLine {
+    line: 2,
+    problem: :not_csv(:wrong_cell_count),
+  }
+
+  expect recording_in("test,value,other\n1,1,\"open\n2,2,x\n") fails BadLine {
+    line: 2,
+    problem: :not_csv(:unclosed_quote),
+  }
+
+  expect recording_in("test,value,value\n") fails BadLine {
+    line: 1,
+    problem: :not_csv(:duplicate_column),
+  }
+
+  expect recording_in("test,value, value\n") fails BadLine {
+    line: 1,
+    problem: :not_csv(:duplicate_column),
+  }
+
+  expect recording_in(each("", "1,2.5\n")) fails BadLine { line: 1, problem: :no_column("test") }
+}
+
+test "a short row isn't made up for by a long one" {
+  padding = "3,3,3\n".repeat(20)
+  expect recording_in(
+    "test,value,unit\n{padding}{each("1,1\n2,2,2,2", "1,1,1,1\n2,2", "1\n1,1")}\n{padding}",
+    one_piece,
+  ) fails BadLine { line: 22, problem: :not_csv(:wrong_cell_count) }
+}
+
+// Rows follow the damaged one so that the scanner, which needs a whole block, gets to see it.
+test "no byte beyond ASCII is let into a reading, wherever it's put" {
+  (before, cell, after) = each(("", "100", ",1.5"), ("100,", "-1.25e-03", ""))
+  rows = "100,1.5\n".repeat(8)
+  for byte in u8(0x80)..=0xff {
+    for at in 0..=cell.size {
+      for rest in [at, min(at + 1, cell.size)] {
+        text = concat([
+          "test,value\n{rows}{before}{cell[..at]}",
+          [byte],
+          "{cell[rest..]}{after}\n{rows}",
+        ])
+        expect outcome_of(() => recording_in(text, one_piece)).refusal?.line == 10
+      }
+    }
+  }
+}
+
+test "readings come back exactly as they were written" (readings: List<(TestNumber, F64)>) {
+  text = "test,value\n" + readings.map(((number, value)) => "{number},{value}\n").join("")
+  batch = recording_in(text).batch
+  expect batch.test_numbers == readings.map(reading => reading.0)
+  for i, (_, value) in readings {
+    expect batch.values[i] == value or (batch.values[i].is_nan() and value.is_nan())
+  }
+}
+
+// The plain version of `recording_in`, which passes every line to the CSV reader.
+fn plain_recording_in(text: [u8]) -> Recording {
+  var at: Size = 0, recording = Recording.new()
+  formats.each_row(() => next_piece(text, edit at), ["test", "value"], (line, cells, columns) => {
+    test_number = formats.parse_test_number(cells[columns[0]])
+      else fail BadLine { line, problem: :bad_test_number }
+    value = formats.parse_number(cells[columns[1]]) else fail BadLine { line, problem: :bad_value }
+    recording.add(test_number, value, line)
+  })
+
+  recording
+}
+
+fn expect_plain_outcome(text: [u8], piece_size: Size) {
+  expect outcome_of(() => recording_in(text, piece_size))
+    == outcome_of(() => plain_recording_in(text))
+}
+
+pub fn pick(edit rng: random.Rng, choices: [Str]) -> Text { choices[rng.below(choices.size)] }
+
+// Returns a valid recording, in which about one cell or line in `odd` is written in an unusual way.
+pub fn any_recording(edit rng: random.Rng, rows: Int, odd: Int) -> List<u8> {
+  width = [2, 2, 3, 4, 4, 40][rng.below(6)]
+  test_column = rng.below(width)
+  value_column = (test_column + 1 + rng.below(width - 1)) % width
+  ending = pick(edit rng, ["\n", "\r\n"])
+  var text = ""
+  for row in 0..=rows {
+    for column in 0..width {
+      var cell = if column == test_column {
+        if row == 0 { "test" } else { "{rng.below(1 << rng.below(33))}" }
+      } else if column == value_column {
+        value = F64(rng.below(2000) - 1000) / 10.0.powi(rng.below(12))
+        if row == 0 { "value" } else if rng.below(odd) == 0 { "nan" } else { "{value}" }
+      } else if row > 0 and rng.below(odd) == 0 {
+        pick(edit rng, ["é", "a b"])
+      } else {
+        if row == 0 { "other {column}" } else { "u".repeat(rng.below(3) * rng.below(8)) }
+      }
+
+      if rng.below(odd) == 0 {
+        is_unused = row > 0 and column != test_column and column != value_column
+        quoted = if is_unused { "\"\n1,1\n{",".repeat(width - 1)}\"\"\n\"" } else { "\"{cell}\"" }
+        cell = pick(edit rng, [quoted, " {cell}\t"])
+      }
+
+      text.add(if column == 0 { cell } else { ",{cell}" })
+    }
+
+    text.add(
+      if rng.below(odd) > 0 { ending } else { pick(edit rng, ["\n", "\r\n", "\n\n", "\r\n\r\n"]) }
+    )
+  }
+
+  text.into_bytes()
+}
+
+test "generated recordings are read as the CSV reader alone reads them" (rows: u8, seed: u16) {
+  var rng = random.new(seed)
+  text = any_recording(edit rng, rows, [3, 50, 10_000][rng.below(3)])
+  expect recording_in(text, one_piece).lines.size == rows
+  expect_plain_outcome(text, [70, 1000, one_piece][rng.below(3)])
+}
+
+test "a long recording is read as the CSV reader alone reads it" {
+  var rng = random.new(1)
+  expect_plain_outcome(any_recording(edit rng, 3 * 1024, 10_000), 1 << 16)
+  expect_plain_outcome("test,value\n" + "1,2\n".repeat(3 * 1024), 1 << 16)
+  expect_plain_outcome(
+    "test,value{",".repeat(3000)}\n" + "1,2{",".repeat(3000)}\n".repeat(3),
+    1 << 16,
+  )
+}
+
+test "a byte that's changed anywhere in a block has the same effect as for the CSV reader alone" {
+  ending = each("\n", "\r\n")
+  new_byte = each(u8(','), '\n', '\r', '"', ' ', 'e', 0, 0xc3)
+  valid = "unit,test,value{ending}" + "u,100,1.25{ending}".repeat(24)
+  for at in 0..160 {
+    var text = copy valid.bytes
+    text[at] = new_byte
+    expect_plain_outcome(text, one_piece)
   }
 }
 
