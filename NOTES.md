@@ -27,7 +27,7 @@
   from a bound only after about 16 digits equals it. Zero and minus zero are equal, but the report
   keeps the sign.
 - A number too large for a float, such as `1e999`, is refused, and so is a blank value.
-- A test with both bounds blank has no limits. Not-a-number for a test with no limits is `unknown`.
+- Not-a-number for a test with no limits is `unknown`.
 - An infinite reading is an ordinary number, which a missing bound lets through. A bound may be
   infinite, so `<inf` rejects it. A bound of `nan` is refused.
 - Bounds that cross are accepted and pass nothing. A reading that breaks both is `too_low`.
@@ -41,11 +41,7 @@
   `--unit` name, and a byte that isn't UTF-8 in one of their cells stops the run. Other columns may
   share a name.
 - If several lines or files are bad, the first is the one reported.
-- What's added to a file after it has been opened is left out. A file that shrinks while it's being
-  read stops the run. Both hold for the limits too, and at any size.
-- A difference on a boundary probe fails the run just as one on a recorded reading does, but probes
-  are neither timed nor compared with the station.
 - The station is compared with the compiled table's verdicts, even where the naive lookup's differ.
+  Boundary probes aren't compared with it.
 - Units are told apart by their exact text, less the spaces around it, so `A1` isn't `a1` and `7`
   isn't `07`. A control character in a unit is printed as U+FFFD, as one in a file's name is.
-- A reading is "on a bound" if it equals either bound of its test, whether inclusive or exclusive.
